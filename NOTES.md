@@ -1,0 +1,23 @@
+# Notes
+
+## Open questions about the spec
+- **When does conduct "really lead to" an outcome?** Here it does if the animal behaves that way,
+  the outcome comes to that same animal, and it doesn't come when the story is replayed from that
+  moment with the animal barred from the conduct. The conduct needn't be the only cause.
+- **Does an animal still act for a want of its own when a listener insists?** Here it does. The
+  fabulist lets a lesser want of the animal's win, and offers no choice that serves none.
+- **Must every animal in the cast take part?** Here it needn't. A short fable has parts for four at
+  most, and the fabulist names those that he left out.
+- **Does "finds no such story" mean that there is none?** Here it doesn't. He tries a fixed number of
+  plots, and says only that he found none.
+
+## Rules that must always hold
+1. Every animal acts for a want of its own, even when a listener insists.
+2. An animal goes only by what it believes. What it doesn't know never changes what it does.
+3. A moral is attached only if the conduct really leads to the outcome in that story.
+4. I get a story that proves the moral I ordered, with animals from my cast, or I'm told that he
+   found none.
+5. When I insist, what was told before stays told, and the animal does what I said.
+6. Every story comes to an end.
+
+## Other rules
