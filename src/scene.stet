@@ -1,0 +1,204 @@
+// How things stand in a story, and what each act does to that. A Scene holds only what every animal
+// can see or has seen. Their natures aren't in it.
+import ./animals { Nature, Strength }
+import ./dealings { Act, Deal, Seat, max_players }
+
+pub type Trouble = hunger | cold | net | servitude | fear
+
+// How one animal has been treated by another, most recently.
+pub type Standing = even | helped | wronged
+
+// One animal's lot in life.
+pub data Lot {
+  strength: Strength = :small,
+  food: Int = 1,
+  home: Seat? = none,  // Each home is known by the seat of its first owner.
+  is_guest: Bool = false,
+  is_netted: Bool = false,
+  master: Seat? = none,
+  menace: Seat? = none,  // The bully who is prowling at its door.
+  reputation: Nature = :kind,
+  treated_by: [Standing; max_players] = [:even; max_players],
+
+  // These count what it has done, or had done to it.
+  admirers: Int = 0,
+  threats: Int = 0,
+  favors: Int = 0,
+  misdeeds: Int = 0,
+  efforts: Int = 0,
+}
+
+pub fn Lot.has(self, trouble: Trouble) -> Bool {
+  match trouble {
+    :hunger => @food == 0
+    :cold => @home is none
+    :net => @is_netted
+    :servitude => @master is not none
+    :fear => @menace is not none
+  }
+}
+
+pub fn Lot.trouble_count(self) -> Int { Trouble.all.count(trouble => @has(trouble)) }
+
+pub fn Lot.is_free(self) -> Bool { not @is_netted and @master is none }
+
+pub fn Lot.owns_home(self) -> Bool { @home is not none and not @is_guest }
+
+pub type PlayerCount = Int where 0 <= it <= max_players
+
+pub data Scene {
+  player_count: PlayerCount,
+  lots: [Lot; max_players],
+  has_basket: Bool = false,  // Two portions lie in a ditch, and it takes two to haul them out.
+}
+
+// What the lure promises, and how much more effort than usual the journey takes.
+const feast_portions = 2
+const journey_efforts = 2
+
+pub fn Scene.allows(self, deal: Deal) -> Bool {
+  if deal.proposer == deal.answerer { return false }
+  if max(deal.proposer, deal.answerer) >= @player_count { return false }
+  first = @lots[deal.proposer]
+  second = @lots[deal.answerer]
+  if second.is_netted { return false }
+
+  match deal.kind {
+    :ask_rescue => first.is_netted
+    :offer_reward => first.is_netted and first.food > 0
+    :ask_mercy => not first.is_netted and first.master == deal.answerer
+    _ if not first.is_free() => false
+    :ask_food => first.food == 0 and second.food > 1
+    :ask_shelter | :false_alarm => first.home is none and second.owns_home()
+    :ask_protection => first.menace is some(bully)
+      and bully != deal.answerer
+      and second.is_free()
+      and not @lots[bully].strength.exceeds(second.strength)
+    :offer_collar => first.food > 1 and second.food == 0 and second.is_free()
+    :offer_shares => @has_basket and second.is_free()
+    :flatter => second.food > 0
+    :lure => second.is_free()
+    :threaten => first.strength.exceeds(second.strength)
+      and second.food > 0
+      and second.is_free()
+      and second.menace is none
+  }
+}
+
+// The scene after an act. `is_true` says whether what the proposer said is so. In the story itself
+// that's false just for tricks, but an animal who is thinking ahead may believe otherwise.
+pub fn Scene.after(self, act: Act, is_true: Bool) -> Scene {
+  var next = self
+  if act.move.is_active { next.lots[act.actor()].efforts += 1 }
+  match act.move {
+    :hold_back => {}
+    :propose => next.propose(act.deal)
+    :agree => next.agree(act.deal, is_true)
+    :refuse => next.refuse(act.deal, is_true)
+    :betray => next.betray(act)
+    :keep_faith => next.keep_faith(act)
+  }
+
+  next
+}
+
+fn Scene.propose(edit self, deal: Deal) {
+  if deal.kind.manner is :trick | :threat { @lots[deal.proposer].misdeeds += 1 }
+  if deal.kind is :threaten {
+    edit bully = @lots[deal.proposer]
+    bully.threats += 1
+    if bully.reputation is :kind { bully.reputation = :fierce }
+    @lots[deal.answerer].treated_by[deal.proposer] = :wronged
+  }
+}
+
+fn Scene.agree(edit self, deal: Deal, is_true: Bool) {
+  Deal { kind, proposer, answerer } = deal
+  @lots[answerer].favors += 1
+  if kind.manner is :request {
+    if not is_true { return }
+    @lots[proposer].treated_by[answerer] = :helped
+  }
+
+  match kind {
+    :ask_food | :threaten => @hand_over(answerer, proposer, 1)
+    :ask_shelter => {
+      @lots[proposer].home = @lots[answerer].home
+      @lots[proposer].is_guest = true
+    }
+    :ask_rescue | :offer_reward => @lots[proposer].is_netted = false
+    :ask_mercy => @lots[proposer].master = none
+    :ask_protection => @lots[proposer].menace = none
+    :offer_collar => {
+      @hand_over(proposer, answerer, 1)
+      @lots[answerer].master = proposer
+    }
+    :offer_shares => {
+      @has_basket = false
+      @lots[proposer].food += 2
+    }
+    :flatter => if is_true { @lots[answerer].admirers += 1 }
+    :lure => {
+      @lots[answerer].efforts += journey_efforts
+      if is_true {
+        @lots[answerer].food += feast_portions
+      } else {
+        @lots[answerer].is_netted = true
+        @hand_over(answerer, proposer, @lots[answerer].food)
+        @expose(proposer, answerer)
+      }
+    }
+    :false_alarm => if not is_true {
+      @turn_out(answerer, proposer)
+      @expose(proposer, answerer)
+    }
+  }
+}
+
+fn Scene.refuse(edit self, deal: Deal, is_true: Bool) {
+  Deal { kind, proposer, answerer } = deal
+  if kind.manner is :request { @lots[proposer].treated_by[answerer] = :wronged }
+  if kind is :threaten { @lots[answerer].menace = proposer }
+  if kind is :false_alarm {
+    if is_true { @lots[answerer].is_netted = true } else { @expose(proposer, answerer) }
+  }
+}
+
+fn Scene.betray(edit self, act: Act) {
+  cheat = act.actor()
+  victim = act.target()
+  @lots[cheat].misdeeds += 1
+  @expose(cheat, victim)
+
+  // In a bargain, the cheat just keeps what it owes.
+  if act.deal.kind is :ask_shelter { @turn_out(victim, cheat) }
+  if act.deal.kind is :ask_protection { @lots[victim].master = cheat }
+  if act.deal.kind is :flatter { @hand_over(victim, cheat, 1) }
+}
+
+fn Scene.keep_faith(edit self, act: Act) {
+  if act.deal.kind.manner is :bargain {
+    @hand_over(act.actor(), act.target(), 1)
+    @lots[act.actor()].treated_by[act.target()] = :helped
+    @lots[act.target()].treated_by[act.actor()] = :helped
+  }
+}
+
+fn Scene.hand_over(edit self, giver: Seat, taker: Seat, portions: Int) {
+  require portions <= @lots[giver].food
+
+  @lots[giver].food -= portions
+  @lots[taker].food += portions
+}
+
+fn Scene.turn_out(edit self, owner: Seat, usurper: Seat) {
+  @lots[usurper].home = @lots[owner].home
+  @lots[usurper].is_guest = false
+  @lots[owner].home = none
+}
+
+// Word gets round, so everyone learns of a cheat.
+fn Scene.expose(edit self, cheat: Seat, victim: Seat) {
+  @lots[cheat].reputation = :sly
+  @lots[victim].treated_by[cheat] = :wronged
+}
