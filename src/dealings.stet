@@ -30,6 +30,9 @@ pub table Kind   | manner: Manner | trusted: Trusted {
 
 pub data Deal { kind: Kind, proposer: Seat, answerer: Seat }
 
+// Whether what the proposer says is so.
+pub fn Deal.is_true(self) -> Bool { @kind.manner is not :trick }
+
 // The one of the two who isn't at this seat.
 pub fn Deal.other_than(self, seat: Seat) -> Seat {
   if seat == @proposer { @answerer } else { @proposer }

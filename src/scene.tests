@@ -8,9 +8,7 @@ fn played(scene: Scene, kind: Kind, moves: [Move]) -> Scene {
   deal = Deal { kind, proposer: 0, answerer: 1 }
   expect scene.allows(deal)
   var now = scene
-  for move in moves {
-    now = now.after(Act { deal, move }, kind.manner is not :trick)
-  }
+  for move in moves { now = now.after(Act { deal, move }, deal.is_true()) }
 
   now
 }
@@ -72,7 +70,7 @@ test "no dealing makes or loses food, or gives a home two owners" (
     for is_active in [true, agrees, betrays] {
       active = next else break
       act = if is_active { active } else { active.opposite() }
-      scene = scene.after(act, deal.kind.manner is not :trick)
+      scene = scene.after(act, deal.is_true())
       next = act.sequel()
     }
 
