@@ -1,0 +1,50 @@
+// Plots for the tests of several modules.
+import ./plots { Fortune, Plot, Role }
+
+pub fn fox_and_crow() -> Plot {
+  Plot {
+    roles: [
+      Role { species: :fox, nature: :sly, start: :hungry },
+      Role { species: :crow, nature: :vain },
+    ],
+  }
+}
+
+pub fn lion_and_mouse() -> Plot {
+  Plot {
+    roles: [
+      Role { species: :lion, nature: :kind },
+      Role { species: :mouse, nature: :thrifty, start: :held_by(0) },
+    ],
+    fortune: Fortune { mishap: :net, victim: 0 },
+  }
+}
+
+pub fn sheep_and_protector() -> Plot {
+  Plot {
+    roles: [
+      Role { species: :sheep, nature: :timid, start: :menaced_by(1) },
+      Role { species: :wolf, nature: :sly },
+      Role { species: :lion, nature: :proud },
+    ],
+  }
+}
+
+// Makes a plot of generated parts. Anyone may have any nature, and a reference to an empty seat or
+// to oneself is dropped.
+pub data AnyPlot { roles: [Role; 4], extra_players: Extras, has_basket: Bool, fortune: Fortune? }
+pub type Extras = Int where 0 <= it <= 2
+
+pub fn AnyPlot.plot(self) -> Plot {
+  count = 2 + @extra_players
+  var roles = copy @roles[..count]
+  for seat in 0..count {
+    if roles[seat].start is :held_by(other) | :menaced_by(other)
+        and (other == seat or other >= count) {
+      roles[seat].start = :hungry
+    }
+  }
+
+  fortune = if @fortune is some(turn) and turn.victim < count { @fortune } else { none }
+  Plot { roles, has_basket: @has_basket, fortune }
+}

@@ -1,0 +1,85 @@
+import ./animals { Nature }
+import ./samples { AnyPlot, fox_and_crow, lion_and_mouse, sheep_and_protector }
+
+fn outline(tale: Tale) -> List<Text> {
+  tale.steps.map(step => match step.event {
+    :choice(choice) => {
+      actor = tale.plot.roles[choice.act.actor()].species
+      "{actor.name} {choice.act.deal.kind.name} {choice.act.move.name} for {choice.want.name}"
+    }
+    :fortune(fortune) => "{fortune.mishap.name}"
+  })
+}
+
+test "the fox and the crow" {
+  expect outline(Tale(fox_and_crow())) == [
+    "fox flatter propose for food",
+    "crow flatter agree for praise",
+    "fox flatter betray for food",
+  ]
+}
+
+test "the lion and the mouse" {
+  expect outline(Tale(lion_and_mouse())) == [
+    "mouse ask_mercy propose for freedom",
+    "lion ask_mercy agree for kindness",
+    "net",
+    "lion ask_rescue propose for freedom",
+    "mouse ask_rescue agree for gratitude",
+  ]
+}
+
+test "the sheep who wanted a protector" {
+  expect outline(Tale(sheep_and_protector())) == [
+    "sheep ask_protection propose for safety",
+    "lion ask_protection agree for mastery",
+    "lion ask_protection betray for mastery",
+    "sheep ask_mercy propose for freedom",
+    "lion ask_mercy refuse for mastery",
+  ]
+}
+
+test "a story ends with every question answered, and nothing tried twice in a season" (
+  any_plot: AnyPlot,
+) {
+  tale = Tale(any_plot.plot())
+  var seen = List<Act>(), awaited: Act? = none
+  for step in tale.steps {
+    act = step.act() else {
+      expect awaited is none
+      seen.clear()
+      continue
+    }
+
+    if awaited is some(question) {
+      expect act == question or act == question.opposite()
+    } else {
+      expect act.move == :propose and step.before.scene.allows(act.deal)
+    }
+
+    expect not seen.has(act)
+    seen.push(act)
+    awaited = act.sequel()
+  }
+
+  expect awaited is none
+}
+
+test "an animal's choices don't depend on natures that it doesn't know" (
+  any_plot: AnyPlot,
+  other_natures: [Nature; 4],
+) {
+  plot = any_plot.plot()
+  for step in Tale(plot).steps {
+    actor = (step.act() else continue).actor()
+    if plot.roles[actor].nature.is_shrewd { continue }
+
+    var changed = copy plot
+    for seat in 0..plot.roles.size {
+      if seat != actor { changed.roles[seat].nature = other_natures[seat] }
+    }
+
+    changed_world = World { ..step.before, minds: World(changed).minds }
+    expect changed_world.options(actor) == step.before.options(actor)
+  }
+}
