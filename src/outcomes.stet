@@ -1,0 +1,138 @@
+// The second half of a moral: what becomes of the animal.
+import ./dealings { Kind, Move, Seat }
+import ./scene { Lot, Standing, Trouble }
+import ./tales { Step, Tale }
+
+// `phrase` ends a moral, and `otherwise` follows "she would". The more telling rows come first.
+pub table Outcome | phrase: Str                                 | otherwise: Str {
+  lose_freedom    | "lose their freedom"                        | "still have been free"
+  lose_home       | "lose their home"                           | "still have had a home"
+  lose_food       | "lose what they have"                       | "not have been left the poorer by anyone"
+  disbelieved     | "are not believed when they tell the truth" | "not have told the truth in vain"
+  forsaken        | "are left without help"                     | "not have been turned away and left in trouble"
+  find_help       | "find help in need"                         | "have been left in trouble, with no help"
+  go_free         | "win their freedom"                         | "not have gone free"
+  live_in_fear    | "live in fear"                              | "have had nothing to fear"
+  live_in_safety  | "live in safety"                            | "have been left in fear"
+  keep_freedom    | "keep their freedom"                        | "not have been free in the end"
+  keep_goods      | "keep what they have"                       | "have been left the poorer"
+  go_hungry       | "go hungry"                                 | "have had something to eat"
+  left_in_cold    | "are left out in the cold"                  | "have had a roof"
+  eat_well        | "eat well"                                  | "have gained nothing to eat"
+  find_home       | "find a home"                               | "have been left out in the cold"
+  cheated         | "are cheated"                               | "not have been cheated"
+  win_friend      | "win a friend"                              | "have won no friend"
+  make_enemy      | "make an enemy"                             | "have made no enemy"
+}
+
+// Whether an outcome came about. It's moot if the question never arose: one who was never in
+// trouble has neither found help nor gone without it.
+pub type Verdict = yes | no | moot
+
+fn verdict(did_arise: Bool, is_so: Bool) -> Verdict {
+  if not did_arise { :moot } else if is_so { :yes } else { :no }
+}
+
+// Judges what became of one animal, from just before the step at `from` to the end of the tale.
+pub fn Outcome.judge(self, tale: Tale, hero: Seat, from: Size) -> Verdict {
+  steps = tale.steps[from..]
+  start = if steps.first() is some(step) { step.before.scene } else { tale.end }
+  first = start.lots[hero]
+  last = tale.end.lots[hero]
+  match self {
+    :lose_freedom => verdict(first.is_free(), not last.is_free())
+    :keep_freedom => if last.is_free() {
+      verdict(not ever(tale, hero, from, lot => not lot.is_free()), true)
+    } else {
+      verdict(first.is_free(), false)
+    }
+    :go_free => verdict(ever(tale, hero, from, lot => not lot.is_free()), last.is_free())
+    :lose_home => verdict(first.owns_home(), not last.owns_home())
+    :left_in_cold => verdict(true, last.has(:cold))
+    :find_home => verdict(ever(tale, hero, from, lot => lot.has(:cold)), not last.has(:cold))
+    :lose_food => verdict(first.food > 0, last.food < first.food and was_stripped(tale, hero, from))
+    :keep_goods => verdict(
+      first.food > 0 or first.owns_home(),
+      last.food >= first.food and (last.owns_home() or not first.owns_home()),
+    )
+    :go_hungry => verdict(true, last.has(:hunger))
+    :eat_well => verdict(true, last.food > first.food)
+    :live_in_fear => verdict(true, last.has(:fear))
+    :live_in_safety => verdict(ever(tale, hero, from, lot => lot.has(:fear)), not last.has(:fear))
+    :find_help => if steps.any(step => is_helped(step, hero, last)) {
+      :yes
+    } else {
+      verdict(last.trouble_count() > 0, false)
+    }
+    :forsaken => verdict(true, steps.any(step => is_turned_away(step, hero, last)))
+    :disbelieved => verdict(true, steps.any(step => is_disbelieved(step, hero)))
+    :cheated => verdict(true, steps.any(step => is_cheated(step, hero)))
+    :win_friend | :make_enemy => {
+      standing: Standing = if self is :win_friend { :helped } else { :wronged }
+      var is_so = false
+      for other, lot in tale.end.lots {
+        if lot.treated_by[hero] == standing and start.lots[other].treated_by[hero] != standing {
+          is_so = true
+        }
+      }
+
+      verdict(true, is_so)
+    }
+  }
+}
+
+fn ever(tale: Tale, hero: Seat, from: Size, is_so: fn(Lot) -> Bool) -> Bool {
+  is_so(tale.end.lots[hero]) or tale.steps[from..].any(step => is_so(step.before.scene.lots[hero]))
+}
+
+// Whether someone took the hero's food by a trick or a threat.
+fn was_stripped(tale: Tale, hero: Seat, from: Size) -> Bool {
+  for at in from..tale.steps.size {
+    act = tale.steps[at].act() else continue
+    has_less = tale.scene_after(at).lots[hero].food < tale.steps[at].before.scene.lots[hero].food
+    if has_less and act.deal.kind.manner is :trick | :threat { return true }
+  }
+
+  false
+}
+
+// The trouble that a request is meant to end.
+table trouble_behind(kind: Kind) -> Trouble? {
+  :ask_food       => :hunger
+  :ask_shelter    => :cold
+  :ask_rescue     => :net
+  :ask_mercy      => :servitude
+  :ask_protection => :fear
+  _               => none
+}
+
+// If the step is this answer to a request of the hero's, returns the trouble that was behind it.
+fn answered(step: Step, hero: Seat, answer: Move) -> Trouble? {
+  act = try step.act()
+  if act.move == answer and act.deal.proposer == hero {
+    trouble_behind(act.deal.kind)
+  } else {
+    none
+  }
+}
+
+// Help counts only if it lasts, and leaves the hero free.
+fn is_helped(step: Step, hero: Seat, last: Lot) -> Bool {
+  answered(step, hero, :agree) is some(trouble) and not last.has(trouble) and last.is_free()
+}
+
+fn is_turned_away(step: Step, hero: Seat, last: Lot) -> Bool {
+  answered(step, hero, :refuse) is some(trouble) and last.has(trouble)
+}
+
+fn is_disbelieved(step: Step, hero: Seat) -> Bool {
+  answered(step, hero, :refuse) is not none
+    and step.act() is some(act)
+    and not step.before.minds[act.actor()].believes(step.before.scene, act.deal)
+}
+
+fn is_cheated(step: Step, hero: Seat) -> Bool {
+  act = step.act() else return false
+  if act.move is :betray { return act.target() == hero }
+  act.move is :agree and act.actor() == hero and act.deal.kind is :lure | :false_alarm
+}
