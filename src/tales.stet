@@ -1,4 +1,5 @@
 // Plays a plot out, one choice at a time, until nobody has anything more to do.
+import ./conduct { Conduct }
 import ./dealings { Act, Deal, Kind, Seat, max_players }
 import ./minds { Choice, Mind }
 import ./plots { Fortune, Plot }
@@ -60,19 +61,31 @@ fn World.options(self, seat: Seat) -> List<Choice> {
   options
 }
 
+// Conduct that one animal has to do without, when a story is replayed to see what came of it.
+pub data Bar { seat: Seat, conduct: Conduct }
+
+pub fn is_barred(act: Act, bar: Bar?) -> Bool {
+  bar is some(Bar { seat, conduct }) and act.actor() == seat and conduct.includes(act)
+}
+
 // What happens next if every animal is left to itself. Between dealings, the one who has most to
 // gain goes first, and long shots go last.
-fn World.next_choice(self) -> Choice? {
-  claim if result is some(choice) { @is_motivated(choice) }
+fn World.next_choice(self, bar: Bar?) -> Choice? {
+  claim if result is some(choice) { @is_motivated(choice) and not is_barred(choice.act, bar) }
 
   var candidates = List<Choice>()
   for seat in 0..@minds.size {
-    invariant every choice in candidates { @is_motivated(choice) }
+    invariant every choice in candidates {
+      @is_motivated(choice) and not is_barred(choice.act, bar)
+    }
 
-    candidates.append(@options(seat).filter(choice => choice.is_willing()))
+    // A question has to be answered, even if the bar leaves only the answer that's less welcome.
+    candidates.append(@options(seat).filter(choice => {
+      not is_barred(choice.act, bar) and (choice.is_willing() or @question is not none)
+    }))
   }
 
-  candidates.min_by(choice => (choice.is_long_shot, -choice.gain))
+  candidates.min_by(choice => (choice.is_long_shot, not choice.is_willing(), -choice.gain))
 }
 
 fn World.perform(edit self, act: Act) {
@@ -99,12 +112,33 @@ pub type Tale { pub readonly plot: Plot, pub readonly steps: List<Step>, pub rea
 pub fn Tale.new(plot: Plot) -> Tale {
   claim result.plot == plot
 
-  carry_on(plot, [], World(plot))
+  carry_on(plot, [], World(plot), none)
 }
 
-fn carry_on(plot: Plot, take steps: List<Step>, take world: World) -> Tale {
+// The story as it would have gone if, from the step at `at` on, the bar had held.
+pub fn Tale.replayed(self, at: Size, bar: Bar?) -> Tale {
+  require at < @steps.size
+
+  claim result.plot == @plot and result.begins_with(@steps[..at])
+  claim every step in result.steps[at..] { not step.breaks(bar) }
+
+  carry_on(@plot, copy @steps[..at], @steps[at].before, bar)
+}
+
+pub spec fn Tale.begins_with(self, steps: [Step]) -> Bool {
+  steps.size <= @steps.size and every at in 0..steps.size { @steps[at] == steps[at] }
+}
+
+pub spec fn Step.breaks(self, bar: Bar?) -> Bool {
+  @event is :choice(choice) and is_barred(choice.act, bar)
+}
+
+fn carry_on(plot: Plot, take steps: List<Step>, take world: World, bar: Bar?) -> Tale {
+  claim result.plot == plot and result.begins_with(old steps)
+  claim every step in result.steps[(old steps).size..] { not step.breaks(bar) }
+
   loop {
-    if world.next_choice() is some(choice) {
+    if world.next_choice(bar) is some(choice) {
       steps.push(Step { before: world, event: :choice(choice) })
       world.perform(choice.act)
       continue

@@ -83,3 +83,13 @@ test "an animal's choices don't depend on natures that it doesn't know" (
     expect changed_world.options(actor) == step.before.options(actor)
   }
 }
+
+test "a replay with nothing barred is the same story" (any_plot: AnyPlot) {
+  tale = Tale(any_plot.plot())
+  for at in 0..tale.steps.size { expect tale.replayed(at, none) == tale }
+}
+
+test "a crow who is barred from listening to flattery stays silent" {
+  expect outline(Tale(fox_and_crow()).replayed(1, Bar { seat: 1, conduct: :heed_flattery }))
+    == ["fox flatter propose for food", "crow flatter refuse for ease"]
+}

@@ -1,0 +1,66 @@
+import ./plots { Fortune, Plot }
+import ./samples { AnyPlot, fox_and_crow, lion_and_mouse, sheep_and_protector }
+
+fn hero_of(plot: Plot, conduct: Conduct, outcome: Outcome) -> Seat? {
+  attach(Tale(plot), Moral { conduct, outcome })?.hero
+}
+
+test "the old fables prove their morals" {
+  expect hero_of(fox_and_crow(), :heed_flattery, :lose_food) == 1
+  expect hero_of(lion_and_mouse(), :show_mercy, :find_help) == 0
+  expect hero_of(sheep_and_protector(), :demand_protector, :lose_freedom) == 0
+}
+
+test "the outcome has to come to the one who behaved that way" {
+  expect hero_of(fox_and_crow(), :flatter, :lose_food) is none
+  expect hero_of(fox_and_crow(), :flatter, :eat_well) == 0
+}
+
+test "an outcome that would have come anyway proves nothing" {
+  // The flood takes the Crow's food whether or not she sings.
+  flooded = Plot { ..fox_and_crow(), fortune: Fortune { mishap: :flood, victim: 1 } }
+  expect Outcome.go_hungry.judge(Tale(flooded), 1, 1) == :yes
+  expect hero_of(flooded, :heed_flattery, :go_hungry) is none
+  expect hero_of(fox_and_crow(), :heed_flattery, :go_hungry) == 1
+
+  // A kind Mouse frees the Lion whether or not he has spared her.
+  var forgiving = lion_and_mouse()
+  forgiving.roles[1].nature = :kind
+  expect Outcome.find_help.judge(Tale(forgiving), 0, 1) == :yes
+  expect hero_of(forgiving, :show_mercy, :find_help) is none
+}
+
+test "a protector who enslaves his ward teaches nothing about helping" {
+  expect hero_of(sheep_and_protector(), :help, :make_enemy) is none
+  expect hero_of(sheep_and_protector(), :break_word, :make_enemy) == 2
+}
+
+test "a replay leaves no question unanswered, and no moral hangs beside its opposite" (
+  any_plot: AnyPlot,
+) {
+  tale = Tale(any_plot.plot())
+  for at in 0..tale.steps.size {
+    fables = fables_at(tale, at, _ => true)
+    for fable in fables {
+      replay = fable.counterfactual()
+      for index, step in replay.steps {
+        if step.act()?.sequel() is some(question) {
+          expect replay.steps.get(index + 1)?.act()?.deal == question.deal
+        }
+      }
+    }
+
+    outcomes = fables.map(fable => fable.moral.outcome)
+    for (good, bad) in [
+      (Outcome.keep_freedom, Outcome.lose_freedom),
+      (:go_free, :lose_freedom),
+      (:keep_goods, :lose_food),
+      (:keep_goods, :lose_home),
+      (:eat_well, :go_hungry),
+      (:find_home, :left_in_cold),
+      (:live_in_safety, :live_in_fear),
+    ] {
+      expect not (outcomes.has(good) and outcomes.has(bad))
+    }
+  }
+}
