@@ -1,0 +1,27 @@
+import ./samples { AnyPlot, fox_and_crow, lion_and_mouse }
+
+fn paragraphs(tale: Tale) -> List<Text> {
+  [opening(tale.plot)] + tale.steps.map(step => step_text(tale.plot, step)) + [ending(tale)]
+}
+
+test "the fox and the crow, in words" {
+  expect paragraphs(Tale(fox_and_crow())) == [
+    "In a wood at the edge of a farm there lived a sly Fox and a vain Crow. The Fox had eaten nothing for days.",
+    `The Fox came upon the Crow, who had a cheese in her mouth. "How splendid you look!" he said. "If your voice is half as fine, you have no equal in the wood. Won't you sing?"`,
+    "The Crow drew herself up and sang, and down fell the cheese.",
+    `The Fox snapped it up. "A fine voice," he said. "A pity about the wits."`,
+    "And so the Crow was left with nothing to eat.",
+  ]
+}
+
+test "a kindness is remembered" {
+  expect paragraphs(Tale(lion_and_mouse()))[5].starts_with("The Mouse had not forgotten")
+}
+
+test "every story can be told, in whole sentences" (any_plot: AnyPlot) {
+  for paragraph in paragraphs(Tale(any_plot.plot())) {
+    expect paragraph.trim_chars("\"").get(0) is some('A'..='Z')
+    expect paragraph.trim_chars("\"").bytes.last() is some('.' | '!' | '?')
+    expect paragraph.count("\"") % 2 == 0 and not paragraph.contains("the bully")
+  }
+}
