@@ -3,7 +3,8 @@
 ## Open questions about the spec
 - **When does conduct "really lead to" an outcome?** Here it does if the animal behaves that way,
   the outcome comes to that same animal, and it doesn't come when the story is replayed from that
-  moment with the animal barred from the conduct. The conduct needn't be the only cause.
+  moment with the animal barred from the conduct. The conduct needn't be the only cause, but it
+  doesn't count if the outcome turns on different conduct of that animal's in a later dealing.
 - **Does an animal still act for a want of its own when a listener insists?** Here it does. The
   fabulist lets a lesser want of the animal's win, and offers no choice that serves none.
 - **Must every animal in the cast take part?** Here it needn't. A short fable has parts for four at

@@ -61,6 +61,7 @@ pub table weight(want: Want, nature: Nature) -> u8 {
   :kindness   | _                         => 0
   :revenge    | :kind                     => 0
   :revenge    | :spiteful                 => 7
+  :revenge    | :timid or :wise           => 4
   :revenge    | _                         => 3
   :conscience | :sly or :fierce           => 1
   :conscience | :greedy or :proud         => 1

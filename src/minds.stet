@@ -47,25 +47,25 @@ pub fn Mind.satisfaction(self, want: Want, now: Scene, later: Scene) -> Int {
     :praise => lot.admirers
     :mastery => later.lots.count(other => other.master == @seat)
     :dread => lot.threats
-    :gratitude => -@troubles_of_others(now, later, :helped)
-    :kindness => -@troubles_of_others(now, later, none)
-    :revenge => @troubles_of_others(now, later, :wronged)
+    :gratitude => -@misery_of_others(now, later, :helped)
+    :kindness => -@misery_of_others(now, later, none)
+    :revenge => @misery_of_others(now, later, :wronged)
     :conscience => -lot.misdeeds
     :goodwill => lot.favors
     :ease => -lot.efforts
   }
 }
 
-// Counts the troubles of those who have treated this animal in that way, or of all the others.
-fn Mind.troubles_of_others(self, now: Scene, later: Scene, treatment: Standing?) -> Int {
-  var troubles = 0
+// Adds up the misery of those who have treated this animal in that way, or of all the others.
+fn Mind.misery_of_others(self, now: Scene, later: Scene, treatment: Standing?) -> Int {
+  var misery = 0
   for other in 0..now.player_count {
     if other != @seat and (treatment is none or treatment == now.lots[@seat].treated_by[other]) {
-      troubles += later.lots[other].trouble_count()
+      misery += later.lots[other].misery()
     }
   }
 
-  troubles
+  misery
 }
 
 // How much better one ending is than another, for one want.

@@ -1,6 +1,6 @@
 // Decides whether a story proves a moral.
 import ./conduct { Conduct }
-import ./dealings { Seat }
+import ./dealings { Act, Seat }
 import ./outcomes { Outcome }
 import ./tales { Bar, Tale }
 
@@ -46,19 +46,41 @@ pub fn fables_at(tale: Tale, at: Size, is_wanted: fn(Moral) -> Bool) -> List<Fab
   hero = act.actor()
   for conduct in Conduct.all {
     if not conduct.includes(act) { continue }
+    outcomes = Outcome.all.filter(outcome => {
+      is_wanted(Moral { conduct, outcome }) and outcome.judge(tale, hero, at) is :yes
+    })
 
-    var replay: Tale? = none  // Replaying is slow, so it waits until there's an outcome to test.
-    for outcome in Outcome.all {
+    if outcomes.is_empty() { continue }  // Replaying is the slow part.
+
+    replay = tale.replayed(at, Bar { seat: hero, conduct })
+    for outcome in outcomes {
       moral = Moral { conduct, outcome }
-      if not is_wanted(moral) or outcome.judge(tale, hero, at) is not :yes { continue }
-      if replay is none { replay = tale.replayed(at, Bar { seat: hero, conduct }) }
-      if replay is some(other) and outcome.judge(other, hero, at) is :no {
-        fables.push(Fable { tale, moral, hero, at })
-      }
+      if outcome.judge(replay, hero, at) is not :no { continue }
+      if has_nearer_cause(tale, at, act, moral) { continue }
+      if has_nearer_cause(replay, at, act, moral) { continue }
+      fables.push(Fable { tale, moral, hero, at })
     }
   }
 
   fables
+}
+
+// Whether the outcome turns on some other conduct of the hero's, in a later dealing. If a bully's
+// loot tempts someone to lure him into a net, the story is about his greed and not his bullying.
+// Asking for help doesn't count, since anyone in trouble does that.
+fn has_nearer_cause(tale: Tale, at: Size, deed: Act, moral: Moral) -> Bool {
+  hero = deed.actor()
+  verdict = moral.outcome.judge(tale, hero, at)
+  for later in at..tale.steps.size {
+    act = tale.steps[later].act() else continue
+    if act.actor() != hero or act.deal == deed.deal or moral.conduct.includes(act) { continue }
+    conduct =
+      Conduct.all.first_where(each => each is not :ask_help and each.includes(act)) else continue
+    replay = tale.replayed(later, Bar { seat: hero, conduct })
+    if moral.outcome.judge(replay, hero, at) != verdict { return true }
+  }
+
+  false
 }
 
 // Help that the helper goes straight on to betray shouldn't teach anyone what comes of helping.

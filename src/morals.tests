@@ -1,4 +1,4 @@
-import ./plots { Fortune, Plot }
+import ./plots { Fortune, Plot, Role }
 import ./samples { AnyPlot, fox_and_crow, lion_and_mouse, sheep_and_protector }
 
 fn hero_of(plot: Plot, conduct: Conduct, outcome: Outcome) -> Seat? {
@@ -30,9 +30,26 @@ test "an outcome that would have come anyway proves nothing" {
   expect hero_of(forgiving, :show_mercy, :find_help) is none
 }
 
+test "a moral goes to the hero's nearer fault" {
+  // The Wolf robs the Sheep, and so has enough for the Lion to lure him into a net for.
+  plot = Plot {
+    roles: [
+      Role { species: :wolf, nature: :fierce },
+      Role { species: :lion, nature: :proud },
+      Role { species: :sheep, nature: :timid, start: :well_stocked },
+    ],
+  }
+
+  tale = Tale(plot)
+  expect Outcome.lose_freedom.judge(tale, 0, 0) == :yes
+  expect Outcome.lose_freedom.judge(tale.replayed(0, Bar { seat: 0, conduct: :bully }), 0, 0) == :no
+  expect hero_of(plot, :bully, :lose_freedom) is none
+  expect hero_of(plot, :grasp, :lose_freedom) == 0
+}
+
 test "a protector who enslaves his ward teaches nothing about helping" {
   expect hero_of(sheep_and_protector(), :help, :make_enemy) is none
-  expect hero_of(sheep_and_protector(), :break_word, :make_enemy) == 2
+  expect is_pretense(Tale(sheep_and_protector()), 1) and not is_pretense(Tale(lion_and_mouse()), 1)
 }
 
 test "a replay leaves no question unanswered, and no moral hangs beside its opposite" (
@@ -63,4 +80,27 @@ test "a replay leaves no question unanswered, and no moral hangs beside its oppo
       expect not (outcomes.has(good) and outcomes.has(bad))
     }
   }
+}
+
+test "a storm doesn't follow a guest to his host's home" {
+  plot = Plot {
+    roles: [
+      Role { species: :lion, nature: :kind, start: :homeless },
+      Role { species: :mouse, nature: :kind },
+    ],
+    fortune: Fortune { mishap: :storm, victim: each(0, 1) },
+  }
+
+  expect hero_of(plot, :take_in, :lose_home) is none
+}
+
+test "a sly guest takes a kind host's home" {
+  plot = Plot {
+    roles: [
+      Role { species: :fox, nature: :sly, start: :homeless },
+      Role { species: :mouse, nature: :kind },
+    ],
+  }
+
+  expect hero_of(plot, :take_in, :lose_home) == 1
 }

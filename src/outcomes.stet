@@ -39,6 +39,7 @@ pub fn Outcome.judge(self, tale: Tale, hero: Seat, from: Size) -> Verdict {
   start = if steps.first() is some(step) { step.before.scene } else { tale.end }
   first = start.lots[hero]
   last = tale.end.lots[hero]
+  has_same_home = last.owns_home() and last.home == first.home
   match self {
     :lose_freedom => verdict(first.is_free(), not last.is_free())
     :keep_freedom => if last.is_free() {
@@ -47,13 +48,13 @@ pub fn Outcome.judge(self, tale: Tale, hero: Seat, from: Size) -> Verdict {
       verdict(first.is_free(), false)
     }
     :go_free => verdict(ever(tale, hero, from, lot => not lot.is_free()), last.is_free())
-    :lose_home => verdict(first.owns_home(), not last.owns_home())
+    :lose_home => verdict(first.owns_home(), not has_same_home)
     :left_in_cold => verdict(true, last.has(:cold))
     :find_home => verdict(ever(tale, hero, from, lot => lot.has(:cold)), not last.has(:cold))
     :lose_food => verdict(first.food > 0, last.food < first.food and was_stripped(tale, hero, from))
     :keep_goods => verdict(
       first.food > 0 or first.owns_home(),
-      last.food >= first.food and (last.owns_home() or not first.owns_home()),
+      last.food >= first.food and (has_same_home or not first.owns_home()),
     )
     :go_hungry => verdict(true, last.has(:hunger))
     :eat_well => verdict(true, last.food > first.food)
@@ -62,7 +63,7 @@ pub fn Outcome.judge(self, tale: Tale, hero: Seat, from: Size) -> Verdict {
     :find_help => if steps.any(step => is_helped(step, hero, last)) {
       :yes
     } else {
-      verdict(last.trouble_count() > 0, false)
+      verdict(last.misery() > 0, false)
     }
     :forsaken => verdict(true, steps.any(step => is_turned_away(step, hero, last)))
     :disbelieved => verdict(true, steps.any(step => is_disbelieved(step, hero)))

@@ -19,18 +19,18 @@ pub data Role { species: Species, nature: Nature, start: Start = :settled }
 
 pub type Mishap = net | storm | flood
 
-// A mishap that strikes once, when nobody has anything more to do.
+// A mishap that strikes once, when nobody has anything more to do. A storm strikes the home that
+// the victim started with, whoever lives there by then, so that it doesn't follow anyone about.
 pub data Fortune { mishap: Mishap, victim: Seat }
 
-// The scene after the mishap, or none if the victim has nothing to lose by it.
+// The scene after the mishap, or none if it would change nothing.
 pub fn Fortune.strike(self, scene: Scene) -> Scene? {
   var next = scene
-  victim = scene.lots[@victim]
   match @mishap {
-    :net => next.lots[@victim].is_netted = true
+    :net => next.ensnare(@victim)
     :flood => next.lots[@victim].food = 0
     :storm => for edit lot in next.lots {
-      if lot.home == victim.home {
+      if lot.home == @victim {
         lot.home = none
         lot.is_guest = false
       }
@@ -43,6 +43,14 @@ pub fn Fortune.strike(self, scene: Scene) -> Scene? {
 pub type Roles = List<Role> where it.size <= max_players
 
 pub data Plot { roles: Roles, has_basket: Bool = false, fortune: Fortune? = none }
+
+pub spec fn Plot.has_part_for(self, species: Species) -> Bool {
+  any role in @roles { role.species == species }
+}
+
+pub spec fn Plot.is_cast_from(self, cast: [Species]) -> Bool {
+  every role in @roles { cast.has(role.species) }
+}
 
 pub fn Plot.opening_scene(self) -> Scene {
   var lots = [Lot {}; max_players]

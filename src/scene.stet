@@ -3,7 +3,14 @@
 import ./animals { Nature, Strength }
 import ./dealings { Act, Deal, Seat, max_players }
 
-pub type Trouble = hunger | cold | net | servitude | fear
+// `misery` is how bad a trouble looks to a friend or a foe.
+pub table Trouble | misery: Int {
+  hunger          | 1
+  cold            | 1
+  net             | 2
+  servitude       | 1
+  fear            | 1
+}
 
 // How one animal has been treated by another, most recently.
 pub type Standing = even | helped | wronged
@@ -38,7 +45,9 @@ pub fn Lot.has(self, trouble: Trouble) -> Bool {
   }
 }
 
-pub fn Lot.trouble_count(self) -> Int { Trouble.all.count(trouble => @has(trouble)) }
+pub fn Lot.misery(self) -> Int {
+  Trouble.all.sum(trouble => if @has(trouble) { trouble.misery } else { 0 })
+}
 
 pub fn Lot.is_free(self) -> Bool { not @is_netted and @master is none }
 
@@ -49,12 +58,13 @@ pub type PlayerCount = Int where 0 <= it <= max_players
 pub data Scene {
   player_count: PlayerCount,
   lots: [Lot; max_players],
-  has_basket: Bool = false,  // Two portions lie in a ditch, and it takes two to haul them out.
+  has_basket: Bool = false,     // Two portions lie in a ditch, and it takes two to haul them out.
+  is_lure_spent: Bool = false,  // The same tall tale doesn't work twice in one wood.
+  is_alarm_spent: Bool = false,
 }
 
-// What the lure promises, and how much more effort than usual the journey takes.
-const feast_portions = 2
-const journey_efforts = 2
+const feast_portions = 2   // What the lure promises.
+const running_efforts = 2  // The extra effort of running after a feast, or up with an alarm.
 
 pub fn Scene.allows(self, deal: Deal) -> Bool {
   if deal.proposer == deal.answerer { return false }
@@ -69,7 +79,7 @@ pub fn Scene.allows(self, deal: Deal) -> Bool {
     :ask_mercy => not first.is_netted and first.master == deal.answerer
     _ if not first.is_free() => false
     :ask_food => first.food == 0 and second.food > 1
-    :ask_shelter | :false_alarm => first.home is none and second.owns_home()
+    :ask_shelter => first.home is none and second.owns_home()
     :ask_protection => first.menace is some(bully)
       and bully != deal.answerer
       and second.is_free()
@@ -77,7 +87,12 @@ pub fn Scene.allows(self, deal: Deal) -> Bool {
     :offer_collar => first.food > 1 and second.food == 0 and second.is_free()
     :offer_shares => @has_basket and second.is_free()
     :flatter => second.food > 0
-    :lure => second.is_free()
+    :lure => not @is_lure_spent and second.is_free()
+    // It would be too plain a ruse just after being turned from the door.
+    :false_alarm => not @is_alarm_spent
+      and first.home is none
+      and second.owns_home()
+      and first.treated_by[deal.answerer] is not :wronged
     :threaten => first.strength.exceeds(second.strength)
       and second.food > 0
       and second.is_free()
@@ -104,6 +119,11 @@ pub fn Scene.after(self, act: Act, is_true: Bool) -> Scene {
 
 fn Scene.propose(edit self, deal: Deal) {
   if deal.kind.manner is :trick | :threat { @lots[deal.proposer].misdeeds += 1 }
+  if deal.kind is :false_alarm {
+    @is_alarm_spent = true
+    @lots[deal.proposer].efforts += running_efforts
+  }
+
   if deal.kind is :threaten {
     edit bully = @lots[deal.proposer]
     bully.threats += 1
@@ -139,11 +159,12 @@ fn Scene.agree(edit self, deal: Deal, is_true: Bool) {
     }
     :flatter => if is_true { @lots[answerer].admirers += 1 }
     :lure => {
-      @lots[answerer].efforts += journey_efforts
+      @lots[answerer].efforts += running_efforts
       if is_true {
         @lots[answerer].food += feast_portions
       } else {
-        @lots[answerer].is_netted = true
+        @is_lure_spent = true
+        @ensnare(answerer)
         @hand_over(answerer, proposer, @lots[answerer].food)
         @expose(proposer, answerer)
       }
@@ -160,7 +181,7 @@ fn Scene.refuse(edit self, deal: Deal, is_true: Bool) {
   if kind.manner is :request { @lots[proposer].treated_by[answerer] = :wronged }
   if kind is :threaten { @lots[answerer].menace = proposer }
   if kind is :false_alarm {
-    if is_true { @lots[answerer].is_netted = true } else { @expose(proposer, answerer) }
+    if is_true { @ensnare(answerer) } else { @expose(proposer, answerer) }
   }
 }
 
@@ -181,6 +202,15 @@ fn Scene.keep_faith(edit self, act: Act) {
     @hand_over(act.actor(), act.target(), 1)
     @lots[act.actor()].treated_by[act.target()] = :helped
     @lots[act.target()].treated_by[act.actor()] = :helped
+  }
+}
+
+// An animal in the net loses its hold over everyone else.
+pub fn Scene.ensnare(edit self, victim: Seat) {
+  @lots[victim].is_netted = true
+  for edit lot in @lots {
+    if lot.master == victim { lot.master = none }
+    if lot.menace == victim { lot.menace = none }
   }
 }
 

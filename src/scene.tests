@@ -81,3 +81,11 @@ test "no dealing makes or loses food, or gives a home two owners" (
     }
   }
 }
+
+test "a bully who is lured into the net frightens nobody, and nobody else falls for it" {
+  var scene = pair(Lot { menace: 1 }, Lot { strength: :great })
+  scene.player_count = 3
+  end = played(scene, :lure, [:propose, :agree])
+  expect end.lots[1].is_netted and end.lots[0].menace is none and end.lots[0].food == 2
+  expect not end.allows(Deal { kind: :lure, proposer: 2, answerer: 0 })
+}

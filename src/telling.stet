@@ -1,5 +1,6 @@
 // Puts a tale into words.
-import ./dealings { Act, Deal, Kind }
+import ./animals { Nature }
+import ./dealings { Act, Deal, Kind, Seat }
 import ./minds { Choice }
 import ./plots { Fortune, Plot }
 import ./scene { Lot, Scene }
@@ -48,6 +49,9 @@ pub fn step_text(plot: Plot, step: Step) -> Text {
           {stage.first.name} had half a mind to {stage.proposal_deed(kind)}, but thought better of
           it.
           """
+        :agree if kind is :lure => """
+          {stage.agreement(choice.act.deal)} {lost_hold(plot, step.before.scene, choice.act.actor())}
+          """
         :agree => stage.agreement(choice.act.deal)
         :refuse => "{stage.reason_to_refuse(choice, step.before)} {stage.refusal(kind)}"
         :betray => stage.betrayal(kind)
@@ -82,22 +86,35 @@ fn plights_of(plot: Plot, lot: Lot) -> List<Text> {
 
 fn mishap(plot: Plot, scene: Scene, fortune: Fortune) -> Text {
   victim = name_at(plot, fortune.victim)
-  home = scene.lots[fortune.victim].home
   match fortune.mishap {
-    :net => "Some days later, {victim.name} walked straight into a hunter's net."
+    :net => """
+      Some days later, {victim.name} walked straight into a hunter's net.
+      {lost_hold(plot, scene, fortune.victim)}
+      """
     :flood => "That spring the river rose, and swept away every crumb that {victim.name} had."
     :storm => {
       var residents = List<Text>()
       for seat in 0..scene.player_count {
-        if scene.lots[seat].home == home { residents.push(name_at(plot, seat).name) }
+        if scene.lots[seat].home == fortune.victim { residents.push(name_at(plot, seat).name) }
       }
 
       """
-        One night a storm brought down {home_name(home)}, and left {series(residents)} without a
+        One night a storm brought down {home_name(fortune.victim)}, and left {series(residents)} without a
         roof.
         """
     }
   }
+}
+
+// What it means for the others when this animal is caught in the net.
+fn lost_hold(plot: Plot, scene: Scene, captive: Seat) -> Text {
+  var freed = List<Text>()
+  for seat, lot in scene.lots {
+    if lot.master == captive or lot.menace == captive { freed.push(name_at(plot, seat).name) }
+  }
+
+  if freed.is_empty() { return "" }
+  "That was the end of {name_at(plot, captive).his} hold over {series(freed)}."
 }
 
 // The words for the people and things in one dealing.
@@ -243,19 +260,32 @@ fn Stage.reason_to_refuse(self, choice: Choice, before: World) -> Text {
   is_doubtful = expects_betrayal or not mind.believes(before.scene, deal)
   words: Str = match choice.want {
     _ if is_doubtful and @first_lot.reputation is :sly => "We've all heard your stories before,"
+    _ if expects_betrayal => "I know your sort, and I don't trust you an inch,"
     _ if is_doubtful => "I know your sort, and I don't believe a word of it,"
     _ if deal.kind is :threaten => "Do your worst,"
     _ if @second_lot.treated_by[deal.proposer] is :wronged => "After the way you treated me?"
     :mastery => "You're far too useful,"
     :freedom => "Better hungry and free,"
     _ if @second_lot.treated_by[deal.proposer] is :helped => "That was then, and this is now,"
-    _ if deal.kind.manner is :request => "What have you ever done for me?"
+    _ if @is_grudged => "More fool you, to come to me again,"
+    _ if deal.kind.manner is :request => excuse(mind.nature)
     else => "No, thank you,"
   }
 
   """
     "{words}" said {@second.name}.
     """
+}
+
+table excuse(nature: Nature) -> Str {
+  :thrifty => "You should have looked ahead, as I do,"
+  :vain    => "What, and spoil my looks?"
+  :idle    => "I was just about to have a nap,"
+  :greedy  => "And what's in it for me?"
+  :proud   => "Do you know to whom you are speaking?"
+  :fierce  => "Be glad that I don't eat you,"
+  :sly     => "Nothing would please me more, but alas, I'm busy,"
+  _        => "What have you ever done for me?"
 }
 
 fn Stage.refusal(self, kind: Kind) -> Text {
