@@ -44,8 +44,10 @@ pub type Roles = List<Role> where it.size <= max_players
 
 pub data Plot { roles: Roles, has_basket: Bool = false, fortune: Fortune? = none }
 
-pub spec fn Plot.has_part_for(self, species: Species) -> Bool {
-  any role in @roles { role.species == species }
+pub spec fn Plot.adds_nobody_to(self, other: Plot) -> Bool {
+  every role in @roles {
+    any original in other.roles { original.species == role.species }
+  }
 }
 
 pub spec fn Plot.is_cast_from(self, cast: [Species]) -> Bool {

@@ -1,0 +1,122 @@
+// The fabulist's search. He dreams up plots for a cast, lets the animals play each one out, and
+// keeps the stories that prove the moral.
+import random
+import ./animals { Species }
+import ./dealings { Kind, Move, Seat, max_players }
+import ./morals { Fable, Moral, attach }
+import ./plots { Fortune, Mishap, Plot, Role, Start }
+import ./polishing { dealing_count, flaws, max_dealings, polish }
+import ./tales { Tale }
+
+// How many of the stories that prove a moral are worth polishing.
+const shortlist_size = 150
+
+// The short stories that the fabulist has worked out for one cast.
+pub type Repertoire { pub readonly cast: List<Species>, tales: List<Tale> }
+  claim every tale in @tales { tale.plot.is_cast_from(@cast) }
+
+// The same cast always gives the same repertoire, in whatever order it's named.
+pub fn Repertoire.new(cast: [Species], attempts: Size) -> Repertoire {
+  claim result.cast == cast
+
+  troupe = Species.all.filter(species => cast.has(species))
+  var rng = random.new(1), seen = Set<Plot>(), tales = List<Tale>()
+  if troupe.size < 2 { return Repertoire { cast, tales } }
+  for _ in 0..attempts {
+    plot = dream_up(edit rng, troupe)
+    if seen.has(plot) { continue }
+    seen.add(plot)
+    tale = Tale(plot)
+    if 1 <= dealing_count(tale) <= max_dealings { tales.push(tale) }
+  }
+
+  Repertoire { cast, tales }
+}
+
+fn dream_up(edit rng: random.Rng, troupe: [Species]) -> Plot {
+  require troupe.size >= 2
+
+  claim result.is_cast_from(troupe)
+
+  // The larger of two draws, since there are more ways to arrange a larger company.
+  most = min(troupe.size, max_players)
+  count = max(rng.between(2, most), rng.between(2, most))
+  var waiting = copy troupe, roles = List<Role>()
+  for seat in 0..count {
+    species = waiting.remove(rng.below(waiting.size))
+    other = (seat + 1 + rng.below(count - 1)) % count
+    roles.push(Role {
+      species,
+      nature: species.natures[rng.below(3)],
+      start: draw_start(edit rng, other),
+    })
+  }
+
+  for seat in 0..count {
+    if roles[seat].start is :held_by(other) | :menaced_by(other)
+        and not can_oppress(roles[other], roles[seat]) {
+      roles[seat].start = :settled
+    }
+  }
+
+  fortune = Fortune { mishap: Mishap.all[rng.below(Mishap.all.size)], victim: rng.below(count) }
+  Plot {
+    roles,
+    has_basket: rng.chance(0.1),
+    fortune: if rng.chance(0.65) { fortune } else { none },
+  }
+}
+
+fn draw_start(edit rng: random.Rng, other: Seat) -> Start {
+  match rng.below(12) {
+    0 | 1 => :well_stocked
+    2 | 3 => :hungry
+    4 => :homeless
+    5 => :netted
+    6 => :held_by(other)
+    7 => :menaced_by(other)
+    else => :settled
+  }
+}
+
+fn can_oppress(oppressor: Role, victim: Role) -> Bool {
+  oppressor.species.strength.exceeds(victim.species.strength)
+    and oppressor.start is :settled | :well_stocked | :hungry | :homeless
+    and not (victim.start is :menaced_by(_) and oppressor.nature.is_honest)
+}
+
+// The stories that prove this moral, with the best first, and no two with the same events.
+pub fn Repertoire.fables(self, moral: Moral) -> List<Fable> {
+  claim every fable in result { fable.moral == moral and fable.tale.plot.is_cast_from(@cast) }
+
+  drafts = best_first(@tales.filter_map(tale => attach(tale, moral)))
+  prove every draft in drafts { draft.moral == moral and draft.tale.plot.is_cast_from(@cast) }
+  polished = drafts.first_items(shortlist_size).map(draft => polish(draft))
+  prove every fable in polished { fable.moral == moral and fable.tale.plot.is_cast_from(@cast) }
+  without_repeats(best_first(polished))
+}
+
+fn best_first(take fables: List<Fable>) -> List<Fable> {
+  claim every fable in result { (old fables).has(fable) }
+
+  fables.sort_by_int(flaws)
+  fables
+}
+
+fn without_repeats(fables: [Fable]) -> List<Fable> {
+  claim every fable in result { fables.has(fable) }
+
+  var seen = Set<List<(Species, Kind, Move)>>(), distinct = List<Fable>()
+  for fable in fables {
+    events = outline(fable.tale)
+    if not seen.has(events) { distinct.push(fable) }
+    seen.add(events)
+  }
+
+  distinct
+}
+
+fn outline(tale: Tale) -> List<(Species, Kind, Move)> {
+  acts = tale.steps.filter_map(step => step.act())
+  acts.map(act => (tale.plot.roles[act.actor()].species, act.deal.kind, act.move))
+}

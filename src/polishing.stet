@@ -1,0 +1,113 @@
+// What makes one fable better than another, and how to cut what a fable doesn't need.
+import ./dealings { Seat, max_players }
+import ./morals { Fable, attach }
+import ./plots { Fortune, Plot, Role, Start }
+import ./tales { Tale }
+
+// A dealing has two or three moves, so this keeps a fable to about a page.
+pub const max_dealings = 5
+
+pub fn dealing_count(tale: Tale) -> Int {
+  tale.steps.count(step => step.act()?.move is some(:propose))
+}
+
+// How much there is to dislike in a fable. The best have parts for the whole cast, stay with the
+// hero, and need little setting up.
+pub fn flaws(fable: Fable) -> Int {
+  tale = fable.tale
+  roles = tale.plot.roles
+  proposals = tale.steps.filter_map(step => step.act()).filter(act => act.move is :propose)
+  asides = proposals.count(act => act.actor() != fable.hero and act.target() != fable.hero)
+  var players = 0
+  for seat in 0..roles.size {
+    if takes_part(tale, seat) { players += 1 }
+  }
+
+  6 * (max_players - players)
+    + 5 * asides
+    + 2 * (proposals.size - 2).abs()
+    + 2 * roles.count(role => role.start is not :settled)
+    + roles.count(role => role.nature != role.species.natures[0])
+    + if tale.plot.fortune is none { 0 } else { 2 }
+}
+
+fn takes_part(tale: Tale, seat: Seat) -> Bool {
+  tale.steps.any(step => step.act()?.actor() == seat)
+    or tale.plot.roles.any(role => role.start == :menaced_by(seat) or role.start == :held_by(seat))
+}
+
+// Simplifies the plot for as long as the story still proves its moral.
+pub fn polish(draft: Fable) -> Fable {
+  claim result.moral == draft.moral and result.tale.plot.adds_nobody_to(draft.tale.plot)
+
+  var fable = draft
+  while first_simplification(fable) is some(simpler) {
+    invariant fable.moral == draft.moral and fable.tale.plot.adds_nobody_to(draft.tale.plot)
+
+    fable = simpler
+  }
+
+  fable
+}
+
+fn first_simplification(fable: Fable) -> Fable? {
+  claim if result is some(simpler) {
+    simpler.moral == fable.moral and simpler.tale.plot.adds_nobody_to(fable.tale.plot)
+  }
+
+  for plot in simpler_plots(fable.tale) {
+    tale = Tale(plot)
+    if dealing_count(tale) > dealing_count(fable.tale) { continue }
+    if attach(tale, fable.moral) is some(simpler) { return simpler }
+  }
+
+  none
+}
+
+// Each of these has one thing fewer than the tale's own plot.
+fn simpler_plots(tale: Tale) -> List<Plot> {
+  claim every simpler in result { simpler.adds_nobody_to(tale.plot) }
+
+  plot = tale.plot
+  var plots = List<Plot>()
+  if plot.fortune is not none { plots.push(Plot { ..plot, fortune: none }) }
+  if plot.has_basket { plots.push(Plot { ..plot, has_basket: false }) }
+  for seat, role in plot.roles {
+    if not takes_part(tale, seat) { plots.push(without_seat(plot, seat)) }
+    if role.start is not :settled {
+      plots.push(recast(plot, seat, Role { ..role, start: :settled }))
+    }
+  }
+
+  plots
+}
+
+fn recast(plot: Plot, seat: Seat, role: Role) -> Plot {
+  var changed = plot
+  changed.roles[seat] = role
+  changed
+}
+
+// Nobody may be held or menaced by the animal that goes.
+fn without_seat(plot: Plot, gone: Seat) -> Plot {
+  claim result.adds_nobody_to(plot)
+
+  var roles = List<Role>()
+  for seat, role in plot.roles {
+    start: Start = match role.start {
+      :held_by(other) if other > gone => :held_by(other - 1)
+      :menaced_by(other) if other > gone => :menaced_by(other - 1)
+      else => role.start
+    }
+
+    if seat != gone { roles.push(Role { ..role, start }) }
+  }
+
+  fortune: Fortune? = match plot.fortune {
+    some(turn) if turn.victim == gone => none
+    some(turn) if turn.victim > gone => Fortune { ..turn, victim: turn.victim - 1 }
+    else => plot.fortune
+  }
+
+  Plot { roles, has_basket: plot.has_basket, fortune }
+}

@@ -1,0 +1,43 @@
+import ./morals { Moral }
+import ./samples { fox_and_crow, lion_and_mouse }
+
+fn fable_of(plot: Plot, moral: Moral) -> Fable {
+  attach(Tale(plot), moral) else panic("the story should prove the moral")
+}
+
+test "polishing cuts a needless storm and a bystander" {
+  padded = Plot {
+    roles: [Role { species: :goat, nature: :thrifty }] + fox_and_crow().roles,
+    fortune: Fortune { mishap: :storm, victim: 2 },
+  }
+
+  draft = fable_of(padded, Moral { conduct: :heed_flattery, outcome: :lose_food })
+  expect polish(draft).tale.plot == fox_and_crow()
+}
+
+test "polishing keeps the mishap that the moral needs, and who holds whom" {
+  padded = Plot {
+    roles: [
+      Role { species: :lion, nature: :kind },
+      Role { species: :mouse, nature: :thrifty, start: :held_by(0) },
+    ],
+    has_basket: true,
+    fortune: Fortune { mishap: :net, victim: 0 },
+  }
+
+  draft = fable_of(padded, Moral { conduct: :show_mercy, outcome: :find_help })
+  expect polish(draft).tale.plot == lion_and_mouse()
+}
+
+test "the seats close up when an animal goes" {
+  crowded = Plot {
+    roles: [
+      Role { species: :owl, nature: :wise },
+      Role { species: :lion, nature: :kind },
+      Role { species: :mouse, nature: :thrifty, start: :held_by(1) },
+    ],
+    fortune: Fortune { mishap: :net, victim: 1 },
+  }
+
+  expect without_seat(crowded, 0) == lion_and_mouse()
+}
