@@ -1,0 +1,128 @@
+// Makes sense of a typed line. Case and punctuation don't matter.
+import ./animals { Species }
+import ./conduct { Conduct }
+import ./morals { Moral }
+import ./outcomes { Outcome }
+
+pub type Command =
+  | help
+  | list_animals
+  | list_morals
+  | choose_cast(List<Species>)
+  | choose_moral(Moral)
+  | tell
+  | another
+  | go_on
+  | finish
+  | quit
+
+pub type Confusion =
+  | unknown_command
+  | unknown_animal(Text)
+  | too_few_animals
+  | unknown_conduct
+  | unknown_outcome(Conduct)
+
+pub fn parse(line: Str) -> Command {
+  words = words_of(line)
+  verb = words.first() else return :go_on
+  rest = words[1..]
+  match verb {
+    "cast" => return :choose_cast(parse_cast(rest))
+    "moral" => return :choose_moral(parse_moral(rest))
+    "those" => return :choose_moral(parse_moral(words))
+    else => {}
+  }
+
+  match words.join(" ") {
+    "help" => :help
+    "animals" => :list_animals
+    "morals" => :list_morals
+    "tell" | "tell it" | "begin" => :tell
+    "another" => :another
+    "next" | "go on" => :go_on
+    "rest" | "finish" => :finish
+    "quit" | "exit" | "bye" => :quit
+    else => fail Confusion.unknown_command
+  }
+}
+
+// Splits a line into lower-case words and numbers, so that "Moral 3a!" has three.
+fn words_of(line: Str) -> List<Text> {
+  var spaced = "", was_digit = false
+  for char in line.chars {
+    is_kept = char is 'a'..='z' | 'A'..='Z' | '0'..='9'
+      or (Int(char) > 127 and not char.is_unsafe_to_print() and char is not '“' | '”' | '’')
+    if not is_kept or char.is_digit() != was_digit { spaced.push(' ') }
+    if is_kept { spaced.push_char(char.lower_ascii()) }
+    was_digit = char.is_digit()
+  }
+
+  spaced.words().list().map(word => "{word}")
+}
+
+fn parse_cast(words: [Text]) -> List<Species> {
+  var cast = List<Species>()
+  for word in words {
+    if word is "the" | "a" | "an" | "and" { continue }
+    cast.push_unique(Species.from_name(word) else fail Confusion.unknown_animal(word))
+  }
+
+  if cast.size < 2 { fail Confusion.too_few_animals }
+  cast
+}
+
+// The letter that stands for an item in a list.
+pub fn letter(index: Size) -> Text {
+  require index < 26
+
+  "{Char(u8(index) + 'a')}"
+}
+
+// Other ways to say some of the conduct.
+const conduct_synonyms: List<(Text, Conduct)> = [
+  ("lie", :lie),
+  ("cry wolf", :lie),
+  ("play tricks", :lie),
+  ("break a promise", :break_word),
+  ("break their promises", :break_word),
+  ("keep their promises", :keep_word),
+  ("are greedy", :grasp),
+  ("believe every rumour", :heed_rumor),
+  ("look before they leap", :think_twice),
+]
+
+// Each half may be its number or letter in the list, or its phrase, or enough words from the start
+// of the phrase to tell it from the others.
+fn parse_moral(all_words: [Text]) -> Moral {
+  words = if all_words is ["those", "who", ..] { all_words[2..] } else { all_words }
+  var longest: Conduct? = none
+  for split in 1..=words.size {
+    conduct = parse_conduct(words[..split].join(" ")) else continue
+    if parse_outcome(words[split..].join(" ")) is some(outcome) {
+      return Moral { conduct, outcome }
+    }
+
+    longest = conduct
+  }
+
+  fail Confusion.unknown_outcome(longest else fail Confusion.unknown_conduct)
+}
+
+fn parse_conduct(text: Str) -> Conduct? {
+  if text.to_int() is some(number) { return Conduct.all.get(number - 1) }
+  if conduct_synonyms.first_where(((phrase, _)) => phrase == text) is some((_, conduct)) {
+    return conduct
+  }
+
+  [conduct] = Conduct.all.filter(each => begins(each.phrase, text)) else return none
+  conduct
+}
+
+fn parse_outcome(text: Str) -> Outcome? {
+  [outcome] = Outcome.all.filter(each => letter(Int(each)) == text or begins(each.phrase, text))
+    else return none
+  outcome
+}
+
+fn begins(phrase: Str, words: Str) -> Bool { "{phrase} ".starts_with("{words} ") }

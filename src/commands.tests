@@ -1,0 +1,43 @@
+const protector = Moral { conduct: :demand_protector, outcome: :lose_freedom }
+
+test "a moral can be written out, shortened or picked from the lists" {
+  line = each(
+    "Those who demand a protector lose their freedom.",
+    `moral "those who demand a protector lose their freedom"`,
+    "moral demand lose their freedom",
+    "moral 3 a",
+    "MORAL 3a",
+  )
+  expect parse(line) == :choose_moral(protector)
+}
+
+test "every moral reads back as itself" {
+  for conduct in Conduct.all {
+    for outcome in Outcome.all {
+      moral = Moral { conduct, outcome }
+      expect parse(moral.sentence()) == :choose_moral(moral)
+      expect parse("moral {Int(conduct) + 1} {letter(Int(outcome))}") == :choose_moral(moral)
+    }
+  }
+}
+
+test "he doesn't guess at a moral that he doesn't know" {
+  expect parse("those who lie are not believed")
+    == :choose_moral(Moral { conduct: :lie, outcome: :disbelieved })
+  expect parse("those who never help others go hungry") fails :unknown_conduct
+  expect parse("those who help others never go hungry") fails :unknown_outcome(:help)
+  expect parse("those who flatter lose their") fails :unknown_outcome(:flatter)
+  expect parse(
+    each("moral", "moral 0 a", "moral 20 a", "moral 99999999999999999999 a")
+  ) fails :unknown_conduct
+  expect parse("moral 4 z") fails :unknown_outcome(:flatter)
+}
+
+test "a cast is two or more different animals" {
+  expect parse("cast the Fox, a crow and an Owl") == :choose_cast([:fox, :crow, :owl])
+  expect parse("cast fox dragon") fails :unknown_animal("dragon")
+  expect parse(each("cast", "cast fox", "cast fox fox")) fails :too_few_animals
+}
+
+expect parse("") == :go_on and parse("  Go on!") == :go_on
+expect parse("sing") fails :unknown_command
