@@ -14,7 +14,11 @@ pub type Command =
   | another
   | go_on
   | finish
+  | why(Reference)
   | quit
+
+// How a listener points to a moment in the story. With nothing, it's the latest choice.
+pub type Reference = line(Int) | latest(Species?, words: List<Text>)
 
 pub type Confusion =
   | unknown_command
@@ -22,6 +26,9 @@ pub type Confusion =
   | too_few_animals
   | unknown_conduct
   | unknown_outcome(Conduct)
+  | no_such_line
+  | no_choice_yet(Species?)
+  | no_story
 
 pub fn parse(line: Str) -> Command {
   words = words_of(line)
@@ -31,6 +38,7 @@ pub fn parse(line: Str) -> Command {
     "cast" => return :choose_cast(parse_cast(rest))
     "moral" => return :choose_moral(parse_moral(rest))
     "those" => return :choose_moral(parse_moral(words))
+    "why" => return :why(parse_reference(rest))
     else => {}
   }
 
@@ -70,6 +78,14 @@ fn parse_cast(words: [Text]) -> List<Species> {
 
   if cast.size < 2 { fail Confusion.too_few_animals }
   cast
+}
+
+fn parse_reference(words: [Text]) -> Reference {
+  if words.first_where(word => word.bytes.all(byte => byte.is_digit())) is some(digits) {
+    return :line(digits.to_int() else fail Confusion.no_such_line)
+  }
+
+  :latest(words.filter_map(word => Species.from_name(word)).first(), words: copy words)
 }
 
 // The letter that stands for an item in a list.

@@ -1,5 +1,6 @@
 // Puts a tale into words.
 import ./animals { Nature }
+import ./deeds { deed }
 import ./dealings { Act, Deal, Kind, Seat }
 import ./minds { Choice }
 import ./plots { Fortune, Plot }
@@ -46,8 +47,8 @@ pub fn step_text(plot: Plot, step: Step) -> Text {
       match choice.act.move {
         :propose => stage.proposal(kind)
         :hold_back => """
-          {stage.first.name} had half a mind to {stage.proposal_deed(kind)}, but thought better of
-          it.
+          {stage.first.name} had half a mind to {deed(plot, choice.act.opposite())}, but thought
+          better of it.
           """
         :agree if kind is :lure => """
           {stage.agreement(choice.act.deal)} {lost_hold(plot, step.before.scene, choice.act.actor())}
@@ -198,24 +199,6 @@ fn Stage.proposal(self, kind: Kind) -> Text {
       {first.name} stood over {second.name}. "Give me a {@food}," {first.he} said, "or you'll never
       sleep easy again."
       """
-  }
-}
-
-fn Stage.proposal_deed(self, kind: Kind) -> Text {
-  other = @second.name
-  match kind {
-    :ask_food => "ask {other} for food"
-    :ask_shelter => "ask {other} for shelter"
-    :ask_rescue => "call to {other} for help"
-    :ask_mercy => "beg {other} for {@first.his} freedom"
-    :ask_protection => "ask {other} for protection"
-    :offer_reward => "promise {other} a reward"
-    :offer_collar => "offer {other} food for service"
-    :offer_shares => "offer {other} half of the basket"
-    :flatter => "flatter {other}"
-    :lure => "tell {other} of a feast that wasn't there"
-    :false_alarm => "frighten {other} with a false alarm"
-    :threaten => "threaten {other}"
   }
 }
 

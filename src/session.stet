@@ -1,0 +1,107 @@
+// The conversation: what has been ordered, and how the fabulist answers each line.
+import ./animals { Species }
+import ./commands { Command, Confusion }
+import ./fabulist { Repertoire }
+import ./layout { Page }
+import ./menus
+import ./morals { Fable, Moral }
+import ./recital { Recital }
+import ./wording { name_of, series }
+
+pub type Session {
+  attempts: Size,  // How many plots he tries for a cast.
+  repertoire: Repertoire? = none,
+  moral: Moral? = none,
+  stories_begun: Size = 0,  // For this moral and cast.
+  recital: Recital? = none,
+  pub readonly is_over: Bool = false,
+}
+
+pub fn Session.new(attempts: Size) -> Session { Session { attempts } }
+
+pub fn Session.reply(edit self, line: Str) -> Page {
+  var page = Page()
+  @obey(commands.parse(line), edit page) catch confusion { menus.confusion(edit page, confusion) }
+  page
+}
+
+fn Session.obey(edit self, command: Command, edit page: Page) {
+  match command {
+    :help => menus.help(edit page)
+    :list_animals => menus.animals(edit page)
+    :list_morals => menus.morals(edit page)
+    :choose_cast(cast) => {
+      @repertoire = Repertoire(cast, @attempts)
+      @take_order("The cast is {names(cast)}.", edit page)
+    }
+    :choose_moral(moral) => {
+      @moral = moral
+      @take_order("The moral is to be: {moral.sentence()}", edit page)
+    }
+    :tell => @begin(max(@stories_begun - 1, 0), edit page)
+    :another => @begin(@stories_begun, edit page)
+    :go_on => @go_on(edit page)
+    :finish => {
+      @go_on(edit page)
+      while edit @recital is some(recital) and not recital.is_over { recital.go_on(edit page) }
+    }
+    :why(reference) => (@recital else fail Confusion.no_story).explain(reference, edit page)
+    :quit => {
+      page.say("Good night.")
+      @is_over = true
+    }
+  }
+}
+
+fn names(animals: [Species]) -> Text { series(animals.map(species => name_of(species).name)) }
+
+// A change to the order ends the story that was being told.
+fn Session.take_order(edit self, acknowledgment: Str, edit page: Page) {
+  @stories_begun = 0
+  @recital = none
+  page.say(acknowledgment)
+  page.say(@next_step())
+}
+
+fn Session.next_step(self) -> Str {
+  if @moral is none { return "Give me a moral. Type morals to see how." }
+  if @repertoire is none { return "Pick a cast, as in: cast fox, crow" }
+  "Type tell when you're ready."
+}
+
+// Begins the story at this position among those that he finds.
+fn Session.begin(edit self, position: Size, edit page: Page) {
+  (some(repertoire), some(moral)) = (@repertoire, @moral) else {
+    page.say(@next_step())
+    return
+  }
+
+  fables = repertoire.fables(moral)
+  fable = fables.get(position) else {
+    which = if fables.is_empty() { "story" } else { "other story" }
+    page.say("""
+      I can find no {which} with {names(repertoire.cast)} in which those who {moral.conduct.phrase}
+      {moral.outcome.phrase} because of it.
+      """)
+    return
+  }
+
+  mention_absent(repertoire.cast, fable, edit page)
+  @recital = Recital.begin(fable, edit page)
+  @stories_begun = position + 1
+  page.say("(Press Enter to go on, or type rest. Interrupt with why.)")
+}
+
+fn mention_absent(cast: [Species], fable: Fable, edit page: Page) {
+  absent = cast.filter(species => not fable.tale.plot.roles.any(role => role.species == species))
+  if not absent.is_empty() { page.say("(This one has no part for {names(absent)}.)") }
+}
+
+fn Session.go_on(edit self, edit page: Page) {
+  edit recital = @recital else return @begin(0, edit page)
+  if recital.is_over {
+    page.say("That's the end. Type another, or give me a new moral or cast.")
+  } else {
+    recital.go_on(edit page)
+  }
+}
