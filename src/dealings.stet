@@ -38,14 +38,15 @@ pub fn Deal.other_than(self, seat: Seat) -> Seat {
   if seat == @proposer { @answerer } else { @proposer }
 }
 
-// Each move is one side of a choice. The active side takes some effort.
-pub table Move | is_active: Bool {
-  propose      | true
-  hold_back    | false
-  agree        | true
-  refuse       | false
-  betray       | true
-  keep_faith   | false
+// Each move is one side of a choice. The active side takes some effort. `choices_left` is how many
+// more there can be in the dealing.
+pub table Move | is_active: Bool | choices_left: Size {
+  propose      | true            | 2
+  hold_back    | false           | 2
+  agree        | true            | 1
+  refuse       | false           | 1
+  betray       | true            | 0
+  keep_faith   | false           | 0
 }
 
 table opposite(move: Move) -> Move {

@@ -1,4 +1,4 @@
-import ./samples { AnyPlot, fox_and_crow, sheep_and_protector }
+import ./samples { AnyTale, fox_and_crow, sheep_and_protector }
 import ./tales { Tale }
 
 fn reasons(plot: Plot) -> List<Text> { Tale(plot).steps.map(step => why_step(plot, step)) }
@@ -18,10 +18,10 @@ test "the sheep mistook her protector, and then hoped against hope" {
   expect sheep[3].ends_with("She expected to be refused, but thought it worth a try.")
 }
 
-test "every choice can be explained, by the want that it was made for" (any_plot: AnyPlot) {
-  plot = any_plot.plot()
-  for step in Tale(plot).steps {
+test "every choice can be explained, by the want that it was made for" (any_tale: AnyTale) {
+  tale = any_tale.tale()
+  for step in tale.steps {
     :choice(choice) = step.event else continue
-    expect why_step(plot, step).contains("wanted {choice.want.phrase}.")
+    expect why_step(tale.plot, step).contains("wanted {choice.want.phrase}.")
   }
 }

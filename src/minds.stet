@@ -84,6 +84,8 @@ pub data Outlook { scene: Scene, last_move: Move }
 
 // What this animal expects to come of an act.
 pub fn Mind.outlook(self, scene: Scene, act: Act) -> Outlook {
+  decreases (act.move.choices_left, 0)
+
   is_true = @believes(scene, act.deal)
   after = scene.after(act, is_true)
   is_sham = act.deal.kind.manner is :request and act.move is :agree and not is_true
@@ -97,13 +99,15 @@ pub fn Mind.outlook(self, scene: Scene, act: Act) -> Outlook {
 }
 
 fn Mind.prefers(self, scene: Scene, act: Act) -> Bool {
+  decreases (act.move.choices_left, 1)
+
   @total_gain(scene, @outlook(scene, act).scene, @outlook(scene, act.opposite()).scene) > 0
 }
 
 // Something that an animal might do, and why.
 pub data Choice {
   act: Act,
-  want: Want,  // The want that gains most by it.
+  want: Want,  // The want that gains most by it. Ease and goodwill count only if nothing else does.
   gain: Int,  // What it gains in all over the opposite act, which may be less than nothing.
   is_long_shot: Bool,  // The animal expects to be refused, and can only hope that it won't be.
 }
@@ -135,8 +139,10 @@ pub fn Mind.consider(self, scene: Scene, act: Act) -> Choice? {
     act.move is :propose and expected.last_move is :refuse and act.deal.kind.manner is not :threat
   ending = if is_long_shot { @aim(scene, act, true).scene } else { expected.scene }
   other_ending = @outlook(scene, act.opposite()).scene
-  want = try Want.all.max_by(each => @gain(each, scene, ending, other_ending))
-  if @gain(want, scene, ending, other_ending) <= 0 { return none }
+  served = Want.all.filter(each => @gain(each, scene, ending, other_ending) > 0)
+  want = try served.max_by(
+    each => (each is not :ease | :goodwill, @gain(each, scene, ending, other_ending))
+  )
   Choice { act, want, gain: @total_gain(scene, ending, other_ending), is_long_shot }
 }
 

@@ -1,5 +1,5 @@
 import ./plots { Fortune, Plot, Role }
-import ./samples { AnyPlot, fox_and_crow, lion_and_mouse, sheep_and_protector }
+import ./samples { AnyTale, fox_and_crow, lion_and_mouse, sheep_and_protector }
 
 fn hero_of(plot: Plot, conduct: Conduct, outcome: Outcome) -> Seat? {
   attach(Tale(plot), Moral { conduct, outcome })?.hero
@@ -53,9 +53,9 @@ test "a protector who enslaves his ward teaches nothing about helping" {
 }
 
 test "a replay leaves no question unanswered, and no moral hangs beside its opposite" (
-  any_plot: AnyPlot,
+  any_tale: AnyTale,
 ) {
-  tale = Tale(any_plot.plot())
+  tale = any_tale.tale()
   for at in 0..tale.steps.size {
     fables = fables_at(tale, at, _ => true)
     for fable in fables {

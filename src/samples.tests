@@ -1,5 +1,6 @@
 // Plots for the tests of several modules.
 import ./plots { Fortune, Plot, Role }
+import ./tales { Tale }
 
 pub fn fox_and_crow() -> Plot {
   Plot {
@@ -47,4 +48,22 @@ pub fn AnyPlot.plot(self) -> Plot {
 
   fortune = if @fortune is some(turn) and turn.victim < count { @fortune } else { none }
   Plot { roles, has_basket: @has_basket, fortune }
+}
+
+// A generated story, in which a listener has insisted on these lines and alternatives.
+pub data AnyTale { any_plot: AnyPlot, insistences: Insistences }
+pub type Insistences = List<(u8, u8)> where it.size <= 3
+
+pub fn AnyTale.tale(self) -> Tale {
+  var tale = Tale(@any_plot.plot())
+  for (line, pick) in @insistences {
+    if tale.steps.is_empty() { break }
+    at = Int(line) % tale.steps.size
+    alternatives = tale.alternatives(at)
+    if not alternatives.is_empty() {
+      tale = tale.insisting(at, alternatives[Int(pick) % alternatives.size])
+    }
+  }
+
+  tale
 }

@@ -24,6 +24,7 @@ pub data Lot {
   is_netted: Bool = false,
   master: Seat? = none,
   menace: Seat? = none,  // The bully who is prowling at its door.
+  has_protector: Bool = false,
   reputation: Nature = :kind,
   treated_by: [Standing; max_players] = [:even; max_players],
 
@@ -97,6 +98,7 @@ pub fn Scene.allows(self, deal: Deal) -> Bool {
       and second.food > 0
       and second.is_free()
       and second.menace is none
+      and not second.has_protector
   }
 }
 
@@ -148,7 +150,10 @@ fn Scene.agree(edit self, deal: Deal, is_true: Bool) {
     }
     :ask_rescue | :offer_reward => @lots[proposer].is_netted = false
     :ask_mercy => @lots[proposer].master = none
-    :ask_protection => @lots[proposer].menace = none
+    :ask_protection => {
+      @lots[proposer].menace = none
+      @lots[proposer].has_protector = true
+    }
     :offer_collar => {
       @hand_over(proposer, answerer, 1)
       @lots[answerer].master = proposer

@@ -88,7 +88,30 @@ fn World.next_choice(self, bar: Bar?) -> Choice? {
   candidates.min_by(choice => (choice.is_long_shot, not choice.is_willing(), -choice.gain))
 }
 
-fn World.perform(edit self, act: Act) {
+// All that an animal might be made to do, when left to itself it would make this choice.
+fn World.possibilities(self, natural: Choice) -> List<Choice> {
+  proved require @is_motivated(natural)
+
+  claim every choice in result {
+    choice.act.actor() == natural.act.actor() and @is_motivated(choice)
+  }
+
+  seat = natural.act.actor()
+  var choices = @options(seat)
+  if @question is none
+      and @minds[seat].consider(@scene, natural.act.opposite()) is some(restraint) {
+    choices.insert(0, restraint)
+  }
+
+  choices
+}
+
+fn World.perform(edit self, act: Act, overruled: Choice?) {
+  // An animal doesn't go straight back to what it was told not to do.
+  if overruled is some(Choice { act: Act { deal, .. }, .. }) {
+    @approaches[deal.proposer][deal.answerer].has_tried[Int(deal.kind)] = true
+  }
+
   edit approaches = @approaches[act.deal.proposer][act.deal.answerer]
   approaches.has_tried[Int(act.deal.kind)] = true
   if act.move is :refuse { approaches.was_refused = true }
@@ -99,9 +122,17 @@ fn World.perform(edit self, act: Act) {
 pub type Event = choice(Choice) | fortune(Fortune)
 
 // One thing that happens in a story.
-pub type Step { pub readonly before: World, pub readonly event: Event }
+pub type Step {
+  pub readonly before: World,
+  pub readonly event: Event,
+  // What the animal would have done, if a listener insisted.
+  pub readonly overruled: Choice? = none,
+}
   // Every animal acts for a want of its own, going by what it believes at the time.
   claim if @event is :choice(choice) { @before.is_motivated(choice) }
+  claim if @overruled is some(natural) {
+    @before.is_motivated(natural) and @act()?.actor() == natural.act.actor()
+  }
 
 pub fn Step.act(self) -> Act? {
   if @event is :choice(choice) { choice.act } else { none }
@@ -112,17 +143,52 @@ pub type Tale { pub readonly plot: Plot, pub readonly steps: List<Step>, pub rea
 pub fn Tale.new(plot: Plot) -> Tale {
   claim result.plot == plot
 
-  carry_on(plot, [], World(plot), none)
+  carry_on(plot, [], World(plot), none, [])
 }
 
-// The story as it would have gone if, from the step at `at` on, the bar had held.
+// The story as it would have gone if, from the step at `at` on, the bar had held. What
+// listeners insisted on still holds wherever the same choice comes up, unless it's barred.
 pub fn Tale.replayed(self, at: Size, bar: Bar?) -> Tale {
   require at < @steps.size
 
   claim result.plot == @plot and result.begins_with(@steps[..at])
   claim every step in result.steps[at..] { not step.breaks(bar) }
 
-  carry_on(@plot, copy @steps[..at], @steps[at].before, bar)
+  carry_on(@plot, copy @steps[..at], @steps[at].before, bar, @steps[at..])
+}
+
+// What a listener could insist on in place of the step at `at`.
+pub fn Tale.alternatives(self, at: Size) -> List<Choice> {
+  require at < @steps.size
+
+  claim every choice in result {
+    @steps[at].act() is some(act)
+      and choice.act != act
+      and choice.act.actor() == act.actor()
+      and @steps[at].before.is_motivated(choice)
+  }
+
+  step = @steps[at]
+  :choice(made) = step.event else return []
+  step.before.possibilities(step.overruled else made).filter(choice => choice.act != made.act)
+}
+
+// The story in which the animal makes this choice at `at`, and all are then left to themselves.
+pub fn Tale.insisting(self, at: Size, choice: Choice) -> Tale {
+  require at < @steps.size and @alternatives(at).has(choice)
+
+  claim result.plot == @plot and result.begins_with(@steps[..at])
+  claim at < result.steps.size and result.steps[at].event == :choice(choice)
+  claim result.steps[at].before == @steps[at].before
+
+  step = @steps[at]
+  :choice(made) = step.event else panic("a mishap has no alternatives")
+  natural = step.overruled else made
+  overruled: Choice? = if natural == choice { none } else { natural }
+  var world = step.before
+  world.perform(choice.act, overruled)
+  steps = @steps[..at] + [Step { before: step.before, event: :choice(choice), overruled }]
+  carry_on(@plot, steps, world, none, [])
 }
 
 pub spec fn Tale.begins_with(self, steps: [Step]) -> Bool {
@@ -133,14 +199,23 @@ pub spec fn Step.breaks(self, bar: Bar?) -> Bool {
   @event is :choice(choice) and is_barred(choice.act, bar)
 }
 
-fn carry_on(plot: Plot, take steps: List<Step>, take world: World, bar: Bar?) -> Tale {
+fn carry_on(
+  plot: Plot,
+  take steps: List<Step>,
+  take world: World,
+  bar: Bar?,
+  original: [Step],
+) -> Tale {
   claim result.plot == plot and result.begins_with(old steps)
   claim every step in result.steps[(old steps).size..] { not step.breaks(bar) }
 
   loop {
-    if world.next_choice(bar) is some(choice) {
-      steps.push(Step { before: world, event: :choice(choice) })
-      world.perform(choice.act)
+    if world.next_choice(bar) is some(natural) {
+      insisted = world.insisted_choice(natural, bar, original)
+      choice = insisted else natural
+      overruled: Choice? = if insisted is none { none } else { natural }
+      steps.push(Step { before: world, event: :choice(choice), overruled })
+      world.perform(choice.act, overruled)
       continue
     }
 
@@ -151,6 +226,24 @@ fn carry_on(plot: Plot, take steps: List<Step>, take world: World, bar: Bar?) ->
   }
 
   Tale { plot, steps, end: world.scene }
+}
+
+// What a listener put in place of this same choice in the original story, if it can still be done.
+fn World.insisted_choice(self, natural: Choice, bar: Bar?, original: [Step]) -> Choice? {
+  proved require @is_motivated(natural)
+
+  claim if result is some(choice) {
+    @is_motivated(choice)
+      and not is_barred(choice.act, bar)
+      and choice.act.actor() == natural.act.actor()
+  }
+
+  step = try original.first_where(each => {
+    each.overruled?.act == natural.act and each.before.fortune == @fortune
+  })
+
+  @possibilities(natural)
+    .first_where(choice => choice.act == step.act() and not is_barred(choice.act, bar))
 }
 
 // The scene just after a step.

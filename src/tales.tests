@@ -1,5 +1,5 @@
 import ./animals { Nature }
-import ./samples { AnyPlot, fox_and_crow, lion_and_mouse, sheep_and_protector }
+import ./samples { AnyPlot, AnyTale, fox_and_crow, lion_and_mouse, sheep_and_protector }
 
 fn outline(tale: Tale) -> List<Text> {
   tale.steps.map(step => match step.event {
@@ -40,9 +40,9 @@ test "the sheep who wanted a protector" {
 }
 
 test "a story ends with every question answered, and nothing tried twice in a season" (
-  any_plot: AnyPlot,
+  any_tale: AnyTale,
 ) {
-  tale = Tale(any_plot.plot())
+  tale = any_tale.tale()
   var seen = List<Act>(), awaited: Act? = none
   for step in tale.steps {
     act = step.act() else {
@@ -54,7 +54,8 @@ test "a story ends with every question answered, and nothing tried twice in a se
     if awaited is some(question) {
       expect act == question or act == question.opposite()
     } else {
-      expect act.move == :propose and step.before.scene.allows(act.deal)
+      expect act.move == :propose or (act.move == :hold_back and step.overruled is not none)
+      expect step.before.scene.allows(act.deal)
     }
 
     expect not seen.has(act)
@@ -84,12 +85,38 @@ test "an animal's choices don't depend on natures that it doesn't know" (
   }
 }
 
-test "a replay with nothing barred is the same story" (any_plot: AnyPlot) {
-  tale = Tale(any_plot.plot())
+test "a replay with nothing barred is the same story" (any_tale: AnyTale) {
+  tale = any_tale.tale()
   for at in 0..tale.steps.size { expect tale.replayed(at, none) == tale }
 }
 
 test "a crow who is barred from listening to flattery stays silent" {
   expect outline(Tale(fox_and_crow()).replayed(1, Bar { seat: 1, conduct: :heed_flattery }))
     == ["fox flatter propose for food", "crow flatter refuse for ease"]
+}
+
+test "a lion who is made to keep his word has a want for that too" {
+  tale = Tale(sheep_and_protector())
+  [honest] = tale.alternatives(2) else panic("there's one other side to the choice")
+  changed = tale.insisting(2, honest)
+  expect outline(changed)[..3]
+    == outline(tale)[..2] + ["lion ask_protection keep_faith for conscience"]
+  expect changed.end.lots[0].misery() == 0
+
+  // Insisting again puts it back.
+  expect changed.insisting(2, changed.alternatives(2)[0]) == tale
+}
+
+test "a fox who is told not to flatter doesn't do it a moment later" {
+  tale = Tale(fox_and_crow())
+  for choice in tale.alternatives(0) {
+    expect not outline(tale.insisting(0, choice)).has("fox flatter propose for food")
+  }
+}
+
+test "every choice can be overruled, and no mishap can" (any_tale: AnyTale) {
+  tale = any_tale.tale()
+  for at, step in tale.steps {
+    expect tale.alternatives(at).is_empty() == (step.event is :fortune(_))
+  }
 }

@@ -1,4 +1,4 @@
-import ./samples { AnyPlot, fox_and_crow, lion_and_mouse }
+import ./samples { AnyTale, fox_and_crow, lion_and_mouse }
 
 fn paragraphs(tale: Tale) -> List<Text> {
   [opening(tale.plot)] + tale.steps.map(step => step_text(tale.plot, step)) + [ending(tale)]
@@ -18,8 +18,8 @@ test "a kindness is remembered" {
   expect paragraphs(Tale(lion_and_mouse()))[5].starts_with("The Mouse had not forgotten")
 }
 
-test "every story can be told, in whole sentences" (any_plot: AnyPlot) {
-  for paragraph in paragraphs(Tale(any_plot.plot())) {
+test "every story can be told, in whole sentences" (any_tale: AnyTale) {
+  for paragraph in paragraphs(any_tale.tale()) {
     expect paragraph.trim_chars("\"").get(0) is some('A'..='Z')
     expect paragraph.trim_chars("\"").bytes.last() is some('.' | '!' | '?')
     expect paragraph.count("\"") % 2 == 0 and not paragraph.contains("the bully")
