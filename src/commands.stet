@@ -15,6 +15,8 @@ pub type Command =
   | go_on
   | finish
   | why(Reference)
+  | insist(Reference)
+  | pick(Size)  // One of the choices that he has just offered, by its position.
   | quit
 
 // How a listener points to a moment in the story. With nothing, it's the latest choice.
@@ -29,6 +31,8 @@ pub type Confusion =
   | no_such_line
   | no_choice_yet(Species?)
   | no_story
+  | not_a_choice
+  | not_on_offer
 
 pub fn parse(line: Str) -> Command {
   words = words_of(line)
@@ -39,9 +43,11 @@ pub fn parse(line: Str) -> Command {
     "moral" => return :choose_moral(parse_moral(rest))
     "those" => return :choose_moral(parse_moral(words))
     "why" => return :why(parse_reference(rest))
+    "insist" | "no" => return :insist(parse_reference(rest))
     else => {}
   }
 
+  if rest.is_empty() and verb.bytes is ['a'..='z'] { return :pick(Int(verb[0] - 'a')) }
   match words.join(" ") {
     "help" => :help
     "animals" => :list_animals

@@ -9,9 +9,13 @@ import ./wording { name_at, sentences }
 pub fn why_step(plot: Plot, step: Step) -> Text {
   :choice(choice) = step.event else return "Nobody chose that. It was just bad luck."
   one = name_at(plot, choice.act.actor())
-  sentences("""
+  motive = """
     {one.name} chose to {deed(plot, choice.act)} because {one.he} wanted {choice.want.phrase}.
-    {beliefs(plot, step.before, choice)}
+    """
+  natural = step.overruled else return sentences("{motive} {beliefs(plot, step.before, choice)}")
+  sentences("""
+    {motive} You insisted, so I let that want win. Left to {one.him}self, {one.he} would have chosen
+    to {deed(plot, natural.act)}, for {one.he} wanted {natural.want.phrase}.
     """)
 }
 

@@ -103,3 +103,14 @@ pub fn attach(tale: Tale, moral: Moral) -> Fable? {
 
   none
 }
+
+// The moral of a story that a listener has changed at the step `changed`. It's the one that was
+// ordered if that still holds, or else the most telling one, preferably about the change itself.
+pub fn admit(tale: Tale, ordered: Moral, changed: Size) -> Fable? {
+  claim if result is some(fable) { fable.tale == tale }
+
+  if attach(tale, ordered) is some(fable) { return fable }
+  var fables = List<Fable>()
+  for at in reverse 0..tale.steps.size { fables.append(fables_at(tale, at, _ => true)) }
+  fables.min_by(fable => (fable.at != changed, Int(fable.moral.outcome), Int(fable.moral.conduct)))
+}

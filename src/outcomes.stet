@@ -12,9 +12,9 @@ pub table Outcome | phrase: Str                                 | otherwise: Str
   forsaken        | "are left without help"                     | "not have been turned away and left in trouble"
   find_help       | "find help in need"                         | "have been left in trouble, with no help"
   go_free         | "win their freedom"                         | "not have gone free"
+  keep_freedom    | "keep their freedom"                        | "not have been free in the end"
   live_in_fear    | "live in fear"                              | "have had nothing to fear"
   live_in_safety  | "live in safety"                            | "have been left in fear"
-  keep_freedom    | "keep their freedom"                        | "not have been free in the end"
   keep_goods      | "keep what they have"                       | "have been left the poorer"
   go_hungry       | "go hungry"                                 | "have had something to eat"
   left_in_cold    | "are left out in the cold"                  | "have had a roof"

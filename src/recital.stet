@@ -1,38 +1,91 @@
-// One story as it's being told, a line at a time.
-import ./commands { Confusion, Reference }
+// One story as it's being told, a line at a time, with the listeners' interruptions.
+import ./commands { Confusion, Reference, letter }
 import ./deeds { deed }
 import ./explaining
 import ./layout { Page }
-import ./morals { Fable }
+import ./morals { Fable, Moral, admit }
+import ./tales { Tale }
 import ./telling
+import ./wording { name_at }
 
-pub type Recital { fable: Fable, told: Size = 0, pub readonly is_over: Bool = false }
-  claim @told <= @fable.tale.steps.size
+pub type Recital {
+  tale: Tale,
+  ordered: Moral,
+  fable: Fable?,  // The moral that this tale proves, if it proves any.
+  told: Size = 0,
+  offered_at: Size? = none,  // The step whose alternatives he has just listed.
+  pub readonly is_over: Bool = false,
+}
+  // A moral is never left over from the story as it was before a listener changed it.
+  claim if @fable is some(fable) { fable.tale == @tale }
+  claim @told <= @tale.steps.size
 
 pub fn Recital.begin(take fable: Fable, edit page: Page) -> Recital {
   page.say(telling.opening(fable.tale.plot))
-  Recital { fable }
+  Recital { tale: fable.tale, ordered: fable.moral, fable }
 }
 
 // Tells the next line, or else the ending and its moral.
 pub fn Recital.go_on(edit self, edit page: Page) {
-  tale = @fable.tale
-  if tale.steps.get(@told) is some(step) {
-    page.item("{"{@told + 1}".pad_start(2)}. ", telling.step_text(tale.plot, step))
+  @offered_at = none
+  if @tale.steps.get(@told) is some(step) {
+    page.item("{"{@told + 1}".pad_start(2)}. ", telling.step_text(@tale.plot, step))
     @told += 1
     return
   }
 
-  page.say(telling.ending(tale))
+  page.say(telling.ending(@tale))
   page.gap()
-  page.item("MORAL: ", @fable.moral.sentence())
+  @conclude(edit page)
   @is_over = true
 }
 
-pub fn Recital.explain(self, reference: Reference, edit page: Page) {
-  tale = @fable.tale
+fn Recital.conclude(self, edit page: Page) {
+  fable = @fable else {
+    page.say("I must admit that this ending proves no moral that I know.")
+    return
+  }
+
+  if fable.moral != @ordered {
+    page.say("""
+      I must admit that this no longer shows that those who {@ordered.conduct.phrase}
+      {@ordered.outcome.phrase}. It has a moral of its own.
+      """)
+  } else if @tale.steps.any(step => step.overruled is not none) {
+    page.say("For all your changes, it comes to the same thing.")
+  }
+
+  page.item("MORAL: ", fable.moral.sentence())
+}
+
+// Makes an animal choose differently, or asks how if there's more than one other way.
+pub fn Recital.insist(edit self, reference: Reference, edit page: Page) {
   at = @find(reference)
-  page.item("On {at + 1}: ", explaining.why_step(tale.plot, tale.steps[at]))
+  act = @tale.steps[at].act() else fail Confusion.not_a_choice
+  alternatives = @tale.alternatives(at)
+  @offered_at = at
+  if alternatives.size == 1 { return @pick(0, edit page) }
+
+  page.say(
+    "What should {name_at(@tale.plot, act.actor()).name} do at line {at + 1} instead? Type a letter."
+  )
+  for position, choice in alternatives {
+    page.item("  {letter(position)}. ", deed(@tale.plot, choice.act))
+  }
+}
+
+pub fn Recital.pick(edit self, position: Size, edit page: Page) {
+  at = @offered_at else fail Confusion.not_on_offer
+  choice = @tale.alternatives(at).get(position) else fail Confusion.not_on_offer
+  tale = @tale.insisting(at, choice)
+  self = Recital { tale, ordered: @ordered, fable: admit(tale, @ordered, at), told: at }
+  page.say("Very well. It went like this instead.")
+  @go_on(edit page)
+}
+
+pub fn Recital.explain(self, reference: Reference, edit page: Page) {
+  at = @find(reference)
+  page.item("On {at + 1}: ", explaining.why_step(@tale.plot, @tale.steps[at]))
 }
 
 // The step that a listener means, among those that have been told. Of an animal's choices, it's the
@@ -40,13 +93,13 @@ pub fn Recital.explain(self, reference: Reference, edit page: Page) {
 fn Recital.find(self, reference: Reference) -> Size {
   claim if succeeds { result < @told }
 
-  plot = @fable.tale.plot
+  plot = @tale.plot
   match reference {
     :line(number) => if 1 <= number <= @told { number - 1 } else { fail Confusion.no_such_line }
     :latest(species, words) => {
       var best: Size? = none, best_fit = 0
       for at in 0..@told {
-        act = @fable.tale.steps[at].act() else continue
+        act = @tale.steps[at].act() else continue
         if species is not none and plot.roles[act.actor()].species != species { continue }
         fit = deed(plot, act).words().list().count(word => word != "the" and words.has(word))
         if fit >= best_fit { (best, best_fit) = (at, fit) }

@@ -46,6 +46,14 @@ fn Session.obey(edit self, command: Command, edit page: Page) {
       while edit @recital is some(recital) and not recital.is_over { recital.go_on(edit page) }
     }
     :why(reference) => (@recital else fail Confusion.no_story).explain(reference, edit page)
+    :insist(reference) => {
+      edit recital = @recital else fail Confusion.no_story
+      recital.insist(reference, edit page)
+    }
+    :pick(position) => {
+      edit recital = @recital else fail Confusion.not_on_offer
+      recital.pick(position, edit page)
+    }
     :quit => {
       page.say("Good night.")
       @is_over = true
@@ -89,7 +97,7 @@ fn Session.begin(edit self, position: Size, edit page: Page) {
   mention_absent(repertoire.cast, fable, edit page)
   @recital = Recital.begin(fable, edit page)
   @stories_begun = position + 1
-  page.say("(Press Enter to go on, or type rest. Interrupt with why.)")
+  page.say("(Press Enter to go on, or type rest. Interrupt with why or insist.)")
 }
 
 fn mention_absent(cast: [Species], fable: Fable, edit page: Page) {

@@ -77,3 +77,46 @@ test "a listener can ask about any choice that has been told" {
   expect session.hear("why the fox").starts_with("On 3: ")
   expect session.hear("Why did the Fox flatter the Crow?").starts_with("On 1: ")
 }
+
+test "he carries on from a changed choice, and admits the new moral" {
+  var session = ordered([flattery, "cast fox crow", "tell", "", ""])
+  if each(false, true) { _ = session.hear("rest") }
+  expect session.hear("insist that the crow keeps quiet")
+    .contains(`2. "No, thank you," said the Crow.`)
+  expect session.hear("why").contains("You insisted, so I let that want win.")
+  expect session.hear("why 3").starts_with("I haven't told a line")
+
+  ending = session.hear("rest")
+  expect ending.contains(
+    "this no longer shows that those who listen to flattery lose what they have"
+  )
+  expect ending.ends_with("MORAL: Those who think twice keep what they have.")
+}
+
+test "he asks which way, if there are several" {
+  var session = ordered([flattery, "cast fox crow", "tell", ""])
+  expect session.hear("a") == "I haven't offered a choice with that letter."
+  expect session.hear("insist").contains("a. hold back, and not flatter the Crow b. ")
+  expect session.hear("z") == "I haven't offered a choice with that letter."
+  expect session.hear("a")
+    .ends_with("1. The Fox had half a mind to flatter the Crow, but thought better of it.")
+  expect session.hear("rest").ends_with("MORAL: Those who think twice go hungry.")
+}
+
+test "an offer lapses when the story goes on" {
+  var session = ordered([flattery, "cast fox crow", "tell", "", "insist", ""])
+  expect session.hear("a") == "I haven't offered a choice with that letter."
+}
+
+test "an ending that proves nothing gets no moral" {
+  var session = ordered([flattery, "cast fox crow", "tell", "rest", "insist 3"])
+  ending = session.hear("rest")
+  expect ending.ends_with("proves no moral that I know.") and not ending.contains("MORAL")
+}
+
+test "he keeps the moral if the change makes no difference to it" {
+  var session = ordered(["moral 3 a", "cast sheep wolf lion", "tell", "rest", "insist 4", "a"])
+  expect session.hear("rest").ends_with(
+    "it comes to the same thing. MORAL: Those who demand a protector lose their freedom."
+  )
+}
