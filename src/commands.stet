@@ -15,6 +15,7 @@ pub type Command =
   | go_on
   | finish
   | why(Reference)
+  | why_moral
   | insist(Reference)
   | pick(Size)  // One of the choices that he has just offered, by its position.
   | quit
@@ -31,6 +32,7 @@ pub type Confusion =
   | no_such_line
   | no_choice_yet(Species?)
   | no_story
+  | no_moral
   | not_a_choice
   | not_on_offer
 
@@ -42,6 +44,7 @@ pub fn parse(line: Str) -> Command {
     "cast" => return :choose_cast(parse_cast(rest))
     "moral" => return :choose_moral(parse_moral(rest))
     "those" => return :choose_moral(parse_moral(words))
+    "why" if rest.has("moral") => return :why_moral
     "why" => return :why(parse_reference(rest))
     "insist" | "no" => return :insist(parse_reference(rest))
     else => {}

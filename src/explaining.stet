@@ -1,9 +1,12 @@
 // Answers "why?": what an animal wanted and believed, and what a moral rests on.
 import ./dealings { Act, Move }
 import ./deeds { deed }
+import ./layout { Page }
 import ./minds { Choice, Mind }
+import ./morals { Fable }
 import ./plots { Plot }
 import ./tales { Step, World }
+import ./telling
 import ./wording { name_at, sentences }
 
 pub fn why_step(plot: Plot, step: Step) -> Text {
@@ -97,4 +100,18 @@ fn expectation(plot: Plot, world: World, mind: Mind, choice: Choice) -> List<Tex
   }
 
   remarks
+}
+
+// Tells the replay that the moral was tested against.
+pub fn why_moral(fable: Fable, edit page: Page) {
+  plot = fable.tale.plot
+  hero = name_at(plot, fable.hero)
+  replay = fable.counterfactual()
+  rest = replay.steps[fable.at..]
+  page.say("""
+    Had {hero.name} not {fable.moral.conduct.if_not}, at line {fable.at + 1} or after,
+    {if rest.is_empty() { "nothing more would have happened." } else { "it would have gone like this:" }}
+    """)
+  for step in rest { page.item("  - ", telling.step_text(plot, step)) }
+  page.say("So {hero.he} would {fable.moral.outcome.otherwise}.")
 }

@@ -28,6 +28,7 @@ const help_lines: List<(Text, Text)> = [
   ("(an empty line)", "Hear what happens next."),
   ("rest", "Hear it to the end."),
   ("why", "Ask why an animal acted. Also: why 2, or: why did the crow sing?"),
+  ("why moral", "Hear how it would have gone without the conduct."),
   ("insist", "Make an animal choose differently. Also: insist 2, or: insist crow"),
   ("another", "Hear a different story with the same moral and cast."),
   ("quit", "Say goodbye."),
@@ -71,6 +72,7 @@ pub fn confusion(edit page: Page, reason: Confusion) {
     :no_story => "I haven't begun a story yet."
     :not_a_choice => "Nobody chose that, so there's nobody to choose differently."
     :not_on_offer => "I haven't offered a choice with that letter."
+    :no_moral => "I haven't drawn a moral from this story."
     :no_such_line => "I haven't told a line with that number."
     :no_choice_yet(none) => "Nobody has made a choice yet."
     :no_choice_yet(some(species)) => "The {species.title} has made no choice in what I've told."

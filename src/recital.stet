@@ -88,6 +88,11 @@ pub fn Recital.explain(self, reference: Reference, edit page: Page) {
   page.item("On {at + 1}: ", explaining.why_step(@tale.plot, @tale.steps[at]))
 }
 
+pub fn Recital.justify(self, edit page: Page) {
+  if @is_over and @fable is some(fable) { return explaining.why_moral(fable, edit page) }
+  fail Confusion.no_moral
+}
+
 // The step that a listener means, among those that have been told. Of an animal's choices, it's the
 // one that the listener's words fit best, and then the latest.
 fn Recital.find(self, reference: Reference) -> Size {

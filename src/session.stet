@@ -46,6 +46,7 @@ fn Session.obey(edit self, command: Command, edit page: Page) {
       while edit @recital is some(recital) and not recital.is_over { recital.go_on(edit page) }
     }
     :why(reference) => (@recital else fail Confusion.no_story).explain(reference, edit page)
+    :why_moral => (@recital else fail Confusion.no_story).justify(edit page)
     :insist(reference) => {
       edit recital = @recital else fail Confusion.no_story
       recital.insist(reference, edit page)

@@ -120,3 +120,15 @@ test "he keeps the moral if the change makes no difference to it" {
     "it comes to the same thing. MORAL: Those who demand a protector lose their freedom."
   )
 }
+
+test "he shows what a moral rests on, once he has drawn it" {
+  var session = ordered([flattery, "cast fox crow", "tell", ""])
+  expect session.hear("why moral") == "I haven't drawn a moral from this story."
+  _ = session.hear("rest")
+  expect session.reply("Why that moral?").lines == [
+    "Had the Crow not listened to flattery, at line 2 or after, it would have gone",
+    "like this:",
+    `  - "No, thank you," said the Crow. And she kept a firm hold on the cheese.`,
+    "So she would not have been left the poorer by anyone.",
+  ]
+}
