@@ -2,8 +2,10 @@
 // keeps the stories that prove the moral.
 import random
 import ./animals { Species }
+import ./conduct { Conduct }
 import ./dealings { Kind, Move, Seat, max_players }
-import ./morals { Fable, Moral, attach }
+import ./morals { Fable, Moral, attach, fables_at }
+import ./outcomes { Outcome }
 import ./plots { Fortune, Mishap, Plot, Role, Start }
 import ./polishing { dealing_count, flaws, max_dealings, polish }
 import ./tales { Tale }
@@ -94,6 +96,20 @@ pub fn Repertoire.fables(self, moral: Moral) -> List<Fable> {
   polished = drafts.first_items(shortlist_size).map(draft => polish(draft))
   prove every fable in polished { fable.moral == moral and fable.tale.plot.is_cast_from(@cast) }
   without_repeats(best_first(polished))
+}
+
+// What he could show to come of this conduct, in the order of the list of outcomes.
+pub fn Repertoire.outcomes_of(self, conduct: Conduct) -> List<Outcome> {
+  var found = Set<Outcome>()
+  for tale in @tales {
+    for at in 0..tale.steps.size {
+      fables =
+        fables_at(tale, at, moral => moral.conduct == conduct and not found.has(moral.outcome))
+      for fable in fables { found.add(fable.moral.outcome) }
+    }
+  }
+
+  Outcome.all.filter(outcome => found.has(outcome))
 }
 
 fn best_first(take fables: List<Fable>) -> List<Fable> {

@@ -39,3 +39,10 @@ test "nobody plays two parts, or a nature that isn't theirs" (
     expect roles.all(role => cast.has(role.species) and role.species.natures.has(role.nature))
   }
 }
+
+test "he suggests just the outcomes that he has stories for" {
+  repertoire = Repertoire([:fox, :crow], 300)
+  conduct = each(Conduct.lie, :break_word, :demand_protector)
+  expect repertoire.outcomes_of(conduct)
+    == Outcome.all.filter(outcome => not repertoire.fables(Moral { conduct, outcome }).is_empty())
+}

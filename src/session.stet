@@ -1,6 +1,7 @@
 // The conversation: what has been ordered, and how the fabulist answers each line.
 import ./animals { Species }
-import ./commands { Command, Confusion }
+import ./commands { Command, Confusion, letter }
+import ./conduct { Conduct }
 import ./fabulist { Repertoire }
 import ./layout { Page }
 import ./menus
@@ -92,6 +93,7 @@ fn Session.begin(edit self, position: Size, edit page: Page) {
       I can find no {which} with {names(repertoire.cast)} in which those who {moral.conduct.phrase}
       {moral.outcome.phrase} because of it.
       """)
+    if fables.is_empty() { suggest(repertoire, moral.conduct, edit page) }
     return
   }
 
@@ -99,6 +101,19 @@ fn Session.begin(edit self, position: Size, edit page: Page) {
   @recital = Recital.begin(fable, edit page)
   @stories_begun = position + 1
   page.say("(Press Enter to go on, or type rest. Interrupt with why or insist.)")
+}
+
+fn suggest(repertoire: Repertoire, conduct: Conduct, edit page: Page) {
+  outcomes = repertoire.outcomes_of(conduct)
+  if outcomes.is_empty() {
+    page.say("With these animals I can prove nothing about that conduct. Try a different cast.")
+    return
+  }
+
+  page.say("Try a different cast. With this one, I could show that those who {conduct.phrase}...")
+  for outcome in outcomes {
+    page.item("  moral {Int(conduct) + 1} {letter(Int(outcome))}: ", outcome.phrase)
+  }
 }
 
 fn mention_absent(cast: [Species], fable: Fable, edit page: Page) {

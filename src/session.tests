@@ -132,3 +132,14 @@ test "he shows what a moral rests on, once he has drawn it" {
     "So she would not have been left the poorer by anyone.",
   ]
 }
+
+test "when he finds no story, he says what he could prove" {
+  var session = ordered(["those who listen to flattery eat well", "cast fox crow"])
+  expect session.hear("tell").contains("moral 7 c: lose what they have")
+  _ = session.hear("moral 7 c")
+  expect session.hear("rest").ends_with("MORAL: Those who listen to flattery lose what they have.")
+
+  _ = session.hear("moral 3 a")
+  expect session.hear("tell")
+    .ends_with("I can prove nothing about that conduct. Try a different cast.")
+}
