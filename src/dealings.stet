@@ -78,6 +78,10 @@ pub fn Act.target(self) -> Seat { @deal.other_than(@actor()) }
 // The other side of the same choice.
 pub fn Act.opposite(self) -> Act { Act { deal: @deal, move: opposite(@move) } }
 
+pub fn Act.active_side(self) -> Act {
+  if @move.is_active { self } else { @opposite() }
+}
+
 // The active side of the choice that someone has to make next, or none if the dealing is over.
 pub fn Act.sequel(self) -> Act? {
   match @move {

@@ -8,7 +8,7 @@ pub fn deed(plot: Plot, act: Act) -> Text {
   other = name_at(plot, act.target()).name
   food = food_of(plot).one
   match (act.move, act.deal.kind) {
-    (:hold_back, _) => "hold back, and not {deed(plot, act.opposite())}"
+    (:hold_back, _) => "hold back rather than {deed(plot, act.opposite())}"
 
     (:propose, :ask_food) => "ask {other} for food"
     (:propose, :ask_shelter) => "ask {other} for shelter"

@@ -1,4 +1,5 @@
 // Answers "why?": what an animal wanted and believed, and what a moral rests on.
+import ./animals { Nature }
 import ./dealings { Act, Move }
 import ./deeds { deed }
 import ./layout { Page }
@@ -36,6 +37,10 @@ fn beliefs(plot: Plot, world: World, choice: Choice) -> Text {
   }
 
   // The last move of a dealing rests on nobody else, so there's nothing to believe.
+  if act.move is :betray {
+    remarks.push("That mattered more to {one.him} than fair play.")
+  }
+
   if act.move is :betray | :keep_faith { return remarks.join(" ") }
 
   remarks.push(opinion(plot, world, act))
@@ -54,11 +59,20 @@ fn opinion(plot: Plot, world: World, act: Act) -> Text {
     "{one.he} knew that {other.name} had been caught cheating."
   } else if mind.nature.is_shrewd {
     "{one.he} knew that {other.name} was {supposed.name}."
-  } else if supposed == actual {
-    "{one.he} took {other.name} to be {supposed.name}, and was right."
-  } else {
+  } else if is_misled(world, act, actual) {
     "{one.he} took {other.name} to be {supposed.name}, when really {other.he} was {actual.name}."
+  } else {
+    "{one.he} took {other.name} to be {supposed.name}."
   }
+}
+
+// Whether the animal would have expected something else, had it known the other's nature.
+fn is_misled(world: World, act: Act, actual: Nature) -> Bool {
+  mind = world.minds[act.actor()]
+  var informed = copy mind
+  informed.insight[act.target()] = actual
+  active = act.active_side()
+  informed.outlook(world.scene, active) != mind.outlook(world.scene, active)
 }
 
 // What the answerer made of the proposer's story, if there's anything to remark on.
@@ -78,7 +92,7 @@ fn expectation(plot: Plot, world: World, mind: Mind, choice: Choice) -> List<Tex
   deal = choice.act.deal
   one = name_at(plot, mind.seat)
   other = name_at(plot, choice.act.target())
-  active = if choice.act.move.is_active { choice.act } else { choice.act.opposite() }
+  active = choice.act.active_side()
   last_move = mind.outlook(world.scene, active).last_move
   if choice.is_long_shot {
     return ["{one.he} expected to be refused, but thought it worth a try."]

@@ -21,15 +21,15 @@ pub fn greeting() -> Page {
 
 const help_lines: List<(Text, Text)> = [
   ("morals", "List the two halves that a moral is made of."),
-  ("those who ...", "Order a moral. You can also pick its halves, as in: moral 3 a"),
+  ("those who ...", "Order a moral. Or pick its halves, as in: moral 3 a"),
   ("animals", "List the animals."),
   ("cast fox, crow", "Pick two or more of them."),
   ("tell", "Begin the story."),
   ("(an empty line)", "Hear what happens next."),
   ("rest", "Hear it to the end."),
-  ("why", "Ask why an animal acted. Also: why 2, or: why did the crow sing?"),
+  ("why", "Ask why an animal acted. Or: why 2, why did the crow sing?"),
   ("why moral", "Hear how it would have gone without the conduct."),
-  ("insist", "Make an animal choose differently. Also: insist 2, or: insist crow"),
+  ("insist", "Make it choose differently. Or: insist 2, insist crow"),
   ("another", "Hear a different story with the same moral and cast."),
   ("quit", "Say goodbye."),
 ]

@@ -111,6 +111,11 @@ pub fn admit(tale: Tale, ordered: Moral, changed: Size) -> Fable? {
 
   if attach(tale, ordered) is some(fable) { return fable }
   var fables = List<Fable>()
-  for at in reverse 0..tale.steps.size { fables.append(fables_at(tale, at, _ => true)) }
+  for at in reverse 0..tale.steps.size {
+    // As in `attach`, a moral hangs on the latest step that will bear it.
+    found = fables_at(tale, at, moral => not fables.any(fable => fable.moral == moral))
+    fables.append(found)
+  }
+
   fables.min_by(fable => (fable.at != changed, Int(fable.moral.outcome), Int(fable.moral.conduct)))
 }

@@ -104,3 +104,19 @@ test "a sly guest takes a kind host's home" {
 
   expect hero_of(plot, :take_in, :lose_home) == 1
 }
+
+test "he admits a moral whenever there is one, and the ordered one if he can" (
+  any_tale: AnyTale,
+  changed: u8,
+) {
+  tale = any_tale.tale()
+  var morals = List<Moral>()
+  for at in 0..tale.steps.size {
+    morals.append(fables_at(tale, at, _ => true).map(fable => fable.moral))
+  }
+
+  unsupported = Moral { conduct: :sell_service, outcome: :keep_freedom }
+  admitted = admit(tale, unsupported, Int(changed))
+  expect (admitted is none) == morals.is_empty()
+  if morals.last() is some(ordered) { expect admit(tale, ordered, Int(changed))?.moral == ordered }
+}

@@ -12,12 +12,18 @@ pub fn dealing_count(tale: Tale) -> Int {
 }
 
 // How much there is to dislike in a fable. The best have parts for the whole cast, stay with the
-// hero, and need little setting up.
+// hero and the one fault, and need little setting up.
 pub fn flaws(fable: Fable) -> Int {
   tale = fable.tale
   roles = tale.plot.roles
   proposals = tale.steps.filter_map(step => step.act()).filter(act => act.move is :propose)
   asides = proposals.count(act => act.actor() != fable.hero and act.target() != fable.hero)
+  other_misdeeds = proposals.count(act => {
+    act.actor() == fable.hero
+      and act.deal.kind.manner is :trick | :threat
+      and not fable.moral.conduct.includes(act)
+  })
+
   var players = 0
   for seat in 0..roles.size {
     if takes_part(tale, seat) { players += 1 }
@@ -25,6 +31,7 @@ pub fn flaws(fable: Fable) -> Int {
 
   6 * (max_players - players)
     + 5 * asides
+    + 6 * other_misdeeds
     + 2 * (proposals.size - 2).abs()
     + 2 * roles.count(role => role.start is not :settled)
     + roles.count(role => role.nature != role.species.natures[0])

@@ -96,7 +96,7 @@ test "he carries on from a changed choice, and admits the new moral" {
 test "he asks which way, if there are several" {
   var session = ordered([flattery, "cast fox crow", "tell", ""])
   expect session.hear("a") == "I haven't offered a choice with that letter."
-  expect session.hear("insist").contains("a. hold back, and not flatter the Crow b. ")
+  expect session.hear("insist").contains("a. hold back rather than flatter the Crow b. ")
   expect session.hear("z") == "I haven't offered a choice with that letter."
   expect session.hear("a")
     .ends_with("1. The Fox had half a mind to flatter the Crow, but thought better of it.")

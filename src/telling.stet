@@ -250,7 +250,7 @@ fn Stage.reason_to_refuse(self, choice: Choice, before: World) -> Text {
     :mastery => "You're far too useful,"
     :freedom => "Better hungry and free,"
     _ if @second_lot.treated_by[deal.proposer] is :helped => "That was then, and this is now,"
-    _ if @is_grudged => "More fool you, to come to me again,"
+    _ if @is_grudged and deal.kind.manner is :request => "More fool you, to ask me,"
     _ if deal.kind.manner is :request => excuse(mind.nature)
     else => "No, thank you,"
   }
