@@ -120,3 +120,21 @@ test "he admits a moral whenever there is one, and the ordered one if he can" (
   expect (admitted is none) == morals.is_empty()
   if morals.last() is some(ordered) { expect admit(tale, ordered, Int(changed))?.moral == ordered }
 }
+
+test "asking for help isn't why one goes without it" {
+  plot = Plot {
+    roles: [
+      Role { species: :grasshopper, nature: :idle, start: :hungry },
+      Role { species: :ant, nature: :thrifty, start: :well_stocked },
+    ],
+  }
+
+  expect Outcome.forsaken.judge(Tale(plot), 0, 0) == :yes
+  expect hero_of(plot, :ask_help, :forsaken) is none
+}
+
+test "it's the lie that costs a liar his credit, and not whatever makes him need it" {
+  netted = Plot { ..fox_and_crow(), fortune: Fortune { mishap: :net, victim: 0 } }
+  expect hero_of(netted, :lie, :disbelieved) == 0
+  expect hero_of(netted, :ask_help, :disbelieved) is none
+}

@@ -8,8 +8,8 @@ pub table Outcome | phrase: Str                                 | otherwise: Str
   lose_freedom    | "lose their freedom"                        | "still have been free"
   lose_home       | "lose their home"                           | "still have had a home"
   lose_food       | "lose what they have"                       | "not have been left the poorer by anyone"
-  disbelieved     | "are not believed when they tell the truth" | "not have told the truth in vain"
-  forsaken        | "are left without help"                     | "not have been turned away and left in trouble"
+  disbelieved     | "are not believed when they tell the truth" | "have kept a good name"
+  forsaken        | "are left without help"                     | "not have been left in trouble"
   find_help       | "find help in need"                         | "have been left in trouble, with no help"
   go_free         | "win their freedom"                         | "not have gone free"
   keep_freedom    | "keep their freedom"                        | "not have been free in the end"
@@ -52,10 +52,13 @@ pub fn Outcome.judge(self, tale: Tale, hero: Seat, from: Size) -> Verdict {
     :left_in_cold => verdict(true, last.has(:cold))
     :find_home => verdict(ever(tale, hero, from, lot => lot.has(:cold)), not last.has(:cold))
     :lose_food => verdict(first.food > 0, last.food < first.food and was_stripped(tale, hero, from))
-    :keep_goods => verdict(
-      first.food > 0 or first.owns_home(),
-      last.food >= first.food and (has_same_home or not first.owns_home()),
-    )
+    :keep_goods => if last.food >= first.food and (has_same_home or not first.owns_home()) {
+      // What's lost and then made up again hasn't been kept.
+      was_poorer = ever(tale, hero, from, lot => lot.food < first.food)
+      verdict((first.food > 0 or first.owns_home()) and not was_poorer, true)
+    } else {
+      :no
+    }
     :go_hungry => verdict(true, last.has(:hunger))
     :eat_well => verdict(true, last.food > first.food)
     :live_in_fear => verdict(true, last.has(:fear))
@@ -65,8 +68,18 @@ pub fn Outcome.judge(self, tale: Tale, hero: Seat, from: Size) -> Verdict {
     } else {
       verdict(last.misery() > 0, false)
     }
-    :forsaken => verdict(true, steps.any(step => is_turned_away(step, hero, last)))
-    :disbelieved => verdict(true, steps.any(step => is_disbelieved(step, hero)))
+    // One who is in trouble all the same, and just doesn't ask, is no better off.
+    :forsaken => if steps.any(step => is_turned_away(step, hero, last)) {
+      :yes
+    } else {
+      verdict(last.misery() == 0, false)
+    }
+    // Nor is a known liar who happens to need nobody's belief.
+    :disbelieved => if steps.any(step => is_disbelieved(step, hero)) {
+      :yes
+    } else {
+      verdict(last.reputation is not :sly, false)
+    }
     :cheated => verdict(true, steps.any(step => is_cheated(step, hero)))
     :win_friend | :make_enemy => {
       standing: Standing = if self is :win_friend { :helped } else { :wronged }
@@ -128,6 +141,7 @@ fn is_turned_away(step: Step, hero: Seat, last: Lot) -> Bool {
 
 fn is_disbelieved(step: Step, hero: Seat) -> Bool {
   answered(step, hero, :refuse) is not none
+    and step.before.scene.lots[hero].reputation is :sly
     and step.act() is some(act)
     and not step.before.minds[act.actor()].believes(step.before.scene, act.deal)
 }
