@@ -39,8 +39,18 @@ pub fn flaws(fable: Fable) -> Int {
 }
 
 fn takes_part(tale: Tale, seat: Seat) -> Bool {
-  tale.steps.any(step => step.act()?.actor() == seat)
-    or tale.plot.roles.any(role => role.start == :menaced_by(seat) or role.start == :held_by(seat))
+  tale.steps.any(step => step.act()?.actor() == seat) or is_oppressor(tale.plot, seat)
+}
+
+fn is_oppressor(plot: Plot, seat: Seat) -> Bool {
+  plot.roles.any(role => role.start == :menaced_by(seat) or role.start == :held_by(seat))
+}
+
+// An animal that only answers the others may stay even if the moral could do without it, since the
+// cast was picked to be in the story. One with business of its own has to be needed.
+fn may_be_cut(tale: Tale, seat: Seat) -> Bool {
+  acts = tale.steps.filter_map(step => step.act()).filter(act => act.actor() == seat)
+  not is_oppressor(tale.plot, seat) and (acts.is_empty() or acts.any(act => act.move is :propose))
 }
 
 // Simplifies the plot for as long as the story still proves its moral.
@@ -80,7 +90,7 @@ fn simpler_plots(tale: Tale) -> List<Plot> {
   if plot.fortune is not none { plots.push(Plot { ..plot, fortune: none }) }
   if plot.has_basket { plots.push(Plot { ..plot, has_basket: false }) }
   for seat, role in plot.roles {
-    if not takes_part(tale, seat) { plots.push(without_seat(plot, seat)) }
+    if may_be_cut(tale, seat) { plots.push(without_seat(plot, seat)) }
     if role.start is not :settled {
       plots.push(recast(plot, seat, Role { ..role, start: :settled }))
     }

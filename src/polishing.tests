@@ -41,3 +41,13 @@ test "the seats close up when an animal goes" {
 
   expect without_seat(crowded, 0) == lion_and_mouse()
 }
+
+test "polishing cuts a bully who has nothing to do with the moral" {
+  needed = [
+    Role { species: :mouse, nature: :timid },
+    Role { species: :hare, nature: :vain, start: :homeless },
+  ]
+  padded = Plot { roles: needed + [Role { species: :cat, nature: :sly }] }
+  draft = fable_of(padded, Moral { conduct: :take_in, outcome: :win_friend })
+  expect dealing_count(draft.tale) > 1 and polish(draft).tale.plot == Plot { roles: needed }
+}

@@ -205,9 +205,15 @@ fn Scene.betray(edit self, act: Act) {
 fn Scene.keep_faith(edit self, act: Act) {
   if act.deal.kind.manner is :bargain {
     @hand_over(act.actor(), act.target(), 1)
-    @lots[act.actor()].treated_by[act.target()] = :helped
-    @lots[act.target()].treated_by[act.actor()] = :helped
+    @befriend(act.actor(), act.target())
+    @befriend(act.target(), act.actor())
   }
+}
+
+fn Scene.befriend(edit self, one: Seat, friend: Seat) {
+  edit lot = @lots[one]
+  lot.treated_by[friend] = :helped
+  if lot.menace == friend { lot.menace = none }
 }
 
 // An animal in the net loses its hold over everyone else.

@@ -89,3 +89,8 @@ test "a bully who is lured into the net frightens nobody, and nobody else falls 
   expect end.lots[1].is_netted and end.lots[0].menace is none and end.lots[0].food == 2
   expect not end.allows(Deal { kind: :lure, proposer: 2, answerer: 0 })
 }
+
+test "a fair bargain with a bully ends his prowling" {
+  start = pair(Lot { is_netted: true, menace: 1 }, Lot {})
+  expect played(start, :offer_reward, [:propose, :agree, :keep_faith]).lots[0].menace is none
+}

@@ -160,7 +160,7 @@ fn Stage.proposal(self, kind: Kind) -> Text {
     :ask_rescue => """
       "Help!" cried {first.name} from the net. "{second.title}, come and cut me loose!"
       """
-    :ask_mercy if @is_grudged => """
+    :ask_mercy if @first_lot.has_protector => """
       "I was better off before," said {first.name} to {second.name}. "Let me go!"
       """
     :ask_mercy => """
