@@ -117,12 +117,15 @@ const conduct_synonyms: List<(Text, Conduct)> = [
   ("look before they leap", :think_twice),
 ]
 
+const max_conduct_words =
+  Conduct.all.map(conduct => conduct.phrase.words().count()).max() else panic("there is conduct")
+
 // Each half may be its number or letter in the list, or its phrase, or enough words from the start
 // of the phrase to tell it from the others.
 fn parse_moral(all_words: [Text]) -> Moral {
   words = if all_words is ["those", "who", ..] { all_words[2..] } else { all_words }
   var longest: Conduct? = none
-  for split in 1..=words.size {
+  for split in 1..=min(words.size, max_conduct_words) {
     conduct = parse_conduct(words[..split].join(" ")) else continue
     if parse_outcome(words[split..].join(" ")) is some(outcome) {
       return Moral { conduct, outcome }

@@ -41,3 +41,10 @@ test "a cast is two or more different animals" {
 
 expect parse("") == :go_on and parse("  Go on!") == :go_on
 expect parse("sing") fails :unknown_command
+
+test "every synonym is understood" {
+  for (phrase, conduct) in conduct_synonyms {
+    expect parse("those who {phrase} eat well")
+      == :choose_moral(Moral { conduct, outcome: :eat_well })
+  }
+}

@@ -13,6 +13,9 @@ import ./tales { Tale }
 // How many of the stories that prove a moral are worth polishing.
 const shortlist_size = 150
 
+// For this many plots that he dreams up, he revisits one story with each kind of conduct.
+const attempts_per_revisit = 250
+
 // The short stories that the fabulist has worked out for one cast.
 pub type Repertoire { pub readonly cast: List<Species>, tales: List<Tale> }
   claim every tale in @tales { tale.plot.is_cast_from(@cast) }
@@ -21,18 +24,51 @@ pub type Repertoire { pub readonly cast: List<Species>, tales: List<Tale> }
 pub fn Repertoire.new(cast: [Species], attempts: Size) -> Repertoire {
   claim result.cast == cast
 
+  var repertoire = Repertoire { cast, tales: [] }
   troupe = Species.all.filter(species => cast.has(species))
-  var rng = random.new(1), seen = Set<Plot>(), tales = List<Tale>()
-  if troupe.size < 2 { return Repertoire { cast, tales } }
-  for _ in 0..attempts {
-    plot = dream_up(edit rng, troupe)
-    if seen.has(plot) { continue }
-    seen.add(plot)
-    tale = Tale(plot)
-    if 1 <= dealing_count(tale) <= max_dealings { tales.push(tale) }
+  if troupe.size < 2 { return repertoire }
+
+  var rng = random.new(1), seen = Set<Plot>()
+  for _ in 0..attempts { repertoire.try_plot(dream_up(edit rng, troupe), edit seen) }
+
+  // Chance alone seldom pairs rare conduct with the right mishap, least of all in a large cast. So
+  // he goes back to the shortest stories with each kind of conduct, and tries every mishap on them.
+  for conduct in Conduct.all {
+    for plot in repertoire.shortest_with(conduct, attempts / attempts_per_revisit) {
+      for victim in 0..plot.roles.size {
+        for mishap in Mishap.all {
+          repertoire.try_plot(Plot { ..plot, fortune: Fortune { mishap, victim } }, edit seen)
+        }
+      }
+    }
   }
 
-  Repertoire { cast, tales }
+  repertoire
+}
+
+fn Repertoire.try_plot(edit self, plot: Plot, edit seen: Set<Plot>) {
+  proved require plot.is_cast_from(@cast)
+
+  claim @cast == old @cast
+
+  if seen.has(plot) { return }
+  seen.add(plot)
+  tale = Tale(plot)
+  if 1 <= dealing_count(tale) <= max_dealings { @tales.push(tale) }
+}
+
+fn Repertoire.shortest_with(self, conduct: Conduct, count: Size) -> List<Plot> {
+  claim every plot in result { plot.is_cast_from(@cast) }
+
+  var found = List<(Int, Plot)>()
+  for tale in @tales {
+    if tale.steps.any(step => step.act() is some(act) and conduct.includes(act)) {
+      found.push((tale.steps.size, tale.plot))
+    }
+  }
+
+  found.sort_by_int(((length, _)) => length)
+  found.first_items(count).map(((_, plot)) => plot)
 }
 
 fn dream_up(edit rng: random.Rng, troupe: [Species]) -> Plot {

@@ -143,3 +143,43 @@ test "when he finds no story, he says what he could prove" {
   expect session.hear("tell")
     .ends_with("I can prove nothing about that conduct. Try a different cast.")
 }
+
+type Interruption =
+  | enter
+  | rest
+  | another
+  | why_moral
+  | why(LineNumber)
+  | insist(LineNumber, pick: LineNumber)
+  | anything(Text)
+
+type LineNumber = Int where 0 <= it <= 8
+type Interruptions = List<Interruption> where it.size <= 12
+
+test "whatever the listeners say, he answers, and a story that he began can be finished" (
+  interruptions: Interruptions,
+) {
+  var session = Session(60)
+  for line in ["those who ask for help find help", "cast fox crow lion mouse", "rest"] {
+    _ = session.reply(line)
+  }
+
+  expect session.recital is not none
+
+  for interruption in interruptions {
+    lines: List<Text> = match interruption {
+      :enter => [""]
+      :rest => ["rest"]
+      :another => ["another"]
+      :why_moral => ["why moral"]
+      :why(number) => ["why {number}"]
+      :insist(number, pick) => ["insist {number}", letter(pick)]
+      :anything(text) => [text]
+    }
+
+    for line in lines { expect not session.reply(line).lines.is_empty() }
+  }
+
+  _ = session.reply("rest")
+  expect session.recital?.is_over else true
+}

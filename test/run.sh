@@ -1,0 +1,42 @@
+#!/bin/sh
+# Talks to the built program, $PROGRAM, with its full search. It runs in an empty folder.
+set -eu
+
+# Says each argument as a line, and saves the replies, run together, in the file out.
+say() {
+  printf '%s\n' "$@" | "$PROGRAM" > lines
+  tr '\n' ' ' < lines | tr -s ' ' > out
+}
+
+expect_text() {
+  grep -qF -- "$1" out || { echo "expected '$1', but got:"; cat lines; exit 1; }
+}
+
+# The example in README.md.
+say 'those who listen to flattery lose what they have' 'cast fox, crow' tell '' '' why insist rest
+expect_text '2. The Crow drew herself up and sang, and down fell the cheese.'
+expect_text 'She took the Fox to be kind, when really he was sly.'
+expect_text 'MORAL: Those who think twice keep what they have.'
+
+# The example in the greeting and in SPEC.md.
+say 'those who demand a protector lose their freedom' 'cast sheep, wolf, lion' tell rest 'why moral'
+expect_text "the Sheep was left in the Lion's service. MORAL: Those who demand a protector lose"
+expect_text 'So she would still have been free.'
+
+say 'those who demand a protector lose their freedom' 'cast mouse, frog' tell
+expect_text 'I can find no story with the Mouse and the Frog'
+
+# With every animal in the cast, each kind of conduct has a story.
+everyone=$(echo animals | "$PROGRAM" | awk '$2 ~ /^(small|middling|great)$/ { printf "%s ", $1 }')
+set -- "cast $everyone"
+for moral in 1e 2q 3a 4d 5d 6e 7c 8c 9b 10a 11p 12c 13k 14f 15b 16f 17e 18g 19k; do
+  set -- "$@" "moral $moral" rest
+done
+say "$@"
+[ "$(grep -c '^MORAL: ' lines)" = 19 ] || { echo 'expected 19 morals, but got:'; cat lines; exit 1; }
+
+# A huge line and bytes that aren't text are just things that he doesn't follow.
+{ printf 'moral'; yes ' help' | head -n 500000 | tr -d '\n'; printf '\n\377\033[2J\nquit\n'; } |
+  "$PROGRAM" > out
+expect_text "I didn't follow that."
+expect_text 'Good night.'
