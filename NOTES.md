@@ -22,3 +22,21 @@
 6. Every story comes to an end.
 
 ## Other rules
+- The same moral and cast always give the same stories, in the same order. Nothing is saved.
+- A story that he plans has one to five dealings. One that a listener has changed may run longer.
+- He doesn't guess at a moral. Each half has to be one of his phrases, the start of just one of them,
+  one of a few synonyms, or its number or letter.
+- He proves unedifying morals too, such as "those who flatter eat well".
+- When he finds no story, he lists what he could prove about that conduct with that cast.
+- A new moral or cast ends the story that's being told. `tell` starts the current one afresh,
+  without the listeners' changes.
+- Only lines that have been told can be asked about or insisted on, even after the ending. A mishap
+  is nobody's choice.
+- Insisting drops all that came after that line, including later insistence. The animal doesn't go
+  back to what it was told not to do, unless a mishap comes first.
+- After a change he keeps the ordered moral if it still holds. Otherwise he gives one other moral,
+  about the changed choice if he can, or says that the ending proves none.
+- Sly and wise animals know the others' natures. The rest take everyone to be kind until they see a
+  threat or a cheat, and everyone sees those.
+- Nobody tries the same thing on the same animal twice, unless a mishap comes between.
+- Help that the helper at once betrays supports no moral about helping.
