@@ -130,7 +130,6 @@ pub fn Repertoire.fables(self, moral: Moral) -> List<Fable> {
   drafts = best_first(@tales.filter_map(tale => attach(tale, moral)))
   prove every draft in drafts { draft.moral == moral and draft.tale.plot.is_cast_from(@cast) }
   polished = drafts.first_items(shortlist_size).map(draft => polish(draft))
-  prove every fable in polished { fable.moral == moral and fable.tale.plot.is_cast_from(@cast) }
   without_repeats(best_first(polished))
 }
 

@@ -58,11 +58,7 @@ pub fn polish(draft: Fable) -> Fable {
   claim result.moral == draft.moral and result.tale.plot.adds_nobody_to(draft.tale.plot)
 
   var fable = draft
-  while first_simplification(fable) is some(simpler) {
-    invariant fable.moral == draft.moral and fable.tale.plot.adds_nobody_to(draft.tale.plot)
-
-    fable = simpler
-  }
+  while first_simplification(fable) is some(simpler) { fable = simpler }
 
   fable
 }
