@@ -1,9 +1,23 @@
+import ./morals { attach }
+import ./samples { sheep_and_protector }
+import ./tales { Tale }
+
 // Enough for the common stories of a small cast.
 const test_attempts = 1200
 
 fn ordered(lines: [Str]) -> Session {
   var session = Session(test_attempts)
   for line in lines { _ = session.reply(line) }
+  session
+}
+
+// He has told this many lines of the story in which the Lion enslaves the Sheep, at line 3 of 5.
+fn telling_of_protector(told: Size) -> Session {
+  moral = Moral { conduct: :demand_protector, outcome: :lose_freedom }
+  fable = attach(Tale(sheep_and_protector()), moral) else panic("the sample proves its moral")
+  var page = Page()
+  var session = Session { attempts: 0, recital: Recital.begin(fable, edit page) }
+  for _ in 0..told { _ = session.reply("") }
   session
 }
 
@@ -101,6 +115,44 @@ test "he asks which way, if there are several" {
   expect session.hear("a")
     .ends_with("1. The Fox had half a mind to flatter the Crow, but thought better of it.")
   expect session.hear("rest").ends_with("MORAL: Those who think twice go hungry.")
+}
+
+test "insisting in words lists the first-named animal's choices, and changes nothing" {
+  var session = telling_of_protector(5)
+  before = copy session
+  line = each(
+    "insist that the lion keep his word",
+    "insist that the lion refuse the sheep",
+    "No, the Lion should be kind at line 3!",
+    "insist lion 99999999999999999999",
+  )
+  expect session.reply(line).lines == [
+    "Which of the Lion's choices should change? Type insist and its line number.",
+    "  2. drive the bully off",
+    "  3. make the Sheep his servant",
+    "  5. keep his servant",
+  ]
+  expect session == before
+}
+
+test "words that name no animal change nothing, not even what's on offer" {
+  var session = ordered([flattery, "cast fox crow", "tell", "", "insist"])
+  before = copy session
+  line = each("insist horse", "no thanks", "insist 1 1", "insist line", "insist the", "no the 1")
+  expect session.hear(line) == "Tell me which line or animal you mean, as in: insist 2"
+  expect session == before
+}
+
+test "he lists only choices that he has told" {
+  var session = ordered([flattery, "cast fox crow"])
+  expect session.hear(each("insist that the crow sing", "no thanks"))
+    == "I haven't begun a story yet."
+  _ = session.hear("tell")
+  _ = session.hear("")
+  expect session.hear("insist that the crow sing")
+    == "The Crow has made no choice in what I've told."
+  expect session.hear("insist that the owl sing") == "The Owl has made no choice in what I've told."
+  expect session.hear("insist that the fox go home").ends_with("line number. 1. flatter the Crow")
 }
 
 test "an offer lapses when the story goes on" {
