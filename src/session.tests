@@ -235,3 +235,50 @@ test "whatever the listeners say, he answers, and a story that he began can be f
   _ = session.reply("rest")
   expect session.recital?.is_over else true
 }
+
+type Word = number(LineNumber) | animal(Species) | sheep | lion | line | the | other(Filler)
+type Filler = that | keep | his | word | refuse | servant | protection | horse
+type Words = List<Word> where it.size <= 4
+type LinesTold = Int where 0 <= it <= 5
+
+fn Word.text(self) -> Text {
+  match self {
+    :number(number) => "{number}"
+    :animal(species) => species.name
+    :sheep => "sheep"
+    :lion => "lion"
+    :line => "line"
+    :the => "the"
+    :other(filler) => filler.name
+  }
+}
+
+// The told line of the protector's story that these words point to, by the forms in README.md.
+fn line_pointed_to(words: [Word], told: LinesTold) -> Int? {
+  choosers = ["sheep", "lion", "lion", "sheep", "lion"]
+  at = match words {
+    [] => told - 1
+    [:number(number)] | [:line, :number(number)] => number - 1
+    [word] | [:the, word] => try choosers[..told].find_last_where(name => name == word.text())
+    else => return none
+  }
+
+  if 0 <= at < told { at + 1 } else { none }
+}
+
+test "when I insist, either the choice that I pointed to changes, or nothing does" (
+  words: Words,
+  told: LinesTold,
+) {
+  var session = telling_of_protector(told)
+  before = copy session
+  var reply = session.hear("{each("insist", "no")} {words.map(word => word.text()).join(" ")}")
+  line = line_pointed_to(words, told) else {
+    expect session == before and not reply.contains("Very well")
+    return
+  }
+
+  if reply.contains("Type a letter.") { reply = session.hear("a") }
+  expect reply.starts_with("Very well. It went like this instead. {line}. ")
+  expect session.hear("why {line}").contains("You insisted")
+}
