@@ -18,7 +18,8 @@
 3. A moral is attached only if the conduct really leads to the outcome in that story.
 4. I get a story that proves the moral I ordered, with animals from my cast, or I'm told that he
    found none.
-5. When I insist, what was told before stays told, and the animal does what I said.
+5. When I insist, either the choice that I pointed to changes, or nothing does. What was told before
+   it stays told, and the animal does what I said.
 6. Every story comes to an end.
 
 ## Other rules
@@ -34,6 +35,7 @@
   is nobody's choice.
 - Insisting drops all that came after that line, including later insistence. The animal doesn't go
   back to what it was told not to do, unless a mishap comes first.
+- An `insist` that changes nothing leaves any lettered choices that he has just offered on offer.
 - After a change he keeps the ordered moral if it still holds. Otherwise he gives one other moral,
   about the changed choice if he can, or says that the ending proves none.
 - Sly and wise animals know the others' natures. The rest take everyone to be kind until they see a

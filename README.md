@@ -41,8 +41,14 @@ What you type is marked with `>` here, and his shorter replies are left out.
 | `tell`, an empty line, `rest` | begin the story, hear its next line, or hear it to the end |
 | `why`, `why 2`, `why mouse` | ask about the latest choice, a line, or an animal's latest choice |
 | `why moral` | hear how the story would have gone without the conduct |
-| `insist`, `insist 2`, `insist mouse` | make an animal choose differently |
+| `insist` | change the latest choice |
+| `insist 2`, `insist line 2` | change the choice at that line |
+| `insist mouse`, `insist the mouse` | change that animal's latest choice |
 | `another`, `help`, `quit` | hear a different story, list the commands, or leave |
+
+`no` means the same as `insist`. He never guesses what to change, so with any other words, as in
+`insist that the lion keep his word`, he changes nothing. He lists the told choices of the first
+animal named, with their line numbers, or asks which line or animal you mean.
 
 ## How he does it
 He has no stock of stories. He chooses only the animals' natures, how they start out and one

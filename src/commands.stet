@@ -17,7 +17,8 @@ pub type Command =
   | why(Reference)
   | why_moral
   | insist(Reference)
-  | pick(Size)  // One of the choices that he has just offered, by its position.
+  | insist_vaguely(Species?)  // In words that point to no one choice, with the first animal named.
+  | pick(Size)                // One of the choices that he has just offered, by its position.
   | quit
 
 // How a listener points to a moment in the story. With nothing, it's the latest choice.
@@ -29,6 +30,7 @@ pub type Confusion =
   | too_few_animals
   | unknown_conduct
   | unknown_outcome(Conduct)
+  | no_line_or_animal
   | no_such_line
   | no_choice_yet(Species?)
   | no_story
@@ -46,7 +48,7 @@ pub fn parse(line: Str) -> Command {
     "those" => return :choose_moral(parse_moral(words))
     "why" if rest.has("moral") => return :why_moral
     "why" => return :why(parse_reference(rest))
-    "insist" | "no" => return :insist(parse_reference(rest))
+    "insist" | "no" => return parse_insistence(rest)
     else => {}
   }
 
@@ -90,11 +92,28 @@ fn parse_cast(words: [Text]) -> List<Species> {
 }
 
 fn parse_reference(words: [Text]) -> Reference {
-  if words.first_where(word => word.bytes.all(byte => byte.is_digit())) is some(digits) {
+  if words.first_where(word => is_number(word)) is some(digits) {
     return :line(digits.to_int() else fail Confusion.no_such_line)
   }
 
-  :latest(words.filter_map(word => Species.from_name(word)).first(), words: copy words)
+  :latest(first_animal(words), words: copy words)
+}
+
+// Insisting changes the story, so he takes only the forms that leave him nothing to guess.
+fn parse_insistence(words: [Text]) -> Command {
+  animal = first_animal(words)
+  match words {
+    [word] | ["line", word] if is_number(word) => :insist(parse_reference(words))
+    [_] | ["the", _] if animal is not none => :insist(:latest(animal, words: []))
+    [] => :insist(:latest(none, words: []))
+    else => :insist_vaguely(animal)
+  }
+}
+
+fn is_number(word: Str) -> Bool { word.bytes.all(byte => byte.is_digit()) }
+
+fn first_animal(words: [Text]) -> Species? {
+  words.filter_map(word => Species.from_name(word)).first()
 }
 
 // The letter that stands for an item in a list.

@@ -1,12 +1,14 @@
 // One story as it's being told, a line at a time, with the listeners' interruptions.
+import ./animals { Species }
 import ./commands { Confusion, Reference, letter }
+import ./dealings { Act }
 import ./deeds { deed }
 import ./explaining
 import ./layout { Page }
 import ./morals { Fable, Moral, admit }
 import ./tales { Tale }
 import ./telling
-import ./wording { name_at }
+import ./wording { name_at, name_of }
 
 pub type Recital {
   tale: Tale,
@@ -74,6 +76,17 @@ pub fn Recital.insist(edit self, reference: Reference, edit page: Page) {
   }
 }
 
+// Lists an animal's told choices, so that the listener can point to one.
+pub fn Recital.ask_which(self, species: Species, edit page: Page) {
+  choices = @told_choices(species)
+  if choices.is_empty() { fail Confusion.no_choice_yet(species) }
+
+  page.say(
+    "Which of {name_of(species).name}'s choices should change? Type insist and its line number."
+  )
+  for (at, act) in choices { page.item("  {at + 1}. ", deed(@tale.plot, act)) }
+}
+
 pub fn Recital.pick(edit self, position: Size, edit page: Page) {
   at = @offered_at else fail Confusion.not_on_offer
   choice = @tale.alternatives(at).get(position) else fail Confusion.not_on_offer
@@ -103,9 +116,7 @@ fn Recital.find(self, reference: Reference) -> Size {
     :line(number) => if 1 <= number <= @told { number - 1 } else { fail Confusion.no_such_line }
     :latest(species, words) => {
       var best: Size? = none, best_fit = 0
-      for at in 0..@told {
-        act = @tale.steps[at].act() else continue
-        if species is not none and plot.roles[act.actor()].species != species { continue }
+      for (at, act) in @told_choices(species) {
         fit = deed(plot, act).words().list().count(word => word != "the" and words.has(word))
         if fit >= best_fit { (best, best_fit) = (at, fit) }
       }
@@ -113,4 +124,19 @@ fn Recital.find(self, reference: Reference) -> Size {
       best else fail Confusion.no_choice_yet(species)
     }
   }
+}
+
+// The choices that have been told, each with its step: one animal's, or with none, everyone's.
+fn Recital.told_choices(self, species: Species?) -> List<(Size, Act)> {
+  claim every choice in result { choice.0 < @told }
+
+  var choices = List<(Size, Act)>()
+  for at in 0..@told {
+    act = @tale.steps[at].act() else continue
+    if species is none or @tale.plot.roles[act.actor()].species == species {
+      choices.push((at, act))
+    }
+  }
+
+  choices
 }

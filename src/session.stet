@@ -52,6 +52,10 @@ fn Session.obey(edit self, command: Command, edit page: Page) {
       edit recital = @recital else fail Confusion.no_story
       recital.insist(reference, edit page)
     }
+    :insist_vaguely(animal) => {
+      recital = @recital else fail Confusion.no_story
+      recital.ask_which(animal else fail Confusion.no_line_or_animal, edit page)
+    }
     :pick(position) => {
       edit recital = @recital else fail Confusion.not_on_offer
       recital.pick(position, edit page)

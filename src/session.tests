@@ -95,8 +95,7 @@ test "a listener can ask about any choice that has been told" {
 test "he carries on from a changed choice, and admits the new moral" {
   var session = ordered([flattery, "cast fox crow", "tell", "", ""])
   if each(false, true) { _ = session.hear("rest") }
-  expect session.hear("insist that the crow keeps quiet")
-    .contains(`2. "No, thank you," said the Crow.`)
+  expect session.hear("insist the crow").contains(`2. "No, thank you," said the Crow.`)
   expect session.hear("why").contains("You insisted, so I let that want win.")
   expect session.hear("why 3").starts_with("I haven't told a line")
 
