@@ -138,3 +138,34 @@ test "it's the lie that costs a liar his credit, and not whatever makes him need
   expect hero_of(netted, :lie, :disbelieved) == 0
   expect hero_of(netted, :ask_help, :disbelieved) is none
 }
+
+test "a liar who wouldn't have been believed anyway proves nothing about lying" {
+  // The Fox knows the Wolf's nature, and doubts him whether or not he has lied.
+  var plot = Plot {
+    roles: [
+      Role { species: :fox, nature: :sly },
+      Role { species: :wolf, nature: :sly, start: :homeless },
+      Role { species: :sheep, nature: :idle },
+    ],
+  }
+
+  expect Outcome.disbelieved.judge(Tale(plot), 1, 0) == :yes
+  expect hero_of(plot, :lie, :disbelieved) is none
+
+  // A vain Fox goes by what he has seen.
+  plot.roles[0].nature = :vain
+  plot.fortune = Fortune { mishap: :net, victim: 1 }
+  expect hero_of(plot, :lie, :disbelieved) == 1
+}
+
+test "nor does a cheat whose word wouldn't have been trusted anyway" {
+  // Had the Lion shared the basket, he'd have bullied the Stork, who wouldn't then let him in.
+  plot = Plot {
+    roles: [Role { species: :stork, nature: :kind }, Role { species: :lion, nature: :proud }],
+    has_basket: true,
+    fortune: Fortune { mishap: :storm, victim: 1 },
+  }
+
+  expect Outcome.disbelieved.judge(Tale(plot), 1, 0) == :yes
+  expect hero_of(plot, :break_word, :disbelieved) is none
+}

@@ -196,3 +196,111 @@ And so the Sheep was left in the Lion's service.
 MORAL: Those who demand a protector lose their freedom.
 
 END
+
+# After a change, he doesn't blame lies for disbelief that the liar would have met anyway.
+converse <<'END'
+> those who tell lies win their freedom
+The moral is to be: Those who tell lies win their freedom.
+Pick a cast, as in: cast fox, crow
+
+> cast fox, owl, stork
+The cast is the Fox, the Owl and the Stork.
+Type tell when you're ready.
+
+> tell
+In a wood at the edge of a farm there lived a sly Fox, a proud Owl and a wise
+Stork. The Fox had eaten nothing for days.
+(Press Enter to go on, or type rest. Interrupt with why or insist.)
+
+> rest
+ 1. "Why make do with so little?" said the Fox to the Owl. "A whole cartload
+    of pies has spilled beyond the hill. Drop everything and run!" There was
+    no such cart.
+ 2. Off went the Owl, over the hill and straight into a hunter's net, while
+    the Fox helped himself to all the food that the Owl had left behind.
+ 3. "Help!" cried the Owl from the net. "Stork, come and cut me loose!"
+ 4. The Stork worked at the cords until they parted, and the Owl tumbled out.
+ 5. Some days later, the Fox walked straight into a hunter's net.
+ 6. "Cut me out of this net," the Fox called to the Stork, "and you shall have
+    a pie for your trouble."
+ 7. The Stork set to work on the cords, and soon had the Fox out.
+ 8. "Your reward?" laughed the Fox. "You've had the honor of helping me." And
+    he kept the pie.
+And so the Owl was left with nothing to eat.
+
+MORAL: Those who tell lies win their freedom.
+
+> insist 7
+Very well. It went like this instead.
+ 7. "We've all heard your stories before," said the Stork. And she left the
+    Fox dangling.
+
+> rest
+ 8. "Help!" cried the Fox from the net. "Owl, come and cut me loose!"
+ 9. "We've all heard your stories before," said the Owl. And she left the Fox
+    dangling.
+And so the Fox was left in the net. The Owl was left with nothing to eat.
+
+I must admit that this no longer shows that those who tell lies win their
+freedom. It has a moral of its own.
+MORAL: Those who ask for help find help in need.
+
+> why moral
+Had the Owl not asked for help, at line 3 or after, it would have gone like
+this:
+  - Some days later, the Fox walked straight into a hunter's net.
+  - "Cut me out of this net," the Fox called to the Stork, "and you shall have
+    a pie for your trouble."
+  - "We've all heard your stories before," said the Stork. And she left the
+    Fox dangling.
+So she would have been left in trouble, with no help.
+
+END
+
+# To be refused in the replay for a grudge isn't to be disbelieved.
+converse <<'END'
+> those who tell lies are not believed when they tell the truth
+The moral is to be: Those who tell lies are not believed when they tell the
+truth.
+Pick a cast, as in: cast fox, crow
+
+> cast fox, sheep
+The cast is the Fox and the Sheep.
+Type tell when you're ready.
+
+> tell
+In a wood at the edge of a farm there lived an idle Sheep and a sly Fox. The
+Sheep had been caught by the Fox, and was made to fetch and carry. The Fox had
+no roof, and winter was coming.
+(Press Enter to go on, or type rest. Interrupt with why or insist.)
+
+> rest
+ 1. "Let me go," the Sheep begged the Fox. "Some day I may do you a good
+    turn."
+ 2. "You're far too useful," said the Fox. And he sent the Sheep back to work.
+ 3. The Fox came pelting up to the old barn, where the Sheep lived. "Hunters!"
+    he shouted. "Run for your life!" There were no hunters.
+ 4. The Sheep fled. When she crept back, the Fox had moved in and barred the
+    door.
+ 5. Some days later, the Fox walked straight into a hunter's net. That was the
+    end of his hold over the Sheep.
+ 6. "Help!" cried the Fox from the net. "Sheep, come and cut me loose!"
+ 7. "We've all heard your stories before," said the Sheep. And she left the
+    Fox dangling.
+And so the Sheep was left out in the cold. The Fox was left in the net.
+
+MORAL: Those who tell lies are not believed when they tell the truth.
+
+> why moral
+Had the Fox not lied, at line 3 or after, it would have gone like this:
+  - The Fox knocked at the old barn, where the Sheep lived. "Let me in out of
+    the cold," he said. "I promise I'll be no trouble."
+  - "After the way you treated me?" said the Sheep. And she shut the door.
+  - Some days later, the Fox walked straight into a hunter's net. That was the
+    end of his hold over the Sheep.
+  - "Help!" cried the Fox from the net. "Sheep, come and cut me loose!"
+  - "After the way you treated me?" said the Sheep. And she left the Fox
+    dangling.
+So he would have kept a good name.
+
+END

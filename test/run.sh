@@ -12,6 +12,10 @@ expect_text() {
   grep -qF -- "$1" out || { echo "expected '$1', but got:"; cat lines; exit 1; }
 }
 
+expect_no_text() {
+  if grep -qF -- "$1" out; then echo "didn't expect '$1', but got:"; cat lines; exit 1; fi
+}
+
 # The example in README.md.
 say 'those who listen to flattery lose what they have' 'cast fox, crow' tell '' '' why insist rest
 expect_text '2. The Crow drew herself up and sang, and down fell the cheese.'
@@ -25,6 +29,13 @@ expect_text 'So she would still have been free.'
 
 say 'those who demand a protector lose their freedom' 'cast mouse, frog' tell
 expect_text 'I can find no story with the Mouse and the Frog'
+
+# The liar would have been believed, had he not lied.
+say 'those who tell lies are not believed' 'cast fox, wolf, sheep' tell rest 'why moral'
+expect_text 'MORAL: Those who tell lies are not believed when they tell the truth. Had the'
+expect_text 'So he would have kept a good name.'
+sed -i 's/.* MORAL: //' out
+expect_no_text 'I know your sort'
 
 # With every animal in the cast, each kind of conduct has a story.
 everyone=$(echo animals | "$PROGRAM" | awk '$2 ~ /^(small|middling|great)$/ { printf "%s ", $1 }')
