@@ -1,4 +1,6 @@
-import ./samples { AnyTale, fox_and_crow, sheep_and_protector }
+import ./morals { fables_at }
+import ./plots { Start }
+import ./samples { AnyTale, fox_and_crow, sheep_and_protector, tales_of }
 import ./tales { Tale }
 
 fn reasons(plot: Plot) -> List<Text> { Tale(plot).steps.map(step => why_step(plot, step)) }
@@ -26,5 +28,25 @@ test "every choice can be explained, by the want that it was made for" (any_tale
   for step in tale.steps {
     :choice(choice) = step.event else continue
     expect why_step(tale.plot, step).contains("wanted {choice.want.phrase}.")
+  }
+}
+
+test "the replay behind a moral about disbelief never shows the hero disbelieved" {
+  var fables = List<Fable>()
+  for tale in tales_of(each(Nature.sly, :proud), each(Start.hungry, :homeless)) {
+    for at in 0..tale.steps.size {
+      fables.append(fables_at(tale, at, moral => moral.outcome is :disbelieved))
+    }
+  }
+
+  expect not fables.is_empty()
+  for fable in fables {
+    for step in fable.counterfactual().steps[fable.at..] {
+      if step.act()?.target() != fable.hero { continue }
+      line = telling.step_text(fable.tale.plot, step)
+      for doubt in ["don't believe", "don't trust", "heard your stories"] {
+        expect not line.contains(doubt)
+      }
+    }
   }
 }

@@ -30,6 +30,12 @@ pub fn Mind.believes(self, scene: Scene, deal: Deal) -> Bool {
   }
 }
 
+// Whether this animal expects the proposer of a deal to cheat it, if it agrees.
+pub fn Mind.expects_betrayal(self, scene: Scene, deal: Deal) -> Bool {
+  deal.kind.trusted is :proposer
+    and @outlook(scene, Act { deal, move: :agree }).last_move is :betray
+}
+
 // It supposes that the others go by reputation alone.
 fn Mind.guess_at(self, scene: Scene, other: Seat) -> Mind {
   if other == @seat { self } else { Mind { seat: other, nature: @opinion(scene, other) } }

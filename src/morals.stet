@@ -28,6 +28,12 @@ pub type Fable {
     @hero,
     @at,
   ) == :no
+  // Conduct isn't blamed for disbelief if anyone would have doubted the hero without it.
+  claim if @moral.outcome is :disbelieved {
+    every step in @tale.replayed(@at, Bar { seat: @hero, conduct: @moral.conduct }).steps[@at..] {
+      not step.doubts(@hero)
+    }
+  }
 
 // How the story would have gone without the hero's conduct.
 pub fn Fable.counterfactual(self) -> Tale {

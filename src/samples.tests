@@ -1,5 +1,6 @@
 // Plots for the tests of several modules.
-import ./plots { Fortune, Plot, Role }
+import ./animals { Nature }
+import ./plots { Fortune, Mishap, Plot, Role, Start }
 import ./tales { Tale }
 
 pub fn fox_and_crow() -> Plot {
@@ -66,4 +67,26 @@ pub fn AnyTale.tale(self) -> Tale {
   }
 
   tale
+}
+
+// For morals that generated tales seldom prove. A Fox of this nature and start meets a Lion of each
+// nature and a greedy Wolf, with each mishap. Each story comes with every change of one line.
+pub fn tales_of(nature: Nature, start: Start) -> List<Tale> {
+  var tales = List<Tale>()
+  for lion_nature in Nature.all {
+    roles: List<Role> = [
+      Role { species: :fox, nature, start },
+      Role { species: :lion, nature: lion_nature },
+      Role { species: :wolf, nature: :greedy },
+    ]
+    for mishap in Mishap.all {
+      tale = Tale(Plot { roles, has_basket: true, fortune: Fortune { mishap, victim: 0 } })
+      tales.push(tale)
+      for at in 0..tale.steps.size {
+        for choice in tale.alternatives(at) { tales.push(tale.insisting(at, choice)) }
+      }
+    }
+  }
+
+  tales
 }

@@ -238,8 +238,7 @@ fn Stage.agreement(self, deal: Deal) -> Text {
 fn Stage.reason_to_refuse(self, choice: Choice, before: World) -> Text {
   deal = choice.act.deal
   mind = before.minds[deal.answerer]
-  expects_betrayal = deal.kind.trusted is :proposer
-    and mind.outlook(before.scene, choice.act.opposite()).last_move is :betray
+  expects_betrayal = mind.expects_betrayal(before.scene, deal)
   is_doubtful = expects_betrayal or not mind.believes(before.scene, deal)
   words: Str = match choice.want {
     _ if is_doubtful and @first_lot.reputation is :sly => "We've all heard your stories before,"
