@@ -1,6 +1,11 @@
 # Notes
 
 ## Open questions about the spec
+- **When is the hero "disbelieved" in a replay?** Here it is whenever someone turns it down out of
+  doubt, from the conduct on. Besides an honest request that isn't believed, that takes in a promise
+  that isn't trusted ("I don't trust you an inch") and a lie that's seen through, since rule 7 says
+  never. A refusal out of a grudge or idleness doesn't count. In the story itself, only a known
+  cheat's honest request counts.
 - **When does conduct "really lead to" an outcome?** Here it does if the animal behaves that way,
   the outcome comes to that same animal, and it doesn't come when the story is replayed from that
   moment with the animal barred from the conduct. The conduct needn't be the only cause, but it
@@ -21,6 +26,8 @@
 5. When I insist, either the choice that I pointed to changes, or nothing does. What was told before
    it stays told, and the animal does what I said.
 6. Every story comes to an end.
+7. The replay that `why moral` tells never shows the hero disbelieved, when the moral says that its
+   conduct is why it isn't believed.
 
 ## Other rules
 - The same moral and cast always give the same stories, in the same order. Nothing is saved.

@@ -152,9 +152,9 @@ test "a liar who wouldn't have been believed anyway proves nothing about lying" 
   expect Outcome.disbelieved.judge(Tale(plot), 1, 0) == :yes
   expect hero_of(plot, :lie, :disbelieved) is none
 
-  // A vain Fox goes by what he has seen.
+  // A vain Fox goes by what he has seen, and a storm takes the home that he's tricked out of.
   plot.roles[0].nature = :vain
-  plot.fortune = Fortune { mishap: :net, victim: 1 }
+  plot.fortune = Fortune { mishap: :storm, victim: 0 }
   expect hero_of(plot, :lie, :disbelieved) == 1
 }
 

@@ -35,6 +35,10 @@ fn verdict(did_arise: Bool, is_so: Bool) -> Verdict {
 
 // Judges what became of one animal, from just before the step at `from` to the end of the tale.
 pub fn Outcome.judge(self, tale: Tale, hero: Seat, from: Size) -> Verdict {
+  claim if self is :disbelieved and result is :no {
+    every step in tale.steps[from..] { not step.doubts(hero) }
+  }
+
   steps = tale.steps[from..]
   start = if steps.first() is some(step) { step.before.scene } else { tale.end }
   first = start.lots[hero]
@@ -74,11 +78,11 @@ pub fn Outcome.judge(self, tale: Tale, hero: Seat, from: Size) -> Verdict {
     } else {
       verdict(last.misery() == 0, false)
     }
-    // Nor is a known liar who happens to need nobody's belief.
+    // Nor is a known liar who happens to need nobody's belief, or one who is doubted all the same.
     :disbelieved => if steps.any(step => is_disbelieved(step, hero)) {
       :yes
     } else {
-      verdict(last.reputation is not :sly, false)
+      verdict(last.reputation is not :sly and not steps.any(step => step.doubts(hero)), false)
     }
     :cheated => verdict(true, steps.any(step => is_cheated(step, hero)))
     :win_friend | :make_enemy => {

@@ -80,10 +80,12 @@ pub fn tales_of(nature: Nature, start: Start) -> List<Tale> {
       Role { species: :wolf, nature: :greedy },
     ]
     for mishap in Mishap.all {
-      tale = Tale(Plot { roles, has_basket: true, fortune: Fortune { mishap, victim: 0 } })
-      tales.push(tale)
-      for at in 0..tale.steps.size {
-        for choice in tale.alternatives(at) { tales.push(tale.insisting(at, choice)) }
+      for has_basket in [false, true] {
+        tale = Tale(Plot { roles, has_basket, fortune: Fortune { mishap, victim: 0 } })
+        tales.push(tale)
+        for at in 0..tale.steps.size {
+          for choice in tale.alternatives(at) { tales.push(tale.insisting(at, choice)) }
+        }
       }
     }
   }
