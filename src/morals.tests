@@ -169,3 +169,47 @@ test "nor does a cheat whose word wouldn't have been trusted anyway" {
   expect Outcome.disbelieved.judge(Tale(plot), 1, 0) == :yes
   expect hero_of(plot, :break_word, :disbelieved) is none
 }
+
+test "a sheep whose protector enslaves her doesn't live in safety, even if he lets her go" {
+  safety = Moral { conduct: each(Conduct.ask_help, :demand_protector), outcome: :live_in_safety }
+  enslaved = Tale(sheep_and_protector())
+  expect attach(enslaved, safety)?.hero is none
+
+  released = enslaved.insisting(4, enslaved.alternatives(4)[0])
+  expect released.end.lots[0].is_free() and attach(released, safety) is none
+
+  var guarded = sheep_and_protector()
+  guarded.roles[2].nature = :kind
+  expect attach(Tale(guarded), safety)?.hero == 0
+
+  // A spell in the net doesn't matter, unless she's left there.
+  guarded.fortune = Fortune { mishap: :net, victim: 0 }
+  var netted = Tale(guarded)
+  expect Outcome.live_in_safety.judge(netted, 0, 0) == :yes
+  while not netted.end.lots[0].is_netted {
+    rescue = netted.steps.find_last_where(step => step.before.scene.lots[0].is_netted)
+      else panic("she has been in the net")
+    netted = netted.insisting(rescue, netted.alternatives(rescue)[0])
+  }
+
+  expect attach(netted, safety)?.hero is none
+}
+
+test "nor does one whom the story enslaves before his conduct" {
+  var tale = Tale(Plot {
+    roles: [
+      Role { species: :lion, nature: :kind, start: :well_stocked },
+      Role { species: :eagle, nature: :fierce, start: :homeless },
+      Role { species: :grasshopper, nature: :vain, start: :hungry },
+    ],
+  })
+
+  // The Grasshopper is made to take the Lion's collar. He's let go, and later protected.
+  for (at, pick) in [(3, 0), (3, 3), (4, 0)] {
+    tale = tale.insisting(at, tale.alternatives(at)[pick])
+  }
+
+  expect tale.scene_after(4).lots[2].master == 0
+  expect tale.end.lots[2].is_free() and tale.end.lots[2].has_protector
+  expect attach(tale, Moral { conduct: :demand_protector, outcome: :live_in_safety })?.hero is none
+}

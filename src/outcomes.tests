@@ -17,8 +17,7 @@ test "what became of the lion and the mouse" {
 }
 
 test "a protector who keeps you for a servant is no help" {
-  expect befell(Tale(sheep_and_protector()), 0)
-    == [:lose_freedom, :forsaken, :live_in_safety, :keep_goods, :cheated]
+  expect befell(Tale(sheep_and_protector()), 0) == [:lose_freedom, :forsaken, :keep_goods, :cheated]
 }
 
 test "one who was never in trouble has neither found help nor gone without it" {

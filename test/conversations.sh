@@ -304,3 +304,65 @@ Had the Fox not lied, at line 3 or after, it would have gone like this:
 So he would have kept a good name.
 
 END
+
+# Once she has been made a servant, the Sheep doesn't live in safety, even if she's let go.
+converse <<'END'
+> those who demand a protector live in safety
+The moral is to be: Those who demand a protector live in safety.
+Pick a cast, as in: cast fox, crow
+
+> cast sheep, wolf, lion
+The cast is the Sheep, the Wolf and the Lion.
+Type tell when you're ready.
+
+> tell
+In a wood at the edge of a farm there lived a kind Sheep, a fierce Wolf and a
+kind Lion.
+(Press Enter to go on, or type rest. Interrupt with why or insist.)
+
+> rest
+ 1. The Wolf stood over the Sheep. "Give me a dumpling," he said, "or you'll
+    never sleep easy again."
+ 2. "Do your worst," said the Sheep. So the Wolf took to prowling about her
+    door, night after night.
+ 3. The Sheep ran to the Lion. "The Wolf gives me no peace," she said. "I must
+    have a protector, and it must be you!"
+ 4. The Lion drove the Wolf off. "I ask nothing for it," he said. "You have my
+    word."
+ 5. The Lion was as good as his word, and asked for nothing.
+And there the matter rested.
+
+MORAL: Those who demand a protector live in safety.
+
+> insist 5
+Very well. It went like this instead.
+ 5. But then the Lion turned to the Sheep. "What I protect, I own," he said,
+    and made her his servant.
+
+> rest
+ 6. "I was better off before," said the Sheep to the Lion. "Let me go!"
+ 7. The Lion looked at the Sheep a long while, and let her go.
+And there the matter rested.
+
+I must admit that this no longer shows that those who demand a protector live
+in safety. It has a moral of its own.
+MORAL: Those who demand a protector find help in need.
+
+> insist 7
+Very well. It went like this instead.
+ 7. "You're far too useful," said the Lion. And he sent the Sheep back to
+    work.
+
+> rest
+And so the Sheep was left in the Lion's service.
+
+I must admit that this no longer shows that those who demand a protector live
+in safety. It has a moral of its own.
+MORAL: Those who demand a protector lose their freedom.
+
+> why moral
+Had the Sheep not demanded a protector, at line 3 or after, nothing more would
+have happened.
+So she would still have been free.
+
+END

@@ -37,6 +37,12 @@ expect_text 'So he would have kept a good name.'
 sed -i 's/.* MORAL: //' out
 expect_no_text 'I know your sort'
 
+# One who lives in safety is nobody's servant.
+say 'those who ask for help live in safety' 'cast sheep, wolf, fox' tell rest 'why moral'
+expect_text 'MORAL: Those who ask for help live in safety.'
+expect_text 'would have been left in fear.'
+expect_no_text 'servant'
+
 # With every animal in the cast, each kind of conduct has a story.
 everyone=$(echo animals | "$PROGRAM" | awk '$2 ~ /^(small|middling|great)$/ { printf "%s ", $1 }')
 set -- "cast $everyone"
