@@ -1,5 +1,6 @@
-import ./plots { Fortune, Plot, Role }
-import ./samples { AnyTale, fox_and_crow, lion_and_mouse, sheep_and_protector }
+import ./animals { Nature }
+import ./plots { Fortune, Plot, Role, Start }
+import ./samples { AnyTale, fox_and_crow, lion_and_mouse, sheep_and_protector, tales_of }
 
 fn hero_of(plot: Plot, conduct: Conduct, outcome: Outcome) -> Seat? {
   attach(Tale(plot), Moral { conduct, outcome })?.hero
@@ -212,4 +213,26 @@ test "nor does one whom the story enslaves before his conduct" {
   expect tale.scene_after(4).lots[2].master == 0
   expect tale.end.lots[2].is_free() and tale.end.lots[2].has_protector
   expect attach(tale, Moral { conduct: :demand_protector, outcome: :live_in_safety })?.hero is none
+}
+
+test "one who lives in safety is never collared or enslaved, and would have been left in fear" {
+  var fables = List<Fable>()
+  for tale in tales_of(each(Nature.timid, :idle), Start.menaced_by(2)) {
+    for at in 0..tale.steps.size {
+      fables.append(fables_at(tale, at, moral => moral.outcome is :live_in_safety))
+    }
+  }
+
+  expect not fables.is_empty()
+  for fable in fables {
+    for act in fable.tale.steps.filter_map(step => step.act()) {
+      if (act.deal.kind, act.move) is (:offer_collar, :agree) { expect act.actor() != fable.hero }
+      if (act.deal.kind, act.move) is (:ask_protection, :betray) {
+        expect act.target() != fable.hero
+      }
+    }
+
+    expect not fable.tale.end.lots[fable.hero].is_netted
+    expect fable.counterfactual().end.lots[fable.hero].menace is not none
+  }
 }
