@@ -6,6 +6,9 @@
   that isn't trusted ("I don't trust you an inch") and a lie that's seen through, since rule 7 says
   never. A refusal out of a grudge or idleness doesn't count. In the story itself, only a known
   cheat's honest request counts.
+- **Can an animal that was enslaved before its conduct, and then freed, live in safety?** Here it
+  can't, by rule 8, though the ticket's own condition looks only at what follows the conduct. One
+  that's a servant when the story opens, and is freed, can.
 - **When does conduct "really lead to" an outcome?** Here it does if the animal behaves that way,
   the outcome comes to that same animal, and it doesn't come when the story is replayed from that
   moment with the animal barred from the conduct. The conduct needn't be the only cause, but it
@@ -28,6 +31,7 @@
 6. Every story comes to an end.
 7. The replay that `why moral` tells never shows the hero disbelieved, when the moral says that its
    conduct is why it isn't believed.
+8. No animal that its story enslaves is said to live in safety.
 
 ## Other rules
 - The same moral and cast always give the same stories, in the same order. Nothing is saved.
@@ -48,4 +52,6 @@
 - Sly and wise animals know the others' natures. The rest take everyone to be kind until they see a
   threat or a cheat, and everyone sees those.
 - Nobody tries the same thing on the same animal twice, unless a mishap comes between.
+- To live in safety, an animal has to have been in fear, and end rid of it, out of the net and out
+  of anyone's service. The replay has to leave it in fear, and not merely unfree.
 - Help that the helper at once betrays supports no moral about helping.

@@ -35,15 +35,7 @@ pub type Fable {
     }
   }
   // One who lives in safety ends free and unafraid, and the story never makes it a servant.
-  claim if @moral.outcome is :live_in_safety {
-    @tale.end.lots[@hero].is_free()
-      and not @tale.end.lots[@hero].has(:fear)
-      and every at in 0..@tale.steps.size {
-        if @tale.scene_after(at).lots[@hero].has(:servitude) {
-          @tale.steps[at].before.scene.lots[@hero].has(:servitude)
-        }
-      }
-  }
+  claim if @moral.outcome is :live_in_safety { @tale.leaves_safe(@hero) }
 
 // How the story would have gone without the hero's conduct.
 pub fn Fable.counterfactual(self) -> Tale {

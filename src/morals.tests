@@ -226,13 +226,25 @@ test "one who lives in safety is never collared or enslaved, and would have been
   expect not fables.is_empty()
   for fable in fables {
     for act in fable.tale.steps.filter_map(step => step.act()) {
-      if (act.deal.kind, act.move) is (:offer_collar, :agree) { expect act.actor() != fable.hero }
-      if (act.deal.kind, act.move) is (:ask_protection, :betray) {
-        expect act.target() != fable.hero
-      }
+      takes_collar = act.deal.kind is :offer_collar and act.move is :agree
+      enslaves_ward = act.deal.kind is :ask_protection and act.move is :betray
+      expect not (takes_collar and act.actor() == fable.hero)
+      expect not (enslaves_ward and act.target() == fable.hero)
     }
 
     expect not fable.tale.end.lots[fable.hero].is_netted
     expect fable.counterfactual().end.lots[fable.hero].menace is not none
   }
+}
+
+test "one who starts out as a servant can be freed, and live in safety" {
+  plot = Plot {
+    roles: [
+      Role { species: :mouse, nature: :thrifty, start: :held_by(1) },
+      Role { species: :lion, nature: :kind },
+      Role { species: :fox, nature: :fierce },
+    ],
+  }
+
+  expect hero_of(plot, :demand_protector, :live_in_safety) == 0
 }

@@ -39,6 +39,8 @@ pub fn Outcome.judge(self, tale: Tale, hero: Seat, from: Size) -> Verdict {
     every step in tale.steps[from..] { not step.doubts(hero) }
   }
 
+  claim if self is :live_in_safety and result is :yes { tale.leaves_safe(hero) }
+
   steps = tale.steps[from..]
   start = if steps.first() is some(step) { step.before.scene } else { tale.end }
   first = start.lots[hero]
@@ -66,7 +68,13 @@ pub fn Outcome.judge(self, tale: Tale, hero: Seat, from: Size) -> Verdict {
     :go_hungry => verdict(true, last.has(:hunger))
     :eat_well => verdict(true, last.food > first.food)
     :live_in_fear => verdict(true, last.has(:fear))
-    :live_in_safety => verdict(ever(tale, hero, from, lot => lot.has(:fear)), not last.has(:fear))
+    // One who is rid of a bully but loses its freedom is neither safe nor left in fear.
+    :live_in_safety => if last.has(:fear) {
+      :no
+    } else {
+      was_afraid = ever(tale, hero, from, lot => lot.has(:fear))
+      verdict(was_afraid and last.is_free() and not was_enslaved(tale, hero), true)
+    }
     :find_help => if steps.any(step => is_helped(step, hero, last)) {
       :yes
     } else {
@@ -101,6 +109,16 @@ pub fn Outcome.judge(self, tale: Tale, hero: Seat, from: Size) -> Verdict {
 
 fn ever(tale: Tale, hero: Seat, from: Size, is_so: fn(Lot) -> Bool) -> Bool {
   is_so(tale.end.lots[hero]) or tale.steps[from..].any(step => is_so(step.before.scene.lots[hero]))
+}
+
+// Whether any step makes the hero a servant. To start out as one doesn't count.
+fn was_enslaved(tale: Tale, hero: Seat) -> Bool {
+  for at, step in tale.steps {
+    was_servant = step.before.scene.lots[hero].has(:servitude)
+    if tale.scene_after(at).lots[hero].has(:servitude) and not was_servant { return true }
+  }
+
+  false
 }
 
 // Whether someone took the hero's food by a trick or a threat.

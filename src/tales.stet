@@ -258,3 +258,12 @@ fn World.insisted_choice(self, natural: Choice, bar: Bar?, original: [Step]) -> 
 pub fn Tale.scene_after(self, at: Size) -> Scene {
   if @steps.get(at + 1) is some(next) { next.before.scene } else { @end }
 }
+
+// Whether an animal ends free and unafraid, and is a servant after a step only if it was before.
+pub spec fn Tale.leaves_safe(self, seat: Seat) -> Bool {
+  @end.lots[seat].is_free() and not @end.lots[seat].has(:fear) and every at in 0..@steps.size {
+    if @scene_after(at).lots[seat].has(:servitude) {
+      @steps[at].before.scene.lots[seat].has(:servitude)
+    }
+  }
+}
