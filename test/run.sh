@@ -57,3 +57,8 @@ say "$@"
   "$PROGRAM" > out
 expect_text "I didn't follow that."
 expect_text 'Good night.'
+
+# A huge insistence names its animal at the very end.
+{ printf 'moral 7 c\ncast fox crow\nrest\ninsist'; yes ' sing' | head -n 500000 | tr -d '\n'; echo ' crow'; } |
+  "$PROGRAM" > out
+expect_text "Which of the Crow's choices should change?"
