@@ -58,21 +58,27 @@ of such plots (src/fabulist.stet), and replays each promising one without the co
 whether the outcome goes with it (src/morals.stet).
 
 ## What's proved, and what's only tested
-These are proved. The first two hold because the code checks each candidate as it runs, and drops
+These are proved. The first four hold because the code checks each candidate as it runs, and drops
 those that fail.
 - Every choice in a story, even one that a listener insisted on, serves a want of that animal's
   better than the opposite choice would, in the ending that the animal itself expects or hopes for.
 - A moral is attached only if its hero behaves that way, the outcome follows, and it doesn't follow
   in a replay with the conduct barred. That replay begins the same way, and the hero never does
   what's barred in it. A moral is never left over from before the story was changed.
+- If a moral says that its hero isn't believed, nobody in that replay, from the conduct on, refuses
+  the hero while disbelieving it or expecting it to cheat.
+- An animal that's said to live in safety ends out of fear, out of the net and out of service, and
+  no line of its story makes it a servant.
 - The stories that his search returns have the moral that it was given, and only animals of the cast.
 - Insisting keeps the earlier lines, and the animal does what was insisted on.
 
 These are only tested:
 - That an animal's choice doesn't depend on natures it doesn't know. The code that decides is given
   only that animal's mind and what everyone can see.
-- What each act does, what an animal foresees, and which events count as a conduct or an outcome.
-  The proofs take those definitions as given.
+- What each act does, what an animal foresees, and which events count as a conduct, an outcome or a
+  doubt. The proofs take those definitions as given.
 - That he finds stories, and admits a moral whenever an ending supports one.
+- That the replay behind a moral about safety leaves its hero in fear.
 - That every story ends.
+- That `insist` changes the choice that you pointed to, or nothing.
 - Reading commands, and that the words he prints match the story.
