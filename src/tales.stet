@@ -29,7 +29,25 @@ pub spec fn World.is_motivated(self, choice: Choice) -> Bool {
   choice.act.actor() < @minds.size and @minds[choice.act.actor()].has_motive(@scene, choice)
 }
 
+fn World.has_tried(self, deal: Deal) -> Bool {
+  @approaches[deal.proposer][deal.answerer].has_tried[Int(deal.kind)]
+}
+
+// Whether the answerer of this deal has refused its proposer anything.
+fn World.was_refused(self, deal: Deal) -> Bool {
+  @approaches[deal.proposer][deal.answerer].was_refused
+}
+
+// Nobody is waiting for an answer, and nothing has been tried.
+spec fn World.is_fresh(self) -> Bool {
+  @question is none and every deal: Deal { not @has_tried(deal) and not @was_refused(deal) }
+}
+
 fn World.new(plot: Plot) -> World {
+  claim result.scene == plot.opening_scene() and result.fortune == plot.fortune
+  claim result.is_fresh() and result.minds.size == plot.roles.size
+  claim every seat, mind in result.minds { mind == plot.mind(seat) }
+
   minds = List.filled_by(plot.roles.size, seat => plot.mind(seat))
   World { scene: plot.opening_scene(), minds, fortune: plot.fortune }
 }
@@ -47,14 +65,13 @@ fn World.options(self, seat: Seat) -> List<Choice> {
 
   var options = List<Choice>()
   for answerer in 0..@scene.player_count {
-    approaches = @approaches[seat][answerer]
     for kind in Kind.all {
       deal = Deal { kind, proposer: seat, answerer }
-      if approaches.has_tried[Int(kind)] or not @scene.allows(deal) { continue }
+      if @has_tried(deal) or not @scene.allows(deal) { continue }
       choice = mind.consider(@scene, Act { deal, move: :propose }) else continue
 
       // Hope alone doesn't send an animal back to one who has refused it.
-      if not (choice.is_long_shot and approaches.was_refused) { options.push(choice) }
+      if not (choice.is_long_shot and @was_refused(deal)) { options.push(choice) }
     }
   }
 
@@ -133,6 +150,50 @@ pub type Step {
   claim if @overruled is some(natural) {
     @before.is_motivated(natural) and @act()?.actor() == natural.act.actor()
   }
+  // The only mishap is the one that was still to come, and it changes something.
+  claim if @event is :fortune(fortune) {
+    @before.fortune == fortune and fortune.strike(@before.scene) is not none
+  }
+
+// The world that this step leaves.
+fn Step.after(self) -> World {
+  claim result.minds == @before.minds
+
+  // A choice has the effect of its act, and the mishap is still to come.
+  claim if @event is :choice(Choice { act, .. }) {
+    result.scene == @before.scene.after(act, act.deal.is_true())
+      and result.question == act.sequel()
+      and result.fortune == @before.fortune
+  }
+
+  // It closes off its own deal and the one that it overruled, and no other.
+  claim if @event is :choice(Choice { act, .. }) {
+    every deal: Deal {
+      is_same_pair = deal.proposer == act.deal.proposer and deal.answerer == act.deal.answerer
+      result.has_tried(deal)
+          == (@before.has_tried(deal) or deal == act.deal or deal == @overruled?.act.deal)
+        and result.was_refused(deal)
+          == (@before.was_refused(deal) or (is_same_pair and act.move is :refuse))
+    }
+  }
+
+  // A mishap strikes once, and everything may then be tried again.
+  claim if @event is :fortune(fortune) {
+    fortune.strike(@before.scene) == result.scene and result.fortune is none and result.is_fresh()
+  }
+
+  match @event {
+    :choice(choice) => {
+      var world = @before
+      world.perform(choice.act, @overruled)
+      world
+    }
+    :fortune(fortune) => {
+      scene = fortune.strike(@before.scene) else panic("a mishap that changes nothing isn't told")
+      World { scene, minds: @before.minds, fortune: none }
+    }
+  }
+}
 
 pub fn Step.act(self) -> Act? {
   if @event is :choice(choice) { choice.act } else { none }
@@ -147,6 +208,19 @@ pub fn Step.doubts(self, seat: Seat) -> Bool {
 }
 
 pub type Tale { pub readonly plot: Plot, pub readonly steps: List<Step>, pub readonly end: Scene }
+  // A story never jumps. It starts from its plot, each step starts from what the one before it
+  // left, and the ending is what the last one left.
+  claim is_unbroken(@plot, @steps)
+  claim @end == world_at(@plot, @steps, @steps.size).scene
+
+// The world that the plot and the first `count` steps leave.
+spec fn world_at(plot: Plot, steps: [Step], count: Int) -> World {
+  if count == 0 { World(plot) } else { steps[count - 1].after() }
+}
+
+spec fn is_unbroken(plot: Plot, steps: [Step]) -> Bool {
+  every at, step in steps { step.before == world_at(plot, steps, at) }
+}
 
 pub fn Tale.new(plot: Plot) -> Tale {
   claim result.plot == plot
@@ -193,10 +267,8 @@ pub fn Tale.insisting(self, at: Size, choice: Choice) -> Tale {
   :choice(made) = step.event else panic("a mishap has no alternatives")
   natural = step.overruled else made
   overruled: Choice? = if natural == choice { none } else { natural }
-  var world = step.before
-  world.perform(choice.act, overruled)
-  steps = @steps[..at] + [Step { before: step.before, event: :choice(choice), overruled }]
-  carry_on(@plot, steps, world, none, [])
+  changed = Step { before: step.before, event: :choice(choice), overruled }
+  carry_on(@plot, @steps[..at] + [changed], changed.after(), none, [])
 }
 
 pub spec fn Tale.begins_with(self, steps: [Step]) -> Bool {
@@ -214,23 +286,26 @@ fn carry_on(
   bar: Bar?,
   original: [Step],
 ) -> Tale {
+  proved require is_unbroken(plot, steps) and world == world_at(plot, steps, steps.size)
+
   claim result.plot == plot and result.begins_with(old steps)
   claim every step in result.steps[(old steps).size..] { not step.breaks(bar) }
 
   loop {
-    if world.next_choice(bar) is some(natural) {
+    invariant is_unbroken(plot, steps) and world == world_at(plot, steps, steps.size)
+
+    step = if world.next_choice(bar) is some(natural) {
       insisted = world.insisted_choice(natural, bar, original)
-      choice = insisted else natural
       overruled: Choice? = if insisted is none { none } else { natural }
-      steps.push(Step { before: world, event: :choice(choice), overruled })
-      world.perform(choice.act, overruled)
-      continue
+      Step { before: world, event: :choice(insisted else natural), overruled }
+    } else {
+      fortune = world.fortune else break
+      if fortune.strike(world.scene) is none { break }
+      Step { before: world, event: :fortune(fortune) }
     }
 
-    fortune = world.fortune else break
-    scene = fortune.strike(world.scene) else break
-    steps.push(Step { before: world, event: :fortune(fortune) })
-    world = World { scene, minds: world.minds, fortune: none }
+    world = step.after()
+    steps.push(step)
   }
 
   Tale { plot, steps, end: world.scene }

@@ -39,6 +39,22 @@ test "the sheep who wanted a protector" {
   ]
 }
 
+test "the events of a story, acted out from its opening, give its scenes and its ending" (
+  any_tale: AnyTale,
+) {
+  tale = any_tale.tale()
+  var scene = tale.plot.opening_scene()
+  for step in tale.steps {
+    expect step.before.scene == scene
+    scene = match step.event {
+      :choice(Choice { act, .. }) => scene.after(act, act.deal.kind.manner is not :trick)
+      :fortune(fortune) => fortune.strike(scene) else panic("the mishap changes something")
+    }
+  }
+
+  expect tale.end == scene
+}
+
 test "a story ends with every question answered, and nothing tried twice in a season" (
   any_tale: AnyTale,
 ) {
