@@ -39,6 +39,14 @@ pub type Fable {
 
 // How the story would have gone without the hero's conduct.
 pub fn Fable.counterfactual(self) -> Tale {
+  claim result.plot == @tale.plot and result.begins_with(@tale.steps[..@at])
+  claim result.runs_its_course(
+    @at,
+    Bar { seat: @hero, conduct: @moral.conduct },
+    @tale.steps[@at..],
+  )
+  claim @moral.outcome.judge(result, @hero, @at) == :no
+
   @tale.replayed(@at, Bar { seat: @hero, conduct: @moral.conduct })
 }
 

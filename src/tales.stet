@@ -52,11 +52,31 @@ fn World.new(plot: Plot) -> World {
   World { scene: plot.opening_scene(), minds, fortune: plot.fortune }
 }
 
+// Whether an act answers the question that's waiting or, with none, proposes something that can be
+// done and hasn't been tried.
+spec fn World.is_open(self, act: Act) -> Bool {
+  if @question is some(question) { return act == question or act == question.opposite() }
+  act.move is :propose and @scene.allows(act.deal) and not @has_tried(act.deal)
+}
+
+// Whether this is how its actor weighs an open act, and it isn't a hope that was dashed already.
+spec fn World.is_option(self, choice: Choice) -> Bool {
+  act = choice.act
+  @is_open(act)
+    and act.actor() < @minds.size
+    and @minds[act.actor()].consider(@scene, act) == choice
+    and not (@question is none and choice.is_long_shot and @was_refused(act.deal))
+}
+
 // The choices that are open to an animal now, each with its motive.
 fn World.options(self, seat: Seat) -> List<Choice> {
   require seat < @minds.size
 
   claim every choice in result { choice.act.actor() == seat and @is_motivated(choice) }
+  claim every choice in result { @is_option(choice) }
+  claim every choice: Choice {
+    if choice.act.actor() == seat and @is_option(choice) { result.has(choice) }
+  }
 
   mind = @minds[seat]
   if @question is some(act) {
@@ -65,7 +85,20 @@ fn World.options(self, seat: Seat) -> List<Choice> {
 
   var options = List<Choice>()
   for answerer in 0..@scene.player_count {
-    for kind in Kind.all {
+    invariant every choice: Choice {
+      if choice.act.actor() == seat and @is_option(choice) and choice.act.deal.answerer < answerer {
+        options.has(choice)
+      }
+    }
+
+    for kinds_done, kind in Kind.all {
+      invariant every choice: Choice {
+        each = choice.act.deal
+        is_done =
+          each.answerer < answerer or (each.answerer == answerer and Int(each.kind) < kinds_done)
+        if choice.act.actor() == seat and @is_option(choice) and is_done { options.has(choice) }
+      }
+
       deal = Deal { kind, proposer: seat, answerer }
       if @has_tried(deal) or not @scene.allows(deal) { continue }
       choice = mind.consider(@scene, Act { deal, move: :propose }) else continue
@@ -85,15 +118,40 @@ pub fn is_barred(act: Act, bar: Bar?) -> Bool {
   bar is some(Bar { seat, conduct }) and act.actor() == seat and conduct.includes(act)
 }
 
+// Whether an animal is ready to make this choice, or has a question that it may answer this way.
+spec fn World.is_candidate(self, choice: Choice, bar: Bar?) -> Bool {
+  @is_option(choice)
+    and not is_barred(choice.act, bar)
+    and (choice.is_willing() or @question is not none)
+}
+
+// Whether nobody has anything more to do.
+spec fn World.is_at_rest(self, bar: Bar?) -> Bool {
+  every choice: Choice { not @is_candidate(choice, bar) }
+}
+
+spec fn goes_before(one: Choice, other: Choice) -> Bool {
+  if one.is_long_shot != other.is_long_shot { return other.is_long_shot }
+  if one.is_willing() != other.is_willing() { return one.is_willing() }
+  one.gain > other.gain
+}
+
 // What happens next if every animal is left to itself. Between dealings, the one who has most to
 // gain goes first, and long shots go last.
 fn World.next_choice(self, bar: Bar?) -> Choice? {
   claim if result is some(choice) { @is_motivated(choice) and not is_barred(choice.act, bar) }
+  claim if result is some(choice) { @is_candidate(choice, bar) } else { @is_at_rest(bar) }
+  claim if result is some(choice) {
+    every other: Choice {
+      if @is_candidate(other, bar) { not goes_before(other, choice) }
+    }
+  }
 
   var candidates = List<Choice>()
   for seat in 0..@minds.size {
-    invariant every choice in candidates {
-      @is_motivated(choice) and not is_barred(choice.act, bar)
+    invariant every choice in candidates { @is_motivated(choice) and @is_candidate(choice, bar) }
+    invariant every choice: Choice {
+      if choice.act.actor() < seat and @is_candidate(choice, bar) { candidates.has(choice) }
     }
 
     // A question has to be answered, even if the bar leaves only the answer that's less welcome.
@@ -223,7 +281,7 @@ spec fn is_unbroken(plot: Plot, steps: [Step]) -> Bool {
 }
 
 pub fn Tale.new(plot: Plot) -> Tale {
-  claim result.plot == plot
+  claim result.plot == plot and result.runs_its_course(0, none, [])
 
   carry_on(plot, [], World(plot), none, [])
 }
@@ -235,6 +293,7 @@ pub fn Tale.replayed(self, at: Size, bar: Bar?) -> Tale {
 
   claim result.plot == @plot and result.begins_with(@steps[..at])
   claim every step in result.steps[at..] { not step.breaks(bar) }
+  claim result.runs_its_course(at, bar, @steps[at..])
 
   carry_on(@plot, copy @steps[..at], @steps[at].before, bar, @steps[at..])
 }
@@ -262,6 +321,7 @@ pub fn Tale.insisting(self, at: Size, choice: Choice) -> Tale {
   claim result.plot == @plot and result.begins_with(@steps[..at])
   claim at < result.steps.size and result.steps[at].event == :choice(choice)
   claim result.steps[at].before == @steps[at].before
+  claim result.runs_its_course(at + 1, none, [])
 
   step = @steps[at]
   :choice(made) = step.event else panic("a mishap has no alternatives")
@@ -279,6 +339,25 @@ pub spec fn Step.breaks(self, bar: Bar?) -> Bool {
   @event is :choice(choice) and is_barred(choice.act, bar)
 }
 
+// Whether this is what had to happen next. That's the animal's own choice, unless a listener put
+// another in its place in the original story, or the mishap once nobody has anything more to do.
+spec fn Step.is_due(self, bar: Bar?, original: [Step]) -> Bool {
+  :choice(made) = @event else return @before.is_at_rest(bar)
+  natural = @overruled else return @before.next_choice(bar) == made
+  @before.next_choice(bar) == natural and any step in original {
+    step.overruled?.act == natural.act and step.act() == made.act
+  }
+}
+
+// Whether each step from `from` on was due, and the story stops only when nobody has anything more
+// to do, and the mishap has struck or would change nothing.
+pub spec fn Tale.runs_its_course(self, from: Int, bar: Bar?, original: [Step]) -> Bool {
+  last = world_at(@plot, @steps, @steps.size)
+  last.is_at_rest(bar)
+    and not (last.fortune is some(fortune) and fortune.strike(@end) is not none)
+    and every at, step in @steps { at < from or step.is_due(bar, original) }
+}
+
 fn carry_on(
   plot: Plot,
   take steps: List<Step>,
@@ -290,9 +369,11 @@ fn carry_on(
 
   claim result.plot == plot and result.begins_with(old steps)
   claim every step in result.steps[(old steps).size..] { not step.breaks(bar) }
+  claim result.runs_its_course((old steps).size, bar, original)
 
   loop {
     invariant is_unbroken(plot, steps) and world == world_at(plot, steps, steps.size)
+    invariant every at, each in steps { at < (old steps).size or each.is_due(bar, original) }
 
     step = if world.next_choice(bar) is some(natural) {
       insisted = world.insisted_choice(natural, bar, original)
@@ -319,6 +400,12 @@ fn World.insisted_choice(self, natural: Choice, bar: Bar?, original: [Step]) -> 
     @is_motivated(choice)
       and not is_barred(choice.act, bar)
       and choice.act.actor() == natural.act.actor()
+  }
+
+  claim if result is some(choice) {
+    any step in original {
+      step.overruled?.act == natural.act and step.act() == choice.act
+    }
   }
 
   step = try original.first_where(each => {

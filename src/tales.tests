@@ -111,6 +111,32 @@ test "a crow who is barred from listening to flattery stays silent" {
     == ["fox flatter propose for food", "crow flatter refuse for ease"]
 }
 
+test "a lion who is barred from showing mercy still meets with the net" {
+  expect outline(Tale(lion_and_mouse()).replayed(1, Bar { seat: 0, conduct: :show_mercy })) == [
+    "mouse ask_mercy propose for freedom",
+    "lion ask_mercy refuse for mastery",
+    "net",
+    "lion ask_rescue propose for freedom",
+    "mouse ask_rescue refuse for revenge",
+    "lion offer_reward propose for freedom",
+    "mouse offer_reward refuse for revenge",
+  ]
+}
+
+test "whatever is barred, every question in a replay gets its answer" (any_tale: AnyTale) {
+  tale = any_tale.tale()
+  for at, step in tale.steps {
+    act = step.act() else continue
+    for conduct in Conduct.all.filter(each => each.includes(act)) {
+      replay = tale.replayed(at, Bar { seat: act.actor(), conduct })
+      for index, asked in replay.steps {
+        question = asked.act()?.sequel() else continue
+        expect replay.steps.get(index + 1)?.act()?.active_side() == question
+      }
+    }
+  }
+}
+
 test "a lion who is made to keep his word has a want for that too" {
   tale = Tale(sheep_and_protector())
   [honest] = tale.alternatives(2) else panic("there's one other side to the choice")
