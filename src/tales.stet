@@ -43,6 +43,18 @@ spec fn World.is_fresh(self) -> Bool {
   @question is none and every deal: Deal { not @has_tried(deal) and not @was_refused(deal) }
 }
 
+// How many deals could still be tried before fortune turns.
+spec fn World.untried_count(self) -> Int {
+  claim result >= 0
+
+  @approaches.sum(row => row.sum(each => each.has_tried.count(is_tried => not is_tried)))
+}
+
+// How many more answers there can be in the dealing that's under way.
+spec fn World.answers_left(self) -> Int {
+  if @question is some(act) { act.move.choices_left + 1 } else { 0 }
+}
+
 fn World.new(plot: Plot) -> World {
   claim result.scene == plot.opening_scene() and result.fortune == plot.fortune
   claim result.is_fresh() and result.minds.size == plot.roles.size
@@ -171,6 +183,10 @@ fn World.possibilities(self, natural: Choice) -> List<Choice> {
     choice.act.actor() == natural.act.actor() and @is_motivated(choice)
   }
 
+  claim every choice in result {
+    @is_open(choice.act) or (@question is none and choice.act == natural.act.opposite())
+  }
+
   seat = natural.act.actor()
   var choices = @options(seat)
   if @question is none
@@ -235,6 +251,12 @@ fn Step.after(self) -> World {
     }
   }
 
+  // So there's never more left to try, and there's less if either of those deals was new.
+  claim if @event is :choice(Choice { act, .. }) {
+    is_new = not @before.has_tried((@overruled?.act else act).deal)
+    result.untried_count() + Int(is_new) <= @before.untried_count()
+  }
+
   // A mishap strikes once, and everything may then be tried again.
   claim if @event is :fortune(fortune) {
     fortune.strike(@before.scene) == result.scene and result.fortune is none and result.is_fresh()
@@ -281,6 +303,7 @@ spec fn is_unbroken(plot: Plot, steps: [Step]) -> Bool {
 }
 
 pub fn Tale.new(plot: Plot) -> Tale {
+  claim terminates
   claim result.plot == plot and result.runs_its_course(0, none, [])
 
   carry_on(plot, [], World(plot), none, [])
@@ -291,6 +314,7 @@ pub fn Tale.new(plot: Plot) -> Tale {
 pub fn Tale.replayed(self, at: Size, bar: Bar?) -> Tale {
   require at < @steps.size
 
+  claim terminates
   claim result.plot == @plot and result.begins_with(@steps[..at])
   claim every step in result.steps[at..] { not step.breaks(bar) }
   claim result.runs_its_course(at, bar, @steps[at..])
@@ -318,6 +342,7 @@ pub fn Tale.alternatives(self, at: Size) -> List<Choice> {
 pub fn Tale.insisting(self, at: Size, choice: Choice) -> Tale {
   require at < @steps.size and @alternatives(at).has(choice)
 
+  claim terminates
   claim result.plot == @plot and result.begins_with(@steps[..at])
   claim at < result.steps.size and result.steps[at].event == :choice(choice)
   claim result.steps[at].before == @steps[at].before
@@ -374,6 +399,7 @@ fn carry_on(
   loop {
     invariant is_unbroken(plot, steps) and world == world_at(plot, steps, steps.size)
     invariant every at, each in steps { at < (old steps).size or each.is_due(bar, original) }
+    decreases (Int(world.fortune is not none), world.untried_count(), world.answers_left())
 
     step = if world.next_choice(bar) is some(natural) {
       insisted = world.insisted_choice(natural, bar, original)
@@ -400,6 +426,7 @@ fn World.insisted_choice(self, natural: Choice, bar: Bar?, original: [Step]) -> 
     @is_motivated(choice)
       and not is_barred(choice.act, bar)
       and choice.act.actor() == natural.act.actor()
+      and (@question is none or @is_open(choice.act))
   }
 
   claim if result is some(choice) {
