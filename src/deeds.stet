@@ -4,6 +4,8 @@ import ./plots { Plot }
 import ./wording { food_of, name_at }
 
 pub fn deed(plot: Plot, act: Act) -> Text {
+  decreases Int(act.move is :hold_back)
+
   his = name_at(plot, act.actor()).his
   other = name_at(plot, act.target()).name
   food = food_of(plot).one

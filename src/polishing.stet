@@ -53,12 +53,26 @@ fn may_be_cut(tale: Tale, seat: Seat) -> Bool {
   not is_oppressor(tale.plot, seat) and (acts.is_empty() or acts.any(act => act.move is :propose))
 }
 
+// How many things there are in a plot that polishing might cut.
+spec fn clutter(plot: Plot) -> Int {
+  claim result >= 0
+
+  plot.roles.size
+    + plot.roles.count(role => role.start is not :settled)
+    + Int(plot.has_basket)
+    + Int(plot.fortune is not none)
+}
+
 // Simplifies the plot for as long as the story still proves its moral.
 pub fn polish(draft: Fable) -> Fable {
   claim result.moral == draft.moral and result.tale.plot.adds_nobody_to(draft.tale.plot)
 
   var fable = draft
-  while first_simplification(fable) is some(simpler) { fable = simpler }
+  while first_simplification(fable) is some(simpler) {
+    decreases clutter(fable.tale.plot)
+
+    fable = simpler
+  }
 
   fable
 }
@@ -67,6 +81,8 @@ fn first_simplification(fable: Fable) -> Fable? {
   claim if result is some(simpler) {
     simpler.moral == fable.moral and simpler.tale.plot.adds_nobody_to(fable.tale.plot)
   }
+
+  claim if result is some(simpler) { clutter(simpler.tale.plot) < clutter(fable.tale.plot) }
 
   for plot in simpler_plots(fable.tale) {
     tale = Tale(plot)
@@ -80,6 +96,7 @@ fn first_simplification(fable: Fable) -> Fable? {
 // Each of these has one thing fewer than the tale's own plot.
 fn simpler_plots(tale: Tale) -> List<Plot> {
   claim every simpler in result { simpler.adds_nobody_to(tale.plot) }
+  claim every simpler in result { clutter(simpler) < clutter(tale.plot) }
 
   plot = tale.plot
   var plots = List<Plot>()
@@ -104,9 +121,14 @@ fn recast(plot: Plot, seat: Seat, role: Role) -> Plot {
 // Nobody may be held or menaced by the animal that goes.
 fn without_seat(plot: Plot, gone: Seat) -> Plot {
   claim result.adds_nobody_to(plot)
+  claim if gone < plot.roles.size { clutter(result) < clutter(plot) }
 
   var roles = List<Role>()
   for seat, role in plot.roles {
+    invariant roles.size == seat - Int(gone < seat)
+    invariant roles.count(each => each.start is not :settled)
+      <= plot.roles[..seat].count(each => each.start is not :settled)
+
     start: Start = match role.start {
       :held_by(other) if other > gone => :held_by(other - 1)
       :menaced_by(other) if other > gone => :menaced_by(other - 1)

@@ -21,6 +21,9 @@ pub type Session {
 pub fn Session.new(attempts: Size) -> Session { Session { attempts } }
 
 pub fn Session.reply(edit self, line: Str) -> Page {
+  // Whatever is typed, he answers: the search, the polishing and the telling all come to an end.
+  claim terminates
+
   var page = Page()
   @obey(commands.parse(line), edit page) catch confusion { menus.confusion(edit page, confusion) }
   page
