@@ -3,7 +3,7 @@
 import ./animals { Nature, Species }
 import ./dealings { Seat, max_players }
 import ./minds { Mind }
-import ./scene { Lot, Scene }
+import ./scene { Lot, Scene, Standing }
 
 // How an animal starts out. Unless this says otherwise, it has a home and one portion of food.
 pub type Start =
@@ -54,13 +54,59 @@ pub spec fn Plot.is_cast_from(self, cast: [Species]) -> Bool {
   every role in @roles { cast.has(role.species) }
 }
 
+// Whether two plots differ only in the mishap to come, and in natures that this animal doesn't
+// know.
+pub spec fn Plot.looks_like(self, other: Plot, seat: Seat) -> Bool {
+  seat < @roles.size
+    and other.roles.size == @roles.size
+    and other.has_basket == @has_basket
+    and every at, role in @roles {
+      is_known = at == seat or @roles[seat].nature.is_shrewd
+      other.roles[at].species == role.species
+        and other.roles[at].start == role.start
+        and (other.roles[at].nature == role.nature or not is_known)
+    }
+}
+
+// One animal's lot once the first `count` roles have had their starts. No nature comes into it.
+pub spec fn Plot.opening_lot(self, seat: Seat, count: Int) -> Lot {
+  role = @roles.get(seat)
+    else return Lot { reputation: if @is_feared(seat, count) { :fierce } else { :kind } }
+  start: Start = if seat < count { role.start } else { :settled }
+  var treated_by = [Standing.even; max_players]
+  if start is :menaced_by(bully) { treated_by[bully] = :wronged }
+  Lot {
+    strength: role.species.strength,
+    food: if start is :well_stocked { 2 } else if start is :hungry { 0 } else { 1 },
+    home: if start is :homeless { none } else { seat },
+    is_netted: start is :netted,
+    master: if start is :held_by(master) { master } else { none },
+    menace: if start is :menaced_by(bully) { bully } else { none },
+    reputation: if @is_feared(seat, count) { :fierce } else { :kind },
+    treated_by,
+  }
+}
+
+spec fn Plot.is_feared(self, seat: Seat, count: Int) -> Bool {
+  any at, role in @roles { at < count and role.start == :menaced_by(seat) }
+}
+
 pub fn Plot.opening_scene(self) -> Scene {
+  claim result == Scene { player_count: @roles.size, lots: result.lots, has_basket: @has_basket }
+  claim every seat: Seat { result.lots[seat] == @opening_lot(seat, @roles.size) }
+
   var lots = [Lot {}; max_players]
   for seat, role in @roles {
+    invariant every each: Seat {
+      lots[each] == if each < seat { @opening_lot(each, 0) } else { Lot {} }
+    }
+
     lots[seat] = Lot { strength: role.species.strength, home: seat }
   }
 
   for seat, role in @roles {
+    invariant every each: Seat { lots[each] == @opening_lot(each, seat) }
+
     match role.start {
       :settled => {}
       :well_stocked => lots[seat].food = 2
@@ -81,6 +127,12 @@ pub fn Plot.opening_scene(self) -> Scene {
 
 pub fn Plot.mind(self, seat: Seat) -> Mind {
   require seat < @roles.size
+
+  // A sly or wise animal knows every nature as it is, and the rest know none but their own.
+  claim result.seat == seat and result.nature == @roles[seat].nature
+  claim every other: Seat {
+    result.insight[other] == if result.nature.is_shrewd { @roles.get(other)?.nature } else { none }
+  }
 
   var mind = Mind { seat, nature: @roles[seat].nature }
   if mind.nature.is_shrewd {

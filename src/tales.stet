@@ -5,6 +5,8 @@ import ./minds { Choice, Mind }
 import ./plots { Fortune, Plot }
 import ./scene { Scene }
 
+part beliefs
+
 // The kinds of dealing that one animal has tried on another, and whether it has been refused.
 data Approaches {
   has_tried: [Bool; Kind.all.size] = [false; Kind.all.size],
@@ -81,16 +83,16 @@ spec fn World.is_option(self, choice: Choice) -> Bool {
 }
 
 // The choices that are open to an animal now, each with its motive.
-fn World.options(self, seat: Seat) -> List<Choice> {
-  require seat < @minds.size
+fn World.options(self, mind: Mind) -> List<Choice> {
+  proved require @minds.get(mind.seat) == mind
 
-  claim every choice in result { choice.act.actor() == seat and @is_motivated(choice) }
+  claim every choice in result { choice.act.actor() == mind.seat and @is_motivated(choice) }
   claim every choice in result { @is_option(choice) }
   claim every choice: Choice {
-    if choice.act.actor() == seat and @is_option(choice) { result.has(choice) }
+    if choice.act.actor() == mind.seat and @is_option(choice) { result.has(choice) }
   }
 
-  mind = @minds[seat]
+  seat = mind.seat
   if @question is some(act) {
     return [act, act.opposite()].filter_map(side => mind.consider(@scene, side))
   }
@@ -148,6 +150,30 @@ spec fn goes_before(one: Choice, other: Choice) -> Bool {
   one.gain > other.gain
 }
 
+// What one animal would do now, if the turn were its own. It reads no other animal's mind.
+fn World.intention(self, mind: Mind, bar: Bar?) -> Choice? {
+  proved require @minds.get(mind.seat) == mind
+
+  claim if result is some(choice) {
+    choice.act.actor() == mind.seat and @is_motivated(choice) and @is_candidate(choice, bar)
+  }
+
+  claim every other: Choice {
+    if other.act.actor() == mind.seat and @is_candidate(other, bar) {
+      result is some(choice) and not goes_before(other, choice)
+    }
+  }
+
+  // A question has to be answered, even if the bar leaves only the answer that's less welcome.
+  most_pressing(@options(mind).filter(choice => {
+    not is_barred(choice.act, bar) and (choice.is_willing() or @question is not none)
+  }))
+}
+
+fn most_pressing(choices: [Choice]) -> Choice? {
+  choices.min_by(choice => (choice.is_long_shot, not choice.is_willing(), -choice.gain))
+}
+
 // What happens next if every animal is left to itself. Between dealings, the one who has most to
 // gain goes first, and long shots go last.
 fn World.next_choice(self, bar: Bar?) -> Choice? {
@@ -159,20 +185,26 @@ fn World.next_choice(self, bar: Bar?) -> Choice? {
     }
   }
 
-  var candidates = List<Choice>()
-  for seat in 0..@minds.size {
-    invariant every choice in candidates { @is_motivated(choice) and @is_candidate(choice, bar) }
-    invariant every choice: Choice {
-      if choice.act.actor() < seat and @is_candidate(choice, bar) { candidates.has(choice) }
+  claim if result is some(choice) { @intention(@minds[choice.act.actor()], bar) == choice }
+
+  var intentions = List<Choice>()
+  for seat, mind in @minds {
+    invariant every choice in intentions {
+      @is_motivated(choice)
+        and @is_candidate(choice, bar)
+        and @intention(@minds[choice.act.actor()], bar) == choice
     }
 
-    // A question has to be answered, even if the bar leaves only the answer that's less welcome.
-    candidates.append(@options(seat).filter(choice => {
-      not is_barred(choice.act, bar) and (choice.is_willing() or @question is not none)
-    }))
+    invariant every other: Choice {
+      if other.act.actor() < seat and @is_candidate(other, bar) {
+        any choice in intentions { not goes_before(other, choice) }
+      }
+    }
+
+    if @intention(mind, bar) is some(choice) { intentions.push(choice) }
   }
 
-  candidates.min_by(choice => (choice.is_long_shot, not choice.is_willing(), -choice.gain))
+  most_pressing(intentions)
 }
 
 // All that an animal might be made to do, when left to itself it would make this choice.
@@ -187,10 +219,9 @@ fn World.possibilities(self, natural: Choice) -> List<Choice> {
     @is_open(choice.act) or (@question is none and choice.act == natural.act.opposite())
   }
 
-  seat = natural.act.actor()
-  var choices = @options(seat)
-  if @question is none
-      and @minds[seat].consider(@scene, natural.act.opposite()) is some(restraint) {
+  mind = @minds[natural.act.actor()]
+  var choices = @options(mind)
+  if @question is none and mind.consider(@scene, natural.act.opposite()) is some(restraint) {
     choices.insert(0, restraint)
   }
 
@@ -299,7 +330,9 @@ spec fn world_at(plot: Plot, steps: [Step], count: Int) -> World {
 }
 
 spec fn is_unbroken(plot: Plot, steps: [Step]) -> Bool {
-  every at, step in steps { step.before == world_at(plot, steps, at) }
+  every at, step in steps {
+    step.after() returns _ and step.before == world_at(plot, steps, at)
+  }
 }
 
 pub fn Tale.new(plot: Plot) -> Tale {

@@ -97,8 +97,41 @@ test "an animal's choices don't depend on natures that it doesn't know" (
     }
 
     changed_world = World { ..step.before, minds: World(changed).minds }
-    expect changed_world.options(actor) == step.before.options(actor)
+    expect changed_world.options(changed_world.minds[actor])
+      == step.before.options(step.before.minds[actor])
   }
+}
+
+test "no animal, however shrewd, can read another's mind or foresee the mishap" (
+  any_tale: AnyTale,
+  other_minds: [Mind; 4],
+  fortune: Fortune?,
+) {
+  for step in any_tale.tale().steps {
+    actor = (step.act() else continue).actor()
+    var minds = copy step.before.minds
+    for seat in 0..minds.size {
+      if seat != actor { minds[seat] = Mind { ..other_minds[seat], seat } }
+    }
+
+    changed_world = World { ..step.before, minds, fortune }
+    expect changed_world.intention(minds[actor], none) == step.before.intention(minds[actor], none)
+  }
+}
+
+test "a sly fox who doesn't know that a crow is wise to him expects her to believe him" {
+  var plot = fox_and_crow()
+  plot.roles[1].nature = :wise
+  world = World(plot)
+  lure = Deal { kind: :lure, proposer: 0, answerer: 1 }
+  expect world.minds[0].opinion(world.scene, 1) == :wise
+  expect not world.minds[1].believes(world.scene, lure)
+
+  // With nothing to eat, she'd run after a feast that she believed in.
+  var scene = copy world.scene
+  scene.lots[1].food = 0
+  expect world.minds[0].outlook(scene, Act { deal: lure, move: :propose }).last_move == :agree
+  expect world.minds[1].outlook(scene, Act { deal: lure, move: :propose }).last_move == :refuse
 }
 
 test "a replay with nothing barred is the same story" (any_tale: AnyTale) {
