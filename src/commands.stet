@@ -24,6 +24,11 @@ pub type Command =
 // How a listener points to a moment in the story. With nothing, it's the latest choice.
 pub type Reference = line(Int) | latest(Species?, words: List<Text>)
 
+// Whether it's just a line, just an animal or nothing, with no words for him to guess by.
+pub spec fn Reference.is_plain(self) -> Bool {
+  if self is :latest(_, words) { words.is_empty() } else { true }
+}
+
 pub type Confusion =
   | unknown_command
   | unknown_animal(Text)
@@ -39,6 +44,16 @@ pub type Confusion =
   | not_on_offer
 
 pub fn parse(line: Str) -> Command {
+  // A line that begins with insist or no is never taken for another command, and it points to a
+  // choice only in one of the plain forms.
+  claim if succeeds {
+    (words_of(line) is ["insist" | "no", ..]) == (result is :insist(_) | :insist_vaguely(_))
+  }
+
+  claim if succeeds and result is :insist(reference) {
+    reference.is_plain() and spells(words_of(line)[1..], reference)
+  }
+
   words = words_of(line)
   verb = words.first() else return :go_on
   rest = words[1..]
@@ -97,6 +112,16 @@ fn parse_reference(words: [Text]) -> Reference {
   }
 
   :latest(first_animal(words), words: copy words)
+}
+
+// Whether these words, after insist or no, are one of the ways to write this reference.
+spec fn spells(words: [Text], reference: Reference) -> Bool {
+  match reference {
+    :line(number) => words is [digits] | ["line", digits] and digits.to_int() == number
+    :latest(some(species), _) =>
+      words is [name] | ["the", name] and Species.from_name(name) == species
+    :latest(none, _) => words.is_empty()
+  }
 }
 
 // Insisting changes the story, so he takes only the forms that leave him nothing to guess.

@@ -21,6 +21,7 @@ pub type Recital {
   // A moral is never left over from the story as it was before a listener changed it.
   claim if @fable is some(fable) { fable.tale == @tale }
   claim @told <= @tale.steps.size
+  claim if @offered_at is some(at) { at < @told }
 
 pub fn Recital.begin(take fable: Fable, edit page: Page) -> Recital {
   page.say(telling.opening(fable.tale.plot))
@@ -60,8 +61,63 @@ fn Recital.conclude(self, edit page: Page) {
   page.item("MORAL: ", fable.moral.sentence())
 }
 
+// Whether the step at `at` has been told, and is a choice of this animal's, or with none, anyone's.
+spec fn Recital.is_told_choice(self, at: Int, species: Species?) -> Bool {
+  0 <= at < @told
+    and @tale.steps[at].act() is some(act)
+    and (species is none or @tale.plot.roles.get(act.actor())?.species == species)
+}
+
+// Whether a listener who gives just a line, just an animal or nothing means the step at `at`.
+spec fn Recital.is_meant(self, reference: Reference, at: Int) -> Bool {
+  match reference {
+    :line(number) => at == number - 1 and 0 <= at < @told
+    :latest(species, words) => words.is_empty()
+      and @is_told_choice(at, species)
+      and every later in at + 1..@told { not @is_told_choice(later, species) }
+  }
+}
+
+// Whether the lines before `at` stand as they were, and the same animal now does something else at
+// `at`, which is the last line that he has told.
+spec fn Recital.changes(self, before: Recital, at: Int) -> Bool {
+  0 <= at < before.told
+    and @told == at + 1
+    and not @is_over
+    and @offered_at is none
+    and @ordered == before.ordered
+    and @tale.plot == before.tale.plot
+    and @tale.begins_with(before.tale.steps[..at])
+    and @tale.steps[at].act() is some(act)
+    and before.tale.steps[at].act() is some(old_act)
+    and act != old_act
+    and act.actor() == old_act.actor()
+}
+
+// Whether he has changed the choice that was meant, or has only asked how to change that one. If
+// no choice was meant, nothing has changed.
+pub spec fn Recital.heeds(self, before: Recital, reference: Reference) -> Bool {
+  meant = range_list(0, before.told)
+    .first_where(at => before.is_meant(reference, at) and before.is_told_choice(at, none))
+  at = meant else return self == before
+  @changes(before, at)
+    or (@offered_at == at and self == Recital { ..before, offered_at: @offered_at })
+}
+
+// Whether the choice that he asked about has become the one that he offered at this position. If
+// he offered none there, nothing has changed.
+pub spec fn Recital.grants(self, before: Recital, position: Size) -> Bool {
+  at = before.offered_at else return self == before
+  choice = before.tale.alternatives(at).get(position) else return self == before
+  @changes(before, at) and @tale.steps[at].event == :choice(choice)
+}
+
 // Makes an animal choose differently, or asks how if there's more than one other way.
 pub fn Recital.insist(edit self, reference: Reference, edit page: Page) {
+  proved require reference.is_plain()
+
+  claim @heeds(old self, reference)
+
   at = @find(reference)
   act = @tale.steps[at].act() else fail Confusion.not_a_choice
   alternatives = @tale.alternatives(at)
@@ -88,6 +144,8 @@ pub fn Recital.ask_which(self, species: Species, edit page: Page) {
 }
 
 pub fn Recital.pick(edit self, position: Size, edit page: Page) {
+  claim @grants(old self, position)
+
   at = @offered_at else fail Confusion.not_on_offer
   choice = @tale.alternatives(at).get(position) else fail Confusion.not_on_offer
   tale = @tale.insisting(at, choice)
@@ -110,13 +168,21 @@ pub fn Recital.justify(self, edit page: Page) {
 // one that the listener's words fit best, and then the latest.
 fn Recital.find(self, reference: Reference) -> Size {
   claim if succeeds { result < @told }
+  claim if succeeds and reference.is_plain() { @is_meant(reference, result) }
+  claim if fails {
+    every at in 0..@told { not @is_meant(reference, at) }
+  }
 
   plot = @tale.plot
   match reference {
     :line(number) => if 1 <= number <= @told { number - 1 } else { fail Confusion.no_such_line }
     :latest(species, words) => {
       var best: Size? = none, best_fit = 0
-      for (at, act) in @told_choices(species) {
+      choices = @told_choices(species)
+      for done, (at, act) in choices {
+        invariant (best is none) == (done == 0)
+        invariant if words.is_empty() and done > 0 { best_fit == 0 and best == choices[done - 1].0 }
+
         fit = deed(plot, act).words().list().count(word => word != "the" and words.has(word))
         if fit >= best_fit { (best, best_fit) = (at, fit) }
       }
@@ -128,7 +194,10 @@ fn Recital.find(self, reference: Reference) -> Size {
 
 // The choices that have been told, each with its step: one animal's, or with none, everyone's.
 fn Recital.told_choices(self, species: Species?) -> List<(Size, Act)> {
-  claim every choice in result { choice.0 < @told }
+  claim every choice in result { @is_told_choice(choice.0, species) }
+  claim every at in 0..@told {
+    if @is_told_choice(at, species) { result.last() is some(latest) and at <= latest.0 }
+  }
 
   var choices = List<(Size, Act)>()
   for at in 0..@told {

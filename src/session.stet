@@ -24,12 +24,38 @@ pub fn Session.reply(edit self, line: Str) -> Page {
   // Whatever is typed, he answers: the search, the polishing and the telling all come to an end.
   claim terminates
 
+  // Insisting changes the choice that was pointed to, or nothing. A line that he doesn't follow
+  // changes nothing.
+  claim if commands.parse(line) returns command {
+    @answers(old self, command)
+  } else {
+    self == old self
+  }
+
   var page = Page()
   @obey(commands.parse(line), edit page) catch confusion { menus.confusion(edit page, confusion) }
   page
 }
 
+// Whether an interruption has done to the story just what was asked for, and nothing else.
+spec fn Session.answers(self, before: Session, command: Command) -> Bool {
+  match command {
+    :insist(_) | :pick(_) if before.recital is none => self == before
+    :insist(reference) =>
+      @recital is some(now) and before.recital is some(was) and now.heeds(was, reference)
+    :pick(position) =>
+      @recital is some(now) and before.recital is some(was) and now.grants(was, position)
+    :insist_vaguely(_) | :why(_) | :why_moral | :help | :list_animals | :list_morals =>
+      self == before
+    :choose_cast(_) | :choose_moral(_) | :tell | :another | :go_on | :finish | :quit => true
+  }
+}
+
 fn Session.obey(edit self, command: Command, edit page: Page) {
+  proved require if command is :insist(reference) { reference.is_plain() }
+
+  claim @answers(old self, command)
+
   match command {
     :help => menus.help(edit page)
     :list_animals => menus.animals(edit page)

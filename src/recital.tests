@@ -1,0 +1,40 @@
+import ./samples { AnyTale }
+
+fn run_together(page: Page) -> Text { page.lines.join(" ").words().list().join(" ") }
+
+test "the animal does the deed that was printed beside the letter that I typed" (
+  any_tale: AnyTale,
+  line: u8,
+  pick: u8,
+) {
+  tale = any_tale.tale()
+  if tale.steps.is_empty() { return }
+  at = Int(line) % tale.steps.size
+  ordered = Moral { conduct: :lie, outcome: :disbelieved }
+  var recital = Recital { tale, ordered, fable: none, told: tale.steps.size }, page = Page()
+  if tale.steps[at].event is :fortune(_) {
+    expect recital.insist(:line(at + 1), edit page) fails :not_a_choice
+    return
+  }
+
+  recital.insist(:line(at + 1), edit page)
+  if not run_together(page).contains("Type a letter.") {
+    expect recital.tale.steps[at].act() != tale.steps[at].act()
+    return
+  }
+
+  offers = page.lines.filter(row => row.starts_with("  "))
+  position = Int(pick) % offers.size
+  offer = offers[position].strip_prefix("  {letter(position)}. ") else panic("offers are in order")
+
+  // No two offers read alike, unless the plot has an animal twice, which no cast can.
+  if Set.of(tale.plot.roles.map(role => role.species)).size == tale.plot.roles.size {
+    expect Set.of(offers.map(row => "{row[5..]}")).size == offers.size
+  }
+
+  var reply = Page(), reason = Page()
+  recital.pick(position, edit reply)
+  expect run_together(reply).starts_with("Very well. It went like this instead. {at + 1}. ")
+  recital.explain(:line(at + 1), edit reason)
+  expect run_together(reason).contains(" chose to {offer} because ")
+}
