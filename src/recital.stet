@@ -23,6 +23,16 @@ pub type Recital {
   claim @told <= @tale.steps.size
   claim if @offered_at is some(at) { at < @told }
 
+// Whether this is a story that was begun for that moral, with animals from that cast.
+pub spec fn Recital.is_for(self, moral: Moral, cast: [Species]) -> Bool {
+  @ordered == moral and @tale.plot.is_cast_from(cast)
+}
+
+// Whether nothing has been told yet of a story that proves the moral which was ordered.
+pub spec fn Recital.is_as_ordered(self) -> Bool {
+  @told == 0 and @fable is some(fable) and fable.moral == @ordered
+}
+
 pub fn Recital.begin(take fable: Fable, edit page: Page) -> Recital {
   page.say(telling.opening(fable.tale.plot))
   Recital { tale: fable.tale, ordered: fable.moral, fable }

@@ -17,6 +17,12 @@ pub type Session {
   recital: Recital? = none,
   pub readonly is_over: Bool = false,
 }
+  // The story that's being told is never left over from an earlier moral or cast.
+  claim if @recital is some(recital) {
+    @moral is some(moral)
+      and @repertoire is some(repertoire)
+      and recital.is_for(moral, repertoire.cast)
+  }
 
 pub fn Session.new(attempts: Size) -> Session { Session { attempts } }
 
@@ -37,17 +43,28 @@ pub fn Session.reply(edit self, line: Str) -> Page {
   page
 }
 
-// Whether an interruption has done to the story just what was asked for, and nothing else.
+spec fn Session.has_order_of(self, other: Session) -> Bool {
+  @moral == other.moral and @repertoire == other.repertoire
+}
+
+// Whether a command has done just what was asked for, to the order and to an interrupted story.
 spec fn Session.answers(self, before: Session, command: Command) -> Bool {
   match command {
     :insist(_) | :pick(_) if before.recital is none => self == before
-    :insist(reference) =>
-      @recital is some(now) and before.recital is some(was) and now.heeds(was, reference)
-    :pick(position) =>
-      @recital is some(now) and before.recital is some(was) and now.grants(was, position)
+    :insist(reference) => @recital is some(now)
+      and before.recital is some(was)
+      and now.heeds(was, reference)
+      and @has_order_of(before)
+    :pick(position) => @recital is some(now)
+      and before.recital is some(was)
+      and now.grants(was, position)
+      and @has_order_of(before)
     :insist_vaguely(_) | :why(_) | :why_moral | :help | :list_animals | :list_morals =>
       self == before
-    :choose_cast(_) | :choose_moral(_) | :tell | :another | :go_on | :finish | :quit => true
+    :choose_cast(cast) =>
+      @repertoire is some(repertoire) and repertoire.cast == cast and @moral == before.moral
+    :choose_moral(moral) => @moral == moral and @repertoire == before.repertoire
+    :tell | :another | :go_on | :finish | :quit => @has_order_of(before)
   }
 }
 
@@ -61,12 +78,14 @@ fn Session.obey(edit self, command: Command, edit page: Page) {
     :list_animals => menus.animals(edit page)
     :list_morals => menus.morals(edit page)
     :choose_cast(cast) => {
+      @drop_story()
       @repertoire = Repertoire(cast, @attempts)
-      @take_order("The cast is {names(cast)}.", edit page)
+      @acknowledge("The cast is {names(cast)}.", edit page)
     }
     :choose_moral(moral) => {
+      @drop_story()
       @moral = moral
-      @take_order("The moral is to be: {moral.sentence()}", edit page)
+      @acknowledge("The moral is to be: {moral.sentence()}", edit page)
     }
     :tell => @begin(max(@stories_begun - 1, 0), edit page)
     :another => @begin(@stories_begun, edit page)
@@ -99,10 +118,13 @@ fn Session.obey(edit self, command: Command, edit page: Page) {
 fn names(animals: [Species]) -> Text { series(animals.map(species => name_of(species).name)) }
 
 // A change to the order ends the story that was being told.
-fn Session.take_order(edit self, acknowledgment: Str, edit page: Page) {
+fn Session.drop_story(edit self) {
   @stories_begun = 0
   @recital = none
-  page.say(acknowledgment)
+}
+
+fn Session.acknowledge(self, order: Str, edit page: Page) {
+  page.say(order)
   page.say(@next_step())
 }
 
@@ -114,6 +136,9 @@ fn Session.next_step(self) -> Str {
 
 // Begins the story at this position among those that he finds.
 fn Session.begin(edit self, position: Size, edit page: Page) {
+  claim @has_order_of(old self)
+  claim self == old self or (@recital is some(recital) and recital.is_as_ordered())
+
   (some(repertoire), some(moral)) = (@repertoire, @moral) else {
     page.say(@next_step())
     return

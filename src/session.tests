@@ -16,7 +16,13 @@ fn telling_of_protector(told: Size) -> Session {
   moral = Moral { conduct: :demand_protector, outcome: :lose_freedom }
   fable = attach(Tale(sheep_and_protector()), moral) else panic("the sample proves its moral")
   var page = Page()
-  var session = Session { attempts: 0, recital: Recital.begin(fable, edit page) }
+  var session = Session {
+    attempts: 0,
+    repertoire: Repertoire([:sheep, :wolf, :lion], 0),
+    moral,
+    recital: Recital.begin(fable, edit page),
+  }
+
   for _ in 0..told { _ = session.reply("") }
   session
 }
