@@ -1,4 +1,6 @@
 import ./dealings { Kind, Move }
+import ./ledgers { histories }
+import ./samples { AnyTale }
 
 fn pair(first: Lot, second: Lot) -> Scene {
   Scene { player_count: 2, lots: [first, second, Lot {}, Lot {}] }
@@ -93,4 +95,22 @@ test "a bully who is lured into the net frightens nobody, and nobody else falls 
 test "a fair bargain with a bully ends his prowling" {
   start = pair(Lot { is_netted: true, menace: 1 }, Lot {})
   expect played(start, :offer_reward, [:propose, :agree, :keep_faith]).lots[0].menace is none
+}
+
+test "every scene agrees with a listener's account of the story" (any_tale: AnyTale) {
+  tale = any_tale.tale()
+  scenes = tale.steps.map(step => step.before.scene) + [tale.end]
+  for seat, history in histories(tale) {
+    for at, account in history {
+      lot = scenes[at].lots[seat]
+      expect (lot.food, lot.home, lot.is_guest) == (account.food, account.house, account.is_guest)
+      expect (lot.is_netted, lot.master, lot.menace)
+        == (account.is_netted, account.master, account.bully)
+      expect (lot.reputation is :sly) == account.is_known_cheat
+      for other, other_lot in scenes[at].lots {
+        expect (other_lot.treated_by[seat] is :helped) == account.friends.has(other)
+        expect (other_lot.treated_by[seat] is :wronged) == account.enemies.has(other)
+      }
+    }
+  }
 }
