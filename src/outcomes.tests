@@ -1,4 +1,5 @@
-import ./samples { fox_and_crow, lion_and_mouse, sheep_and_protector }
+import ./ledgers { Account, histories }
+import ./samples { AnyTale, assorted_tales, fox_and_crow, lion_and_mouse, sheep_and_protector }
 
 fn befell(tale: Tale, hero: Seat) -> List<Outcome> {
   Outcome.all.filter(outcome => outcome.judge(tale, hero, 0) is :yes)
@@ -25,4 +26,83 @@ test "one who was never in trouble has neither found help nor gone without it" {
   expect Outcome.find_help.judge(tale, 2, 0) == :moot
   expect Outcome.find_help.judge(tale, 0, 0) == :no
   expect Outcome.lose_freedom.judge(tale, 0, 3) == :moot
+}
+
+// What a listener would say of an outcome, from one animal's history: whether it came about after
+// the first `from` lines, and whether the animal was plainly spared it or missed it.
+fn listeners_view(outcome: Outcome, history: [Account], from: Size) -> (Bool, Bool) {
+  (first, last) = (history[from], history[history.size - 1])
+  news = history[from + 1..].flat_map(account => account.news)
+  had = Trouble.all.filter(trouble => history[from..].any(each => each.troubles().has(trouble)))
+  has = last.troubles()
+  was_unfree = had.has(:net) or had.has(:servitude)
+  had_house = first.own_house() is not none
+  lost_house = had_house and last.own_house() != first.own_house()
+  match outcome {
+    :lose_freedom => (first.is_free() and not last.is_free(), first.is_free() and last.is_free())
+    :keep_freedom => (not was_unfree, first.is_free() and not last.is_free())
+    :go_free => (was_unfree and last.is_free(), not last.is_free())
+    :lose_home => (lost_house, had_house and not lost_house)
+    :left_in_cold => either(has.has(:cold))
+    :find_home => (had.has(:cold) and not has.has(:cold), has.has(:cold))
+    :lose_food => {
+      is_poorer = last.food < first.food and news.has(:robbed)
+      (is_poorer, first.food > 0 and not is_poorer)
+    }
+    :keep_goods => {
+      kept_food = history[from..].all(account => account.food >= first.food)
+      (
+        kept_food and not lost_house and (first.food > 0 or had_house),
+        last.food < first.food or lost_house,
+      )
+    }
+    :go_hungry => either(last.food == 0)
+    :eat_well => either(last.food > first.food)
+    :live_in_fear => either(has.has(:fear))
+    :live_in_safety => {
+      was_enslaved = history.any(account => account.news.has(:enslaved))
+      (
+        had.has(:fear) and not has.has(:fear) and last.is_free() and not was_enslaved,
+        has.has(:fear),
+      )
+    }
+    :find_help => {
+      is_helped = last.is_free() and news.any(each => each is :granted(need) and not has.has(need))
+      (is_helped, not is_helped and not has.is_empty())
+    }
+    :forsaken => (has.any(trouble => news.has(:denied(trouble))), has.is_empty())
+    :disbelieved => (news.has(:called_a_liar), not news.has(:doubted) and not last.is_known_cheat)
+    :cheated => either(news.has(:cheated))
+    :win_friend => either(not first.friends.has_all(last.friends))
+    :make_enemy => either(not first.enemies.has_all(last.enemies))
+  }
+}
+
+fn either(is_so: Bool) -> (Bool, Bool) { (is_so, not is_so) }
+
+// Expects every verdict on the story to be the listener's, and adds those given to `seen`.
+fn compare_verdicts(tale: Tale, edit seen: Set<(Outcome, Verdict)>) {
+  for hero, history in histories(tale) {
+    for from in 0..=tale.steps.size {
+      for outcome in Outcome.all {
+        given = outcome.judge(tale, hero, from)
+        (came, was_spared) = listeners_view(outcome, history, from)
+        expect (outcome, given is :yes, given is :no) == (outcome, came, was_spared)
+        seen.add((outcome, given))
+      }
+    }
+  }
+}
+
+test "every verdict on a drawn story is the one that a listener would give" (any_tale: AnyTale) {
+  var seen = Set<(Outcome, Verdict)>()
+  compare_verdicts(any_tale.tale(), edit seen)
+}
+
+test "a listener agrees with him over stories in which every outcome comes, and fails to" {
+  var seen = Set<(Outcome, Verdict)>()
+  for tale in assorted_tales() { compare_verdicts(tale, edit seen) }
+  for outcome in Outcome.all {
+    expect seen.has((outcome, :yes)) and seen.has((outcome, :no))
+  }
 }

@@ -1,5 +1,6 @@
 // Plots for the tests of several modules.
-import ./animals { Nature }
+import random
+import ./animals { Nature, Species }
 import ./plots { Fortune, Mishap, Plot, Role, Start }
 import ./tales { Tale }
 
@@ -91,4 +92,44 @@ pub fn tales_of(nature: Nature, start: Start) -> List<Tale> {
   }
 
   tales
+}
+
+// Generated tales are mostly quiet ones. These are the same each time, and more eventful: everyone
+// has its own species, a mishap always comes, and a listener changes two lines.
+pub fn assorted_tales() -> List<Tale> {
+  var rng = random.new(1)
+  List.filled_by(200, _ => {
+    var cast = copy Species.all[..]
+    rng.shuffle(edit cast)
+    var roles = [Role { species: :ant, nature: :kind }; 4]
+    for seat in 0..4 {
+      other = rng.below(3)
+      starts: List<Start> = [
+        :settled,
+        :well_stocked,
+        :hungry,
+        :homeless,
+        :netted,
+        :held_by(other),
+        :menaced_by(other),
+      ]
+      species = cast[seat]
+      roles[seat] = Role {
+        species,
+        nature: species.natures[rng.below(3)],
+        start: starts[rng.below(starts.size)],
+      }
+    }
+
+    fortune = Fortune { mishap: Mishap.all[rng.below(3)], victim: rng.below(3) }
+    any_plot = AnyPlot {
+      roles,
+      extra_players: rng.between(1, 2),
+      has_basket: rng.chance(0.3),
+      fortune,
+    }
+
+    insistences = List.filled_by(2, _ => (u8(rng.below(256)), u8(rng.below(256))))
+    AnyTale { any_plot, insistences }.tale()
+  })
 }
