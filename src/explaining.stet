@@ -127,5 +127,5 @@ pub fn why_moral(fable: Fable, edit page: Page) {
     {if rest.is_empty() { "nothing more would have happened." } else { "it would have gone like this:" }}
     """)
   for step in rest { page.item("  - ", telling.step_text(plot, step)) }
-  page.say("So {hero.he} would {fable.moral.outcome.otherwise}.")
+  page.say("So {hero.he} would {fable.moral.outcome.otherwise_in(replay, fable.hero, fable.at)}.")
 }

@@ -1,7 +1,9 @@
-import ./morals { fables_at }
-import ./plots { Start }
-import ./samples { AnyTale, fox_and_crow, sheep_and_protector, tales_of }
-import ./tales { Tale }
+import ./ledgers { Account, histories }
+import ./morals { Moral, attach, fables_at }
+import ./outcomes { Outcome }
+import ./plots { Fortune, Role, Start }
+import ./samples { AnyTale, assorted_tales, fox_and_crow, sheep_and_protector, tales_of }
+import ./tales { Bar, Tale }
 
 fn reasons(plot: Plot) -> List<Text> { Tale(plot).steps.map(step => why_step(plot, step)) }
 
@@ -49,4 +51,117 @@ test "the replay behind a moral about disbelief never shows the hero disbelieved
       }
     }
   }
+}
+
+// Whether these words, after "she would", are true of an animal's history from the conduct on.
+fn is_borne_out(words: Str, history: [Account]) -> Bool {
+  (first, last) = (history[0], history[history.size - 1])
+  news = history[1..].flat_map(account => account.news)
+  is_poorer = last.food < first.food
+  is_turned_out = first.own_house() is not none and last.own_house() != first.own_house()
+  match words {
+    "still have been free" => first.is_free() and last.is_free()
+    "still have had a home" => first.house is not none and last.house is not none
+    "not have been left the poorer by anyone" =>
+      not (is_poorer and news.has(:robbed)) and not (is_turned_out and news.has(:evicted))
+    "not have been left with less to eat by anyone" => not (is_poorer and news.has(:robbed))
+    "have kept a good name" => not last.is_known_cheat and not news.has(:doubted)
+    "not have been left in trouble" => last.troubles().is_empty()
+    "have been left in trouble, with no help" => not last.troubles().is_empty()
+      and not news.any(each => each is :granted(_) | :paid_for_rescue)
+    "have been left in trouble in the end" => not last.troubles().is_empty()
+    "not have gone free" => not last.is_free() and not turns(history, each => each.is_free())
+    "not have stayed free" => not last.is_free() and turns(history, each => each.is_free())
+    "not have been free in the end" => not last.is_free()
+    "have had nothing to fear" =>
+      last.bully is none and not turns(history, each => each.bully is not none)
+    "have had nothing to fear in the end" => last.bully is none
+    "have been left in fear" => last.bully is not none
+    "have been left the poorer" => is_poorer or is_turned_out
+    "have had something to eat" => last.food > 0
+    "have had a roof" => last.house is not none
+    "have gained nothing to eat" => not news.has(:fed)
+    "have been no better fed in the end" => last.food <= first.food
+    "have been left out in the cold" => last.house is none
+    "not have been cheated" => not news.has(:cheated)
+    "have won no friend" => history.all(each => first.friends.has_all(each.friends))
+    "have had no new friend in the end" => first.friends.has_all(last.friends)
+    "have made no enemy" => history.all(each => first.enemies.has_all(each.enemies))
+    "have had no new enemy in the end" => first.enemies.has_all(last.enemies)
+    else => panic("no listener has read this sentence")
+  }
+}
+
+// Whether some line makes this true of the animal.
+fn turns(history: [Account], is_so: fn(Account) -> Bool) -> Bool {
+  for at in 1..history.size {
+    if is_so(history[at]) and not is_so(history[at - 1]) { return true }
+  }
+
+  false
+}
+
+// What `why moral` says, run together.
+fn justification(fable: Fable) -> Text {
+  var page = Page()
+  why_moral(fable, edit page)
+  page.lines.join(" ").words().list().join(" ")
+}
+
+// Expects each moral of the story to be justified by the whole of its replay, and then by a
+// sentence that the replay bears out. Returns those sentences.
+fn check_justifications(tale: Tale) -> List<Text> {
+  var closings = List<Text>()
+  for at in 0..tale.steps.size {
+    for fable in fables_at(tale, at, _ => true) {
+      hero = name_at(tale.plot, fable.hero)
+      replay = tale.replayed(at, Bar { seat: fable.hero, conduct: fable.moral.conduct })
+      lines = replay.steps[at..].map(step => " - {telling.step_text(tale.plot, step)}").join("")
+      lead = if lines.is_empty() {
+        "nothing more would have happened."
+      } else {
+        "it would have gone like this:"
+      }
+
+      opening =
+        "Had {hero.name} not {fable.moral.conduct.if_not}, at line {at + 1} or after, {lead}"
+      said = justification(fable)
+      closing = said.strip_prefix("{opening}{lines} So {hero.he} would ")?.strip_suffix(".")
+        else panic("this isn't the replay: {said}")
+      expect is_borne_out(closing, histories(replay)[fable.hero][at..])
+      closings.push(closing)
+    }
+  }
+
+  closings
+}
+
+test "why moral tells the replay of a drawn story, and closes with what's true of it" (
+  any_tale: AnyTale,
+) {
+  _ = check_justifications(any_tale.tale())
+}
+
+test "every outcome's closing sentence is borne out by the replays that it follows" {
+  closings = Set.of(assorted_tales().flat_map(tale => check_justifications(tale)))
+  for outcome in Outcome.all { expect closings.has(outcome.otherwise) }
+}
+
+test "he doesn't deny the help or the freedom that a replay has just shown" {
+  // Barred from asking, the Fox buys his way out of the net, and then walks into another.
+  tale = Tale(Plot {
+    roles: [
+      Role { species: :fox, nature: :vain, start: :netted },
+      Role { species: :crow, nature: :wise },
+    ],
+    fortune: Fortune { mishap: :net, victim: 0 },
+  })
+
+  (outcome, closing) = each(
+    (Outcome.go_free, "So he would not have stayed free."),
+    (Outcome.find_help, "So he would have been left in trouble in the end."),
+  )
+  fable = attach(tale, Moral { conduct: :ask_help, outcome }) else panic("it proves the moral")
+  expect justification(fable).contains("soon had the Fox out.")
+  expect justification(fable).ends_with(closing)
 }

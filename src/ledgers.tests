@@ -18,8 +18,6 @@ pub type News =
   | paid_for_rescue
   | doubted
   | called_a_liar  // When it really was in trouble.
-  | pleased_someone
-  | wronged_someone
 
 // How one animal stands after a line.
 pub data Account {
@@ -225,11 +223,9 @@ fn Ledger.cheat(edit self, cheat: Seat, victim: Seat) {
 fn Ledger.please(edit self, doer: Seat, other: Seat) {
   @accounts[doer].friends.add(other)
   @accounts[doer].enemies.retain(each => each != other)
-  @tell(doer, :pleased_someone)
 }
 
 fn Ledger.wrong(edit self, doer: Seat, other: Seat) {
   @accounts[doer].enemies.add(other)
   @accounts[doer].friends.retain(each => each != other)
-  @tell(doer, :wronged_someone)
 }

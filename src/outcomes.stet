@@ -1,6 +1,6 @@
 // The second half of a moral: what becomes of the animal.
-import ./dealings { Kind, Move, Seat }
-import ./scene { Lot, Standing, Trouble }
+import ./dealings { Act, Kind, Move, Seat }
+import ./scene { Lot, Scene, Standing, Trouble }
 import ./tales { Step, Tale }
 
 // `phrase` ends a moral, and `otherwise` follows "she would". The more telling rows come first.
@@ -93,18 +93,49 @@ pub fn Outcome.judge(self, tale: Tale, hero: Seat, from: Size) -> Verdict {
       verdict(last.reputation is not :sly and not steps.any(step => step.doubts(hero)), false)
     }
     :cheated => verdict(true, steps.any(step => is_cheated(step, hero)))
-    :win_friend | :make_enemy => {
-      standing: Standing = if self is :win_friend { :helped } else { :wronged }
-      var is_so = false
-      for other, lot in tale.end.lots {
-        if lot.treated_by[hero] == standing and start.lots[other].treated_by[hero] != standing {
-          is_so = true
-        }
-      }
+    :win_friend => verdict(true, has_gained(start, tale.end, hero, :helped))
+    :make_enemy => verdict(true, has_gained(start, tale.end, hero, :wronged))
+  }
+}
 
-      verdict(true, is_so)
+// What to say after "she would", of a replay in which the outcome is judged not to have come. A
+// verdict goes by the ending, so the usual words would deny what the replay shows along the way.
+pub fn Outcome.otherwise_in(self, replay: Tale, hero: Seat, from: Size) -> Str {
+  for at in from..replay.steps.size {
+    if @careful_words(replay.steps[at], replay.scene_after(at), hero) is some(words) {
+      return words
     }
   }
+
+  @otherwise
+}
+
+// If this step belies the usual words, returns ones that speak only of what was judged.
+fn Outcome.careful_words(self, step: Step, after: Scene, hero: Seat) -> Str? {
+  before = step.before.scene
+  (was, now) = (before.lots[hero], after.lots[hero])
+  match self {
+    :lose_food if step.event is :choice(_) and was.owns_home() and not now.owns_home() =>
+      "not have been left with less to eat by anyone"
+    :find_help if is_aided(step, hero) => "have been left in trouble in the end"
+    :go_free if now.is_free() and not was.is_free() => "not have stayed free"
+    :live_in_fear if now.has(:fear) and not was.has(:fear) => "have had nothing to fear in the end"
+    :eat_well if now.food > was.food => "have been no better fed in the end"
+    :win_friend if has_gained(before, after, hero, :helped) => "have had no new friend in the end"
+    :make_enemy if has_gained(before, after, hero, :wronged) => "have had no new enemy in the end"
+    else => none
+  }
+}
+
+// Whether anyone has come to stand this way with the hero between two scenes.
+fn has_gained(before: Scene, after: Scene, hero: Seat, standing: Standing) -> Bool {
+  for other, lot in after.lots {
+    if lot.treated_by[hero] == standing and before.lots[other].treated_by[hero] != standing {
+      return true
+    }
+  }
+
+  false
 }
 
 fn ever(tale: Tale, hero: Seat, from: Size, is_so: fn(Lot) -> Bool) -> Bool {
@@ -155,6 +186,12 @@ fn answered(step: Step, hero: Seat, answer: Move) -> Trouble? {
 // Help counts only if it lasts, and leaves the hero free.
 fn is_helped(step: Step, hero: Seat, last: Lot) -> Bool {
   answered(step, hero, :agree) is some(trouble) and not last.has(trouble) and last.is_free()
+}
+
+// Whether this step gives the hero help of any kind, even if it's paid for or won't last.
+fn is_aided(step: Step, hero: Seat) -> Bool {
+  some(Act { deal, move: :agree }) = step.act() else return false
+  deal.proposer == hero and (deal.kind.manner is :request or deal.kind is :offer_reward)
 }
 
 fn is_turned_away(step: Step, hero: Seat, last: Lot) -> Bool {

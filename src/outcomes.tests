@@ -1,4 +1,5 @@
 import ./ledgers { Account, histories }
+import ./plots { Plot, Role }
 import ./samples { AnyTale, assorted_tales, fox_and_crow, lion_and_mouse, sheep_and_protector }
 
 fn befell(tale: Tale, hero: Seat) -> List<Outcome> {
@@ -26,6 +27,22 @@ test "one who was never in trouble has neither found help nor gone without it" {
   expect Outcome.find_help.judge(tale, 2, 0) == :moot
   expect Outcome.find_help.judge(tale, 0, 0) == :no
   expect Outcome.lose_freedom.judge(tale, 0, 3) == :moot
+}
+
+test "one who is bullied and then protected has nothing to fear only in the end" {
+  tale = Tale(Plot {
+    roles: [
+      Role { species: :mouse, nature: :thrifty, start: :held_by(1) },
+      Role { species: :lion, nature: :kind },
+      Role { species: :fox, nature: :fierce },
+    ],
+  })
+
+  afraid =
+    tale.steps.find_where(step => step.before.scene.lots[0].has(:fear)) else panic("she is bullied")
+  expect Outcome.live_in_fear.judge(tale, 0, 0) == :no
+  expect Outcome.live_in_fear.otherwise_in(tale, 0, 0) == "have had nothing to fear in the end"
+  expect Outcome.live_in_fear.otherwise_in(tale, 0, afraid) == "have had nothing to fear"
 }
 
 // What a listener would say of an outcome, from one animal's history: whether it came about after
