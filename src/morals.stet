@@ -28,6 +28,10 @@ pub type Fable {
     @hero,
     @at,
   ) == :no
+  // Nor does the outcome turn on different conduct of the hero's in a later dealing.
+  claim every later in @at..@tale.steps.size {
+    if is_later_dealing(@tale, @at, later) { not turns_on(@tale, later, @moral, @hero, @at) }
+  }
   // Conduct isn't blamed for disbelief if anyone would have doubted the hero without it.
   claim if @moral.outcome is :disbelieved {
     every step in @tale.replayed(@at, Bar { seat: @hero, conduct: @moral.conduct }).steps[@at..] {
@@ -36,6 +40,11 @@ pub type Fable {
   }
   // One who lives in safety ends free and unafraid, and the story never makes it a servant.
   claim if @moral.outcome is :live_in_safety { @tale.leaves_safe(@hero) }
+
+// Whether the dealing that's under way at the step `at` is over before the step `later`.
+spec fn is_later_dealing(tale: Tale, at: Int, later: Int) -> Bool {
+  any between, step in tale.steps { at < between <= later and step.before.question is none }
+}
 
 // How the story would have gone without the hero's conduct.
 pub fn Fable.counterfactual(self) -> Tale {
@@ -72,8 +81,10 @@ pub fn fables_at(tale: Tale, at: Size, is_wanted: fn(Moral) -> Bool) -> List<Fab
     for outcome in outcomes {
       moral = Moral { conduct, outcome }
       if outcome.judge(replay, hero, at) is not :no { continue }
-      if has_nearer_cause(tale, at, act, moral) { continue }
-      if has_nearer_cause(replay, at, act, moral) { continue }
+      if has_nearer_cause(tale, at, act, moral, repeats_from: end_of_dealing(tale, at)) { continue }
+
+      // If the same deal comes up again in the replay, it's the bar that decides it.
+      if has_nearer_cause(replay, at, act, moral, repeats_from: replay.steps.size) { continue }
       fables.push(Fable { tale, moral, hero, at })
     }
   }
@@ -83,20 +94,48 @@ pub fn fables_at(tale: Tale, at: Size, is_wanted: fn(Moral) -> Bool) -> List<Fab
 
 // Whether the outcome turns on some other conduct of the hero's, in a later dealing. If a bully's
 // loot tempts someone to lure him into a net, the story is about his greed and not his bullying.
-// Asking for help doesn't count, since anyone in trouble does that.
-fn has_nearer_cause(tale: Tale, at: Size, deed: Act, moral: Moral) -> Bool {
-  hero = deed.actor()
-  verdict = moral.outcome.judge(tale, hero, at)
+// From the step `repeats_from` on, even the deed's own deal is a later dealing.
+fn has_nearer_cause(tale: Tale, at: Size, deed: Act, moral: Moral, repeats_from: Size) -> Bool {
+  claim if not result {
+    every later in max(at, repeats_from)..tale.steps.size {
+      not turns_on(tale, later, moral, deed.actor(), at)
+    }
+  }
+
   for later in at..tale.steps.size {
-    act = tale.steps[later].act() else continue
-    if act.actor() != hero or act.deal == deed.deal or moral.conduct.includes(act) { continue }
-    conduct =
-      Conduct.all.first_where(each => each is not :ask_help and each.includes(act)) else continue
-    replay = tale.replayed(later, Bar { seat: hero, conduct })
-    if moral.outcome.judge(replay, hero, at) != verdict { return true }
+    is_same_dealing = later < repeats_from and tale.steps[later].act()?.deal == deed.deal
+    if not is_same_dealing and turns_on(tale, later, moral, deed.actor(), at) { return true }
   }
 
   false
+}
+
+// Whether the step `later` is different conduct of the hero's, and the verdict on what follows the
+// step `at` changes without it.
+fn turns_on(tale: Tale, later: Size, moral: Moral, hero: Seat, at: Size) -> Bool {
+  act = tale.steps[later].act() else return false
+  if act.actor() != hero or moral.conduct.includes(act) { return false }
+  conduct = conduct_in(act) else return false
+  replay = tale.replayed(later, Bar { seat: hero, conduct })
+  moral.outcome.judge(replay, hero, at) != moral.outcome.judge(tale, hero, at)
+}
+
+// The most telling conduct in an act. Asking for help doesn't count, since anyone in trouble does.
+fn conduct_in(act: Act) -> Conduct? {
+  Conduct.all.first_where(each => each is not :ask_help and each.includes(act))
+}
+
+// The first step after `at` that doesn't belong to the same dealing.
+fn end_of_dealing(tale: Tale, at: Size) -> Size {
+  claim every later in at..tale.steps.size {
+    is_later_dealing(tale, at, later) == (result <= later)
+  }
+
+  for later in at + 1..tale.steps.size {
+    if tale.steps[later].before.question is none { return later }
+  }
+
+  tale.steps.size
 }
 
 // Help that the helper goes straight on to betray shouldn't teach anyone what comes of helping.

@@ -48,6 +48,25 @@ test "a moral goes to the hero's nearer fault" {
   expect hero_of(plot, :grasp, :lose_freedom) == 0
 }
 
+test "the nearer fault counts even if it's the same deal over again" {
+  // The Sheep gives in to the Wolf. After the storm she stands up to him, and so he prowls.
+  plot = Plot {
+    roles: [
+      Role { species: :lion, nature: :proud },
+      Role { species: :sheep, nature: :idle, start: :well_stocked },
+      Role { species: :wolf, nature: :fierce, start: :hungry },
+    ],
+    has_basket: true,
+    fortune: Fortune { mishap: :storm, victim: 0 },
+  }
+
+  tale = Tale(plot)
+  expect tale.steps[7].act() == tale.steps[1].act()?.opposite()
+  expect Outcome.live_in_fear.judge(tale, 1, 1) == :yes
+  expect hero_of(plot, :give_in, :live_in_fear) is none
+  expect hero_of(plot, :stand_firm, :live_in_fear) == 1
+}
+
 test "a protector who enslaves his ward teaches nothing about helping" {
   expect hero_of(sheep_and_protector(), :help, :make_enemy) is none
   expect is_pretense(Tale(sheep_and_protector()), 1) and not is_pretense(Tale(lion_and_mouse()), 1)
