@@ -40,6 +40,10 @@ pub type Fable {
   }
   // One who lives in safety ends free and unafraid, and the story never makes it a servant.
   claim if @moral.outcome is :live_in_safety { @tale.leaves_safe(@hero) }
+  // Without the conduct, it would have been left in fear.
+  claim if @moral.outcome is :live_in_safety {
+    @tale.replayed(@at, Bar { seat: @hero, conduct: @moral.conduct }).end.lots[@hero].has(:fear)
+  }
 
 // Whether the dealing that's under way at the step `at` is over before the step `later`.
 spec fn is_later_dealing(tale: Tale, at: Int, later: Int) -> Bool {

@@ -33,6 +33,46 @@ fn verdict(did_arise: Bool, is_so: Bool) -> Verdict {
   if not did_arise { :moot } else if is_so { :yes } else { :no }
 }
 
+// What has to be true of an animal's lot, at its conduct and at the end, if the outcome came.
+spec fn Outcome.is_shown_by(self, first: Lot, last: Lot) -> Bool {
+  match self {
+    :lose_freedom => first.is_free() and not last.is_free()
+    :go_free | :keep_freedom | :find_help => last.is_free()
+    :lose_home => first.owns_home() and (last.is_guest or last.home != first.home)
+    :left_in_cold => last.home is none
+    :find_home => last.home is not none
+    :lose_food => last.food < first.food
+    :keep_goods => last.food >= first.food and (last.owns_home() or not first.owns_home())
+    :go_hungry => last.food == 0
+    :eat_well => last.food > first.food
+    :live_in_fear => last.menace is not none
+    :live_in_safety => last.menace is none and last.is_free()
+    :forsaken => any trouble: Trouble { last.has(trouble) }
+    :disbelieved | :cheated | :win_friend | :make_enemy => true  // These turn on events alone.
+  }
+}
+
+// And what has to be true if it's judged not to have come, as `why moral` will say.
+spec fn Outcome.is_ruled_out_by(self, first: Lot, last: Lot) -> Bool {
+  match self {
+    :lose_freedom => first.is_free() and last.is_free()
+    :go_free | :keep_freedom => not last.is_free()
+    :lose_home => last.owns_home() and last.home == first.home
+    :left_in_cold => last.home is not none
+    :find_home => last.home is none
+    :keep_goods =>
+      last.food < first.food or (first.owns_home() and (last.is_guest or last.home != first.home))
+    :go_hungry => last.food != 0
+    :eat_well => last.food <= first.food
+    :live_in_fear => last.menace is none
+    :live_in_safety => last.menace is not none
+    :find_help => any trouble: Trouble { last.has(trouble) }
+    :forsaken => every trouble: Trouble { not last.has(trouble) }
+    :disbelieved => last.reputation is not :sly
+    :lose_food | :cheated | :win_friend | :make_enemy => true  // These turn on events too.
+  }
+}
+
 // Judges what became of one animal, from just before the step at `from` to the end of the tale.
 pub fn Outcome.judge(self, tale: Tale, hero: Seat, from: Size) -> Verdict {
   claim if self is :disbelieved and result is :no {
@@ -40,6 +80,17 @@ pub fn Outcome.judge(self, tale: Tale, hero: Seat, from: Size) -> Verdict {
   }
 
   claim if self is :live_in_safety and result is :yes { tale.leaves_safe(hero) }
+
+  // No verdict is at odds with the ending.
+  claim if from <= tale.steps.size {
+    was = (tale.steps.get(from)?.before.scene else tale.end).lots[hero]
+    is_left = tale.end.lots[hero]
+    match result {
+      :yes => @is_shown_by(was, is_left)
+      :no => @is_ruled_out_by(was, is_left)
+      :moot => true
+    }
+  }
 
   steps = tale.steps[from..]
   start = if steps.first() is some(step) { step.before.scene } else { tale.end }
