@@ -62,6 +62,9 @@ fn Repertoire.shortest_with(self, conduct: Conduct, count: Size) -> List<Plot> {
 
   var found = List<(Int, Plot)>()
   for tale in @tales {
+    // Without this, the search gets lost among the claims on a Tale.
+    invariant every each in found { each.1.is_cast_from(@cast) }
+
     if tale.steps.any(step => step.act() is some(act) and conduct.includes(act)) {
       found.push((tale.steps.size, tale.plot))
     }
@@ -127,7 +130,10 @@ fn can_oppress(oppressor: Role, victim: Role) -> Bool {
 pub fn Repertoire.fables(self, moral: Moral) -> List<Fable> {
   claim every fable in result { fable.moral == moral and fable.tale.plot.is_cast_from(@cast) }
 
-  drafts = best_first(@tales.filter_map(tale => attach(tale, moral)))
+  found = @tales.filter_map(tale => attach(tale, moral))
+  prove every each in found { each.moral == moral and @tales.has(each.tale) }
+  prove every each in found { each.tale.plot.is_cast_from(@cast) }
+  drafts = best_first(found)
   prove every draft in drafts { draft.moral == moral and draft.tale.plot.is_cast_from(@cast) }
   polished = drafts.first_items(shortlist_size).map(draft => polish(draft))
   without_repeats(best_first(polished))
