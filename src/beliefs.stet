@@ -30,6 +30,8 @@ pub proof fn goes_by_its_beliefs(one: Tale, other: Tale, seat: Seat, at: Size, b
   claim one.steps[at].event == other.steps[at].event
 
   nothing_is_given_away(one, other, seat, at)
+
+  // The two worlds look the same to the animal, and its intention reads nothing else.
   intends_alike(one.steps[at].before, other.steps[at].before, seat, bar)
 }
 

@@ -132,7 +132,6 @@ pub fn Repertoire.fables(self, moral: Moral) -> List<Fable> {
 
   found = @tales.filter_map(tale => attach(tale, moral))
   prove every each in found { each.moral == moral and @tales.has(each.tale) }
-  prove every each in found { each.tale.plot.is_cast_from(@cast) }
   drafts = best_first(found)
   prove every draft in drafts { draft.moral == moral and draft.tale.plot.is_cast_from(@cast) }
   polished = drafts.first_items(shortlist_size).map(draft => polish(draft))

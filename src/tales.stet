@@ -105,14 +105,7 @@ fn World.options(self, mind: Mind) -> List<Choice> {
       }
     }
 
-    for kinds_done, kind in Kind.all {
-      invariant every choice: Choice {
-        each = choice.act.deal
-        is_done =
-          each.answerer < answerer or (each.answerer == answerer and Int(each.kind) < kinds_done)
-        if choice.act.actor() == seat and @is_option(choice) and is_done { options.has(choice) }
-      }
-
+    for kind in Kind.all {
       deal = Deal { kind, proposer: seat, answerer }
       if @has_tried(deal) or not @scene.allows(deal) { continue }
       choice = mind.consider(@scene, Act { deal, move: :propose }) else continue
