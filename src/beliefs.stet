@@ -70,7 +70,8 @@ proof fn goes_on_alike(one: Step, other: Step, seat: Seat) {
   }
 }
 
-proof fn intends_alike(one: World, other: World, seat: Seat, bar: Bar?) {
+// No animal, however shrewd, can read another's mind or foresee the mishap.
+pub proof fn intends_alike(one: World, other: World, seat: Seat, bar: Bar?) {
   require one.looks_like(other, seat)
 
   claim if one.intention(one.minds[seat], bar) returns choice

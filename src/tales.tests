@@ -144,6 +144,12 @@ test "a crow who is barred from listening to flattery stays silent" {
     == ["fox flatter propose for food", "crow flatter refuse for ease"]
 }
 
+test "a bar holds back only its own animal, and only from that conduct" {
+  tale = Tale(fox_and_crow())
+  bar = each(Bar { seat: 1, conduct: :flatter }, Bar { seat: 0, conduct: :heed_flattery })
+  expect tale.replayed(0, bar) == tale
+}
+
 test "a lion who is barred from showing mercy still meets with the net" {
   expect outline(Tale(lion_and_mouse()).replayed(1, Bar { seat: 0, conduct: :show_mercy })) == [
     "mouse ask_mercy propose for freedom",

@@ -43,6 +43,11 @@ expect_text 'MORAL: Those who ask for help live in safety.'
 expect_text 'would have been left in fear.'
 expect_no_text 'servant'
 
+# The closing sentence doesn't deny a rescue that the replay has just told.
+say 'those who ask for help win their freedom' 'cast fox, crow' tell rest 'why moral'
+expect_text 'soon had the Fox out.'
+expect_text 'So he would not have stayed free.'
+
 # With every animal in the cast, each kind of conduct has a story.
 everyone=$(echo animals | "$PROGRAM" | awk '$2 ~ /^(small|middling|great)$/ { printf "%s ", $1 }')
 set -- "cast $everyone"
