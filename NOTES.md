@@ -1,6 +1,12 @@
 # Notes
 
 ## Open questions about the spec
+- **Does an outcome go by the ending alone?** Here it mostly does. A replay in which the hero is
+  freed and then caught again still shows that it wouldn't have won its freedom, and `why moral`
+  says that it "would not have stayed free". A stricter reading would drop such morals.
+- **If I insist twice on one line, may the animal later do what I picked first?** Here it may, of
+  its own accord. The second pick replaces the first, and only the animal's own choice stays ruled
+  out.
 - **When is the hero "disbelieved" in a replay?** Here it is whenever someone turns it down out of
   doubt, from the conduct on. Besides an honest request that isn't believed, that takes in a promise
   that isn't trusted ("I don't trust you an inch") and a lie that's seen through, since rule 7 says
@@ -12,7 +18,8 @@
 - **When does conduct "really lead to" an outcome?** Here it does if the animal behaves that way,
   the outcome comes to that same animal, and it doesn't come when the story is replayed from that
   moment with the animal barred from the conduct. The conduct needn't be the only cause, but it
-  doesn't count if the outcome turns on different conduct of that animal's in a later dealing.
+  doesn't count if the outcome turns on different conduct of that animal's in a later dealing,
+  even the same deal over again.
 - **Does an animal still act for a want of its own when a listener insists?** Here it does. The
   fabulist lets a lesser want of the animal's win, and offers no choice that serves none.
 - **Must every animal in the cast take part?** Here it needn't. A short fable has parts for four at

@@ -58,27 +58,51 @@ of such plots (src/fabulist.stet), and replays each promising one without the co
 whether the outcome goes with it (src/morals.stet).
 
 ## What's proved, and what's only tested
-These are proved. The first four hold because the code checks each candidate as it runs, and drops
-those that fail.
-- Every choice in a story, even one that a listener insisted on, serves a want of that animal's
-  better than the opposite choice would, in the ending that the animal itself expects or hopes for.
-- A moral is attached only if its hero behaves that way, the outcome follows, and it doesn't follow
-  in a replay with the conduct barred. That replay begins the same way, and the hero never does
-  what's barred in it. A moral is never left over from before the story was changed.
-- If a moral says that its hero isn't believed, nobody in that replay, from the conduct on, refuses
-  the hero while disbelieving it or expecting it to cheat.
-- An animal that's said to live in safety ends out of fear, out of the net and out of service, and
-  no line of its story makes it a servant.
-- The stories that his search returns have the moral that it was given, and only animals of the cast.
-- Insisting keeps the earlier lines, and the animal does what was insisted on.
+These are proved of every story, whether he planned it, replayed it or a listener changed it.
+- It never jumps. It starts from its plot, each line starts from what the line before it left, and
+  the ending is what the last one left.
+- It runs its course. Each line is the most pressing choice that anyone is ready to make, one that
+  a listener put in its place, or the mishap once nobody has anything more to do. It stops only
+  when nobody is ready to act, and the mishap has struck or would change nothing.
+- It ends. So does his work on any line that's typed, though how long that takes isn't proved.
+- What an animal doesn't know never changes the choice that it makes for itself. That's the mishap
+  to come, the others' minds and, unless it's sly or wise, their natures. Their natures can change
+  whose turn it is.
+- Every choice, even one that a listener insisted on, serves a want of that animal's better than the
+  opposite choice would, in the ending that the animal itself expects or hopes for. This holds
+  because the code checks each choice as it runs, and drops those that fail.
 
-These are only tested:
-- That an animal's choice doesn't depend on natures it doesn't know. The code that decides is given
-  only that animal's mind and what everyone can see.
-- What each act does, what an animal foresees, and which events count as a conduct, an outcome or a
-  doubt. The proofs take those definitions as given.
-- That he finds stories, and admits a moral whenever an ending supports one.
-- That the replay behind a moral about safety leaves its hero in fear.
-- That every story ends.
-- That `insist` changes the choice that you pointed to, or nothing.
-- Reading commands, and that the words he prints match the story.
+These are proved of every moral. They also hold because the code checks each candidate.
+- Its hero behaves that way, the outcome follows, and it doesn't follow in a replay with the conduct
+  barred. That replay begins the same way, and the hero never does what's barred in it.
+- The outcome doesn't turn on different conduct of the hero's in a later dealing, other than asking
+  for help.
+- What it says of the hero's freedom, home, food, fear or trouble agrees with how the story ends.
+- If it says that its hero isn't believed, nobody in that replay, from the conduct on, refuses the
+  hero while disbelieving it or expecting it to cheat.
+- An animal that's said to live in safety ends out of fear, out of the net and out of service, and
+  no line of its story makes it a servant. The replay leaves it in fear.
+
+These are proved of the conversation.
+- A story that he begins proves the moral that was ordered, with only animals of the cast. No story
+  is left over from an earlier order, and no moral from before the story was changed.
+- `insist` points to a choice only in the forms above. It then changes that choice or asks how to,
+  and a letter makes it the offer at that position. The earlier lines stay, and the same animal does
+  something else. If no told choice is pointed to, nothing changes. Nor does it for `why`, or for a
+  line that he doesn't follow.
+
+The proofs don't rule out a crash, and they take these as given, so they're only tested:
+- What each act and mishap does, and which events count as an outcome or a doubt. These are compared
+  with a listener's own account of the story (src/ledgers.tests), on drawn stories and on a fixed
+  set in which every outcome both comes and fails to.
+- What an animal foresees, how it weighs that, which deals are possible, which acts count as a
+  conduct or are barred, and whether an outcome turns on a later act. These are tested mostly by
+  examples.
+
+These are only tested too:
+- That every question in a story or a replay gets an answer.
+- That he finds stories, says so when he finds none, and admits a moral whenever an ending supports
+  one.
+- That `why moral` prints the whole replay, and closes with a sentence that's true of it.
+- Splitting a line into words, reading the other commands, and that the words he prints match the
+  story and the choices on offer.
