@@ -1,4 +1,5 @@
 import ./animals { Nature }
+import ./dealings { Kind, Move }
 import ./plots { Fortune, Plot, Role, Start }
 import ./samples { AnyTale, fox_and_crow, lion_and_mouse, sheep_and_protector, tales_of }
 
@@ -266,4 +267,29 @@ test "one who starts out as a servant can be freed, and live in safety" {
   }
 
   expect hero_of(plot, :demand_protector, :live_in_safety) == 0
+}
+
+// A homeless Crow would ask a kind Mouse for shelter. She's made to do this in its place.
+fn crow_made_to(kind: Kind, move: Move) -> Tale {
+  tale = Tale(Plot {
+    roles: [
+      Role { species: :crow, nature: :vain, start: :homeless },
+      Role { species: :mouse, nature: :kind },
+    ],
+  })
+
+  choice = tale.alternatives(0)
+      .first_where(each => each.act.deal.kind == kind and each.act.move == move)
+    else panic("a listener can insist on that")
+  tale.insisting(0, choice)
+}
+
+test "what a listener insists on isn't blamed for the lack of what he ruled out" {
+  // Her lie comes to nothing. She's cold because she doesn't ask, as she is if she only holds back.
+  lying = crow_made_to(:lure, :propose)
+  expect lying.steps[1].act()?.move == :refuse and lying.end.lots[0].has(:cold)
+  expect attach(lying, Moral { conduct: :lie, outcome: :left_in_cold })?.hero is none
+
+  silent = crow_made_to(:ask_shelter, :hold_back)
+  expect attach(silent, Moral { conduct: :think_twice, outcome: :left_in_cold })?.hero == 0
 }
