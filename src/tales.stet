@@ -394,10 +394,22 @@ pub spec fn Step.breaks(self, bar: Bar?) -> Bool {
 // another in its place in the original story, or the mishap once nobody has anything more to do.
 spec fn Step.is_due(self, bar: Bar?, original: [Step]) -> Bool {
   :choice(made) = @event else return @before.is_at_rest(bar)
-  natural = @overruled else return @before.next_choice(bar) == made
+  natural = @overruled
+    else return @before.next_choice(bar) == made and not @before.rules_out(made.act, bar, original)
   @before.next_choice(bar) == natural and any step in original {
     step.overruled?.act == natural.act and step.act() == made.act
   }
+}
+
+// Whether a listener overruled this act on the same side of the mishap, and the animal has a want
+// for the other side of the choice and isn't barred from it.
+spec fn World.rules_out(self, act: Act, bar: Bar?, original: [Step]) -> Bool {
+  not is_barred(act.opposite(), bar)
+    and @minds.get(act.actor()) is some(mind)
+    and mind.consider(@scene, act.opposite()) is not none
+    and any step in original {
+      step.overruled?.act == act and step.before.fortune == @fortune
+    }
 }
 
 // Whether each step from `from` on was due, and the story stops only when nobody has anything more

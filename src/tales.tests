@@ -1,5 +1,7 @@
 import ./animals { Nature }
-import ./samples { AnyPlot, AnyTale, fox_and_crow, lion_and_mouse, sheep_and_protector }
+import ./samples {
+  AnyPlot, AnyTale, assorted_tales, fox_and_crow, lion_and_mouse, sheep_and_protector,
+}
 
 fn outline(tale: Tale) -> List<Text> {
   tale.steps.map(step => match step.event {
@@ -174,6 +176,29 @@ test "whatever is barred, every question in a replay gets its answer" (any_tale:
       }
     }
   }
+}
+
+// Expects no replay of the story to do what a listener overruled, unless the bar forces it.
+fn check_overruled_acts(tale: Tale) {
+  for at, step in tale.steps {
+    act = step.act() else continue
+    ruled_out = tale.steps[at..].map(each => (each.overruled?.act, each.before.fortune))
+    for conduct in Conduct.all.filter(each => each.includes(act)) {
+      bar = Bar { seat: act.actor(), conduct }
+      for replayed in tale.replayed(at, bar).steps[at..] {
+        done = replayed.act() else continue
+        expect is_barred(done.opposite(), bar) or not ruled_out.has((done, replayed.before.fortune))
+      }
+    }
+  }
+}
+
+test "a replay of a drawn story doesn't go back to what a listener ruled out" (any_tale: AnyTale) {
+  check_overruled_acts(any_tale.tale())
+}
+
+test "nor does a replay of an eventful one" {
+  for tale in assorted_tales() { check_overruled_acts(tale) }
 }
 
 test "a lion who is made to keep his word has a want for that too" {
