@@ -53,6 +53,9 @@
   is nobody's choice.
 - Insisting drops all that came after that line, including later insistence. The animal doesn't go
   back to what it was told not to do, unless a mishap comes first.
+- What a listener ruled out stays ruled out in a replay. If what was put in its place is barred, the
+  animal holds back. Only a bar on the other side of the choice, such as on thinking twice, lets it
+  go ahead.
 - An `insist` that changes nothing leaves any lettered choices that he has just offered on offer.
 - After a change he keeps the ordered moral if it still holds. Otherwise he gives one other moral,
   about the changed choice if he can, or says that the ending proves none.

@@ -62,8 +62,10 @@ These are proved of every story, whether he planned it, replayed it or a listene
 - It never jumps. It starts from its plot, each line starts from what the line before it left, and
   the ending is what the last one left.
 - It runs its course. Each line is the most pressing choice that anyone is ready to make, one that
-  a listener put in its place, or the mishap once nobody has anything more to do. It stops only
-  when nobody is ready to act, and the mishap has struck or would change nothing.
+  a listener's insistence put in its place, or the mishap once nobody has anything more to do. It
+  stops only when nobody is ready to act, and the mishap has struck or would change nothing.
+- In a replay, an animal doesn't go back to a choice that a listener overruled, so long as it may
+  hold back or give the other answer, and has a want for that.
 - It ends. So does his work on any line that's typed, though how long that takes isn't proved.
 - What an animal doesn't know never changes the choice that it makes for itself. That's the mishap
   to come, the others' minds and, unless it's sly or wise, their natures. Their natures can change

@@ -335,8 +335,8 @@ pub fn Tale.new(plot: Plot) -> Tale {
   carry_on(plot, [], World(plot), none, [])
 }
 
-// The story as it would have gone if, from the step at `at` on, the bar had held. What
-// listeners insisted on still holds wherever the same choice comes up, unless it's barred.
+// The story as it would have gone if, from the step at `at` on, the bar had held. What listeners
+// insisted on still holds wherever the same choice comes up, and so does what they ruled out.
 pub fn Tale.replayed(self, at: Size, bar: Bar?) -> Tale {
   require at < @steps.size
 
@@ -390,14 +390,15 @@ pub spec fn Step.breaks(self, bar: Bar?) -> Bool {
   @event is :choice(choice) and is_barred(choice.act, bar)
 }
 
-// Whether this is what had to happen next. That's the animal's own choice, unless a listener put
-// another in its place in the original story, or the mishap once nobody has anything more to do.
+// Whether this is what had to happen next. That's the animal's own choice, unless a listener
+// overruled it in the original story, or the mishap once nobody has anything more to do.
 spec fn Step.is_due(self, bar: Bar?, original: [Step]) -> Bool {
   :choice(made) = @event else return @before.is_at_rest(bar)
   natural = @overruled
     else return @before.next_choice(bar) == made and not @before.rules_out(made.act, bar, original)
   @before.next_choice(bar) == natural and any step in original {
-    step.overruled?.act == natural.act and step.act() == made.act
+    step.overruled?.act == natural.act
+      and (step.act() == made.act or made.act == natural.act.opposite())
   }
 }
 
@@ -456,9 +457,10 @@ fn carry_on(
   Tale { plot, steps, end: world.scene }
 }
 
-// What a listener put in place of this same choice in the original story, if it can still be done.
+// What a listener put in place of this same choice in the original story. If that's barred or can't
+// be done, the animal holds back, since the choice itself is still ruled out.
 fn World.insisted_choice(self, natural: Choice, bar: Bar?, original: [Step]) -> Choice? {
-  proved require @is_motivated(natural)
+  proved require @is_motivated(natural) and @is_open(natural.act)
 
   claim if result is some(choice) {
     @is_motivated(choice)
@@ -469,16 +471,22 @@ fn World.insisted_choice(self, natural: Choice, bar: Bar?, original: [Step]) -> 
 
   claim if result is some(choice) {
     any step in original {
-      step.overruled?.act == natural.act and step.act() == choice.act
+      step.overruled?.act == natural.act
+        and (step.act() == choice.act or choice.act == natural.act.opposite())
     }
   }
+
+  claim if result is none { not @rules_out(natural.act, bar, original) }
 
   step = try original.first_where(each => {
     each.overruled?.act == natural.act and each.before.fortune == @fortune
   })
 
-  @possibilities(natural)
+  insisted = @possibilities(natural)
     .first_where(choice => choice.act == step.act() and not is_barred(choice.act, bar))
+  other_side = natural.act.opposite()
+  if insisted is not none or is_barred(other_side, bar) { return insisted }
+  @minds[natural.act.actor()].consider(@scene, other_side)
 }
 
 // The scene just after a step.
