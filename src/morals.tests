@@ -293,3 +293,32 @@ test "what a listener insists on isn't blamed for the lack of what he ruled out"
   silent = crow_made_to(:ask_shelter, :hold_back)
   expect attach(silent, Moral { conduct: :think_twice, outcome: :left_in_cold })?.hero == 0
 }
+
+test "a guest who turns his host out isn't her friend" {
+  var plot = Plot {
+    roles: [
+      Role { species: :fox, nature: :sly, start: :homeless },
+      Role { species: :mouse, nature: :kind },
+    ],
+  }
+
+  expect hero_of(plot, :take_in, :win_friend) is none
+
+  plot.roles[0].nature = :vain
+  expect hero_of(plot, :take_in, :win_friend) == 1
+}
+
+test "a servant who forgives her master, and saves him, isn't his enemy" {
+  var plot = Plot {
+    roles: [
+      Role { species: :lion, nature: :proud },
+      Role { species: :mouse, nature: :kind, start: :held_by(0) },
+    ],
+    fortune: Fortune { mishap: :net, victim: 0 },
+  }
+
+  expect hero_of(plot, :refuse_help, :make_enemy) is none
+
+  plot.roles[1].nature = :thrifty
+  expect hero_of(plot, :refuse_help, :make_enemy) == 0
+}
