@@ -17,7 +17,9 @@ pub type News =
   | denied(Trouble)
   | paid_for_rescue
   | doubted
-  | called_a_liar  // When it really was in trouble.
+  | called_a_liar      // When it really was in trouble.
+  | let_down_by(Seat)  // One whom it had befriended.
+  | forgiven_by(Seat)
 
 // How one animal stands after a line.
 pub data Account {
@@ -61,7 +63,7 @@ pub fn histories(tale: Tale) -> List<List<Account>> {
       :fortune(fortune) => ledger.suffer(fortune)
       :choice(choice) if choice.act.move is :refuse =>
         ledger.refuse(choice.act, telling.step_text(tale.plot, step))
-      :choice(choice) => ledger.enter(choice.act)
+      :choice(choice) => ledger.enter(choice.act, telling.step_text(tale.plot, step))
     }
 
     for seat, account in ledger.accounts { all[seat].push(account) }
@@ -100,8 +102,9 @@ const requests: List<(Kind, Trouble)> = [
 
 fn need_in(kind: Kind) -> Trouble? { requests.first_where(request => request.0 == kind)?.1 }
 
-fn Ledger.enter(edit self, act: Act) {
+fn Ledger.enter(edit self, act: Act, line: Str) {
   (first, second) = (act.deal.proposer, act.deal.answerer)
+  if line.contains("let bygones be bygones") { @tell(first, :forgiven_by(second)) }
   if act.move is :agree and need_in(act.deal.kind) is some(need) {
     @tell(first, :granted(need))
     @please(second, first)
@@ -109,6 +112,7 @@ fn Ledger.enter(edit self, act: Act) {
 
   match (act.move, act.deal.kind) {
     (:propose, :threaten) => @wrong(first, second)
+    (:propose, :flatter | :lure | :false_alarm) => @let_down(first, second)
     (:agree, :ask_food) => @give(second, first, 1)
     (:agree, :ask_shelter) => @house(first, @accounts[second].house, is_guest: true)
     (:agree, :ask_rescue) => @accounts[first].is_netted = false
@@ -225,7 +229,12 @@ fn Ledger.please(edit self, doer: Seat, other: Seat) {
   @accounts[doer].enemies.retain(each => each != other)
 }
 
+fn Ledger.let_down(edit self, doer: Seat, other: Seat) {
+  if @accounts[other].friends.has(doer) { @tell(other, :let_down_by(doer)) }
+}
+
 fn Ledger.wrong(edit self, doer: Seat, other: Seat) {
+  @let_down(doer, other)
   @accounts[doer].enemies.add(other)
   @accounts[doer].friends.retain(each => each != other)
 }

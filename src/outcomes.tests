@@ -90,8 +90,15 @@ fn listeners_view(outcome: Outcome, history: [Account], from: Size) -> (Bool, Bo
     :forsaken => (has.any(trouble => news.has(:denied(trouble))), has.is_empty())
     :disbelieved => (news.has(:called_a_liar), not news.has(:doubted) and not last.is_known_cheat)
     :cheated => either(news.has(:cheated))
-    :win_friend => either(not first.friends.has_all(last.friends))
-    :make_enemy => either(not first.enemies.has_all(last.enemies))
+    :win_friend => {
+      won = last.friends.difference(first.friends)
+      oppressors = [last.bully, last.master]
+      (won.any(one => not news.has(:let_down_by(one)) and not oppressors.has(one)), won.is_empty())
+    }
+    :make_enemy => {
+      made = last.enemies.difference(first.enemies)
+      (made.any(one => not news.has(:forgiven_by(one))), made.is_empty())
+    }
   }
 }
 
