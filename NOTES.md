@@ -67,4 +67,7 @@
 - The last sentence of `why moral` is about the replay from the conduct on. If the replay shows
   something that doesn't last or doesn't count, such as a rescue or a meal, he says how things stand
   "in the end" and doesn't deny it. "A good name" is lost only by cheating, and not by bullying.
+- A friend is one whom the hero has newly helped or dealt fairly with. It doesn't count if it then
+  cheats, threatens, lies to or turns away the hero, or ends as its bully or master. An enemy is one
+  whom the hero has newly wronged, and doesn't count if it then lets bygones be bygones.
 - Help that the helper at once betrays supports no moral about helping.

@@ -75,6 +75,18 @@ pub fn Act.actor(self) -> Seat {
 // The animal that the act is done to.
 pub fn Act.target(self) -> Seat { @deal.other_than(@actor()) }
 
+pub fn Act.is_kindness(self) -> Bool { @move is :agree and @deal.kind.manner is :request }
+
+// Whether it cheats, threatens, lies to or turns away the animal that it's done to.
+pub fn Act.is_ill_turn(self) -> Bool {
+  match @move {
+    :betray => true
+    :propose => @deal.kind.manner is :trick | :threat
+    :refuse => @deal.kind.manner is :request
+    :hold_back | :agree | :keep_faith => false
+  }
+}
+
 // The other side of the same choice.
 pub fn Act.opposite(self) -> Act { Act { deal: @deal, move: opposite(@move) } }
 

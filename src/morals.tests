@@ -319,6 +319,6 @@ test "a servant who forgives her master, and saves him, isn't his enemy" {
 
   expect hero_of(plot, :refuse_help, :make_enemy) is none
 
-  plot.roles[1].nature = :thrifty
+  plot.fortune = none
   expect hero_of(plot, :refuse_help, :make_enemy) == 0
 }

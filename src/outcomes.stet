@@ -144,8 +144,23 @@ pub fn Outcome.judge(self, tale: Tale, hero: Seat, from: Size) -> Verdict {
       verdict(last.reputation is not :sly and not steps.any(step => step.doubts(hero)), false)
     }
     :cheated => verdict(true, steps.any(step => is_cheated(step, hero)))
-    :win_friend => verdict(true, has_gained(start, tale.end, hero, :helped))
-    :make_enemy => verdict(true, has_gained(start, tale.end, hero, :wronged))
+    // A friend who turns on the hero, or an enemy who forgives, settles nothing either way.
+    :win_friend => {
+      won = newly_treated(start, tale.end, hero, :helped)
+      if won.any(other => is_true_friend(steps, other, hero, last)) {
+        :yes
+      } else {
+        verdict(won.is_empty(), false)
+      }
+    }
+    :make_enemy => {
+      made = newly_treated(start, tale.end, hero, :wronged)
+      if made.any(other => not steps.any(step => forgives(step, other, hero))) {
+        :yes
+      } else {
+        verdict(made.is_empty(), false)
+      }
+    }
   }
 }
 
@@ -172,21 +187,45 @@ fn Outcome.careful_words(self, step: Step, after: Scene, hero: Seat) -> Str? {
     :go_free if now.is_free() and not was.is_free() => "not have stayed free"
     :live_in_fear if now.has(:fear) and not was.has(:fear) => "have had nothing to fear in the end"
     :eat_well if now.food > was.food => "have been no better fed in the end"
-    :win_friend if has_gained(before, after, hero, :helped) => "have had no new friend in the end"
-    :make_enemy if has_gained(before, after, hero, :wronged) => "have had no new enemy in the end"
+    :win_friend if not newly_treated(before, after, hero, :helped).is_empty() =>
+      "have had no new friend in the end"
+    :make_enemy if not newly_treated(before, after, hero, :wronged).is_empty() =>
+      "have had no new enemy in the end"
     else => none
   }
 }
 
-// Whether anyone has come to stand this way with the hero between two scenes.
-fn has_gained(before: Scene, after: Scene, hero: Seat, standing: Standing) -> Bool {
+// Those who have come to stand this way with the hero between two scenes.
+fn newly_treated(before: Scene, after: Scene, hero: Seat, standing: Standing) -> List<Seat> {
+  var others = List<Seat>()
   for other, lot in after.lots {
     if lot.treated_by[hero] == standing and before.lots[other].treated_by[hero] != standing {
-      return true
+      others.push(other)
     }
   }
 
-  false
+  others
+}
+
+// If this step is something that `other` does to the hero, who has treated it that way, returns it.
+fn return_for(step: Step, other: Seat, hero: Seat, standing: Standing) -> Act? {
+  act = try step.act()
+  is_return = act.actor() == other
+    and act.target() == hero
+    and step.before.scene.lots[other].treated_by[hero] == standing
+  if is_return { act } else { none }
+}
+
+fn is_true_friend(steps: [Step], other: Seat, hero: Seat, last: Lot) -> Bool {
+  last.master != other
+    and last.menace != other
+    and not steps.any(
+      step => return_for(step, other, hero, :helped) is some(act) and act.is_ill_turn()
+    )
+}
+
+fn forgives(step: Step, other: Seat, hero: Seat) -> Bool {
+  return_for(step, other, hero, :wronged) is some(act) and act.is_kindness()
 }
 
 fn ever(tale: Tale, hero: Seat, from: Size, is_so: fn(Lot) -> Bool) -> Bool {
