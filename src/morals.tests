@@ -322,3 +322,12 @@ test "a servant who forgives her master, and saves him, isn't his enemy" {
   plot.fortune = none
   expect hero_of(plot, :refuse_help, :make_enemy) == 0
 }
+
+test "a sheep whose protector enslaves her hasn't found help, even if chance frees her" {
+  var plot = Plot { ..sheep_and_protector(), fortune: Fortune { mishap: :net, victim: 2 } }
+  expect Tale(plot).end.lots[0].misery() == 0
+  expect hero_of(plot, :demand_protector, :find_help) is none
+
+  plot.roles[2].nature = :kind
+  expect hero_of(plot, :demand_protector, :find_help) == 0
+}
