@@ -84,7 +84,7 @@ fn listeners_view(outcome: Outcome, history: [Account], from: Size) -> (Bool, Bo
       )
     }
     :find_help => {
-      is_helped = last.is_free() and news.any(each => each is :granted(need) and not has.has(need))
+      is_helped = last.is_free() and honest_help(history[from + 1..]).any(need => not has.has(need))
       (is_helped, not is_helped and not has.is_empty())
     }
     :forsaken => (has.any(trouble => news.has(:denied(trouble))), has.is_empty())
@@ -100,6 +100,17 @@ fn listeners_view(outcome: Outcome, history: [Account], from: Size) -> (Bool, Bo
       (made.any(one => not news.has(:forgiven_by(one))), made.is_empty())
     }
   }
+}
+
+// The troubles that an animal was helped with, without being cheated in the very next line.
+fn honest_help(history: [Account]) -> List<Trouble> {
+  var needs = List<Trouble>()
+  for at, account in history {
+    if history.get(at + 1) is some(next) and next.news.has(:cheated) { continue }
+    needs.append(Trouble.all.filter(need => account.news.has(:granted(need))))
+  }
+
+  needs
 }
 
 fn either(is_so: Bool) -> (Bool, Bool) { (is_so, not is_so) }
