@@ -70,4 +70,4 @@
 - A friend is one whom the hero has newly helped or dealt fairly with. It doesn't count if it then
   cheats, threatens, lies to or turns away the hero, or ends as its bully or master. An enemy is one
   whom the hero has newly wronged, and doesn't count if it then lets bygones be bygones.
-- Help that the helper at once betrays supports no moral about helping.
+- Help that the helper at once betrays supports no moral about helping, or about finding help.

@@ -71,7 +71,7 @@ pub fn fables_at(tale: Tale, at: Size, is_wanted: fn(Moral) -> Bool) -> List<Fab
 
   var fables = List<Fable>()
   act = tale.steps[at].act() else return fables
-  if is_pretense(tale, at) { return fables }
+  if tale.is_pretense(at) { return fables }  // It shouldn't teach anyone what comes of helping.
   hero = act.actor()
   for conduct in Conduct.all {
     if not conduct.includes(act) { continue }
@@ -140,15 +140,6 @@ fn end_of_dealing(tale: Tale, at: Size) -> Size {
   }
 
   tale.steps.size
-}
-
-// Help that the helper goes straight on to betray shouldn't teach anyone what comes of helping.
-fn is_pretense(tale: Tale, at: Size) -> Bool {
-  tale.steps[at].act() is some(act)
-    and tale.steps.get(at + 1) is some(step)
-    and step.act() is some(next)
-    and next.move is :betray
-    and next.actor() == act.actor()
 }
 
 // Attaches the moral to the story, if the story proves it. Since a bar holds to the end of a story,

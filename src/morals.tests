@@ -70,7 +70,7 @@ test "the nearer fault counts even if it's the same deal over again" {
 
 test "a protector who enslaves his ward teaches nothing about helping" {
   expect hero_of(sheep_and_protector(), :help, :make_enemy) is none
-  expect is_pretense(Tale(sheep_and_protector()), 1) and not is_pretense(Tale(lion_and_mouse()), 1)
+  expect Tale(sheep_and_protector()).is_pretense(1) and not Tale(lion_and_mouse()).is_pretense(1)
 }
 
 test "a replay leaves no question unanswered, and no moral hangs beside its opposite" (
@@ -329,5 +329,5 @@ test "a sheep whose protector enslaves her hasn't found help, even if chance fre
   expect hero_of(plot, :demand_protector, :find_help) is none
 
   plot.roles[2].nature = :kind
-  expect hero_of(plot, :demand_protector, :find_help) == 0
+  expect Outcome.find_help.judge(Tale(plot), 0, 0) == :yes
 }

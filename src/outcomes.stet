@@ -126,7 +126,7 @@ pub fn Outcome.judge(self, tale: Tale, hero: Seat, from: Size) -> Verdict {
       was_afraid = ever(tale, hero, from, lot => lot.has(:fear))
       verdict(was_afraid and last.is_free() and not was_enslaved(tale, hero), true)
     }
-    :find_help => if steps.any(step => is_helped(step, hero, last)) {
+    :find_help => if was_helped(tale, hero, from) {
       :yes
     } else {
       verdict(last.misery() > 0, false)
@@ -273,9 +273,15 @@ fn answered(step: Step, hero: Seat, answer: Move) -> Trouble? {
   }
 }
 
-// Help counts only if it lasts, and leaves the hero free.
-fn is_helped(step: Step, hero: Seat, last: Lot) -> Bool {
-  answered(step, hero, :agree) is some(trouble) and not last.has(trouble) and last.is_free()
+// Help counts only if it's no pretense, lasts, and leaves the hero free.
+fn was_helped(tale: Tale, hero: Seat, from: Size) -> Bool {
+  last = tale.end.lots[hero]
+  for at in from..tale.steps.size {
+    trouble = answered(tale.steps[at], hero, :agree) else continue
+    if not tale.is_pretense(at) and not last.has(trouble) and last.is_free() { return true }
+  }
+
+  false
 }
 
 // Whether this step gives the hero help of any kind, even if it's paid for or won't last.

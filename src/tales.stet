@@ -494,6 +494,15 @@ pub fn Tale.scene_after(self, at: Size) -> Scene {
   if @steps.get(at + 1) is some(next) { next.before.scene } else { @end }
 }
 
+// Whether the step at `at` is help that the helper goes straight on to betray.
+pub fn Tale.is_pretense(self, at: Size) -> Bool {
+  @steps[at].act() is some(act)
+    and @steps.get(at + 1) is some(step)
+    and step.act() is some(next)
+    and next.move is :betray
+    and next.actor() == act.actor()
+}
+
 // Whether an animal ends free and unafraid, and is a servant after a step only if it was before.
 pub spec fn Tale.leaves_safe(self, seat: Seat) -> Bool {
   @end.lots[seat].is_free() and not @end.lots[seat].has(:fear) and every at in 0..@steps.size {
