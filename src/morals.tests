@@ -331,3 +331,22 @@ test "a sheep whose protector enslaves her hasn't found help, even if chance fre
   plot.roles[2].nature = :kind
   expect Outcome.find_help.judge(Tale(plot), 0, 0) == :yes
 }
+
+test "a fox who makes peace, and is then robbed by the same bully, doesn't live in safety" {
+  plot = Plot {
+    roles: [
+      Role { species: :wolf, nature: :proud },
+      Role { species: :fox, nature: :vain, start: :menaced_by(0) },
+      Role { species: :sheep, nature: :timid },
+    ],
+    has_basket: true,
+    fortune: Fortune { mishap: :net, victim: 1 },
+  }
+
+  tale = Tale(plot)
+  expect tale.steps[4].act() is some(act) and Conduct.give_in.includes(act)
+  expect hero_of(plot, :keep_word, :live_in_safety) is none
+
+  spared = tale.insisting(3, tale.alternatives(3)[0])
+  expect Outcome.live_in_safety.judge(spared, 1, 2) == :yes
+}
