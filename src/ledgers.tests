@@ -9,6 +9,7 @@ import ./telling
 // Something that one line tells of an animal.
 pub type News =
   | fed
+  | threatened
   | robbed
   | evicted
   | cheated
@@ -111,7 +112,10 @@ fn Ledger.enter(edit self, act: Act, line: Str) {
   }
 
   match (act.move, act.deal.kind) {
-    (:propose, :threaten) => @wrong(first, second)
+    (:propose, :threaten) => {
+      @wrong(first, second)
+      @tell(second, :threatened)
+    }
     (:propose, :flatter | :lure | :false_alarm) => @let_down(first, second)
     (:agree, :ask_food) => @give(second, first, 1)
     (:agree, :ask_shelter) => @house(first, @accounts[second].house, is_guest: true)

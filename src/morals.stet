@@ -40,6 +40,8 @@ pub type Fable {
   }
   // One who lives in safety ends free and unafraid, and the story never makes it a servant.
   claim if @moral.outcome is :live_in_safety { @tale.leaves_safe(@hero) }
+  // Nobody threatens it again once its fear is over.
+  claim if @moral.outcome is :live_in_safety { @tale.leaves_in_peace(@hero) }
   // Without the conduct, it would have been left in fear.
   claim if @moral.outcome is :live_in_safety {
     @tale.replayed(@at, Bar { seat: @hero, conduct: @moral.conduct }).end.lots[@hero].has(:fear)

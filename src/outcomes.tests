@@ -78,10 +78,8 @@ fn listeners_view(outcome: Outcome, history: [Account], from: Size) -> (Bool, Bo
     :live_in_fear => either(has.has(:fear))
     :live_in_safety => {
       was_enslaved = history.any(account => account.news.has(:enslaved))
-      (
-        had.has(:fear) and not has.has(:fear) and last.is_free() and not was_enslaved,
-        has.has(:fear),
-      )
+      is_rid = had.has(:fear) and not has.has(:fear) and not ends_with_a_threat(history)
+      (is_rid and last.is_free() and not was_enslaved, has.has(:fear))
     }
     :find_help => {
       is_helped = last.is_free() and honest_help(history[from + 1..]).any(need => not has.has(need))
@@ -111,6 +109,12 @@ fn honest_help(history: [Account]) -> List<Trouble> {
   }
 
   needs
+}
+
+// Whether the last that's heard of bullies is a threat, and not a spell of fear.
+fn ends_with_a_threat(history: [Account]) -> Bool {
+  latest = history.last_where(account => account.bully is not none or account.news.has(:threatened))
+  latest is some(account) and account.bully is none
 }
 
 fn either(is_so: Bool) -> (Bool, Bool) { (is_so, not is_so) }
