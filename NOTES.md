@@ -63,7 +63,8 @@
   threat or a cheat, and everyone sees those.
 - Nobody tries the same thing on the same animal twice, unless a mishap comes between.
 - To live in safety, an animal has to have been in fear, and end rid of it, out of the net and out
-  of anyone's service. The replay has to leave it in fear, and not merely unfree.
+  of anyone's service. Nobody may threaten it once its fear is over. The replay has to leave it in
+  fear, and not merely unfree.
 - The last sentence of `why moral` is about the replay from the conduct on. If the replay shows
   something that doesn't last or doesn't count, such as a rescue or a meal, he says how things stand
   "in the end" and doesn't deny it. "A good name" is lost only by cheating, and not by bullying.

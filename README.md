@@ -83,7 +83,8 @@ These are proved of every moral. They also hold because the code checks each can
 - If it says that its hero isn't believed, nobody in that replay, from the conduct on, refuses the
   hero while disbelieving it or expecting it to cheat.
 - An animal that's said to live in safety ends out of fear, out of the net and out of service, and
-  no line of its story makes it a servant. The replay leaves it in fear.
+  no line of its story makes it a servant. Nobody threatens it once its fear is over. The replay
+  leaves it in fear.
 
 These are proved of the conversation.
 - A story that he begins proves the moral that was ordered, with only animals of the cast. No story

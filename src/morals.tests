@@ -347,6 +347,8 @@ test "a fox who makes peace, and is then robbed by the same bully, doesn't live 
   expect tale.steps[4].act() is some(act) and Conduct.give_in.includes(act)
   expect hero_of(plot, :keep_word, :live_in_safety) is none
 
-  spared = tale.insisting(3, tale.alternatives(3)[0])
-  expect Outcome.live_in_safety.judge(spared, 1, 2) == :yes
+  // With no mishap, a Wolf who is made to hold back does so for good.
+  calm = Tale(Plot { ..plot, fortune: none })
+  spared = calm.insisting(3, calm.alternatives(3)[0])
+  expect attach(spared, Moral { conduct: :keep_word, outcome: :live_in_safety })?.hero == 1
 }

@@ -80,6 +80,7 @@ pub fn Outcome.judge(self, tale: Tale, hero: Seat, from: Size) -> Verdict {
   }
 
   claim if self is :live_in_safety and result is :yes { tale.leaves_safe(hero) }
+  claim if self is :live_in_safety and result is :yes { tale.leaves_in_peace(hero) }
 
   // No verdict is at odds with the ending.
   claim if from <= tale.steps.size {
@@ -119,12 +120,13 @@ pub fn Outcome.judge(self, tale: Tale, hero: Seat, from: Size) -> Verdict {
     :go_hungry => verdict(true, last.has(:hunger))
     :eat_well => verdict(true, last.food > first.food)
     :live_in_fear => verdict(true, last.has(:fear))
-    // One who is rid of a bully but loses its freedom is neither safe nor left in fear.
+    // One who is rid of a bully, but is threatened again or loses its freedom, is neither safe nor
+    // left in fear.
     :live_in_safety => if last.has(:fear) {
       :no
     } else {
-      was_afraid = ever(tale, hero, from, lot => lot.has(:fear))
-      verdict(was_afraid and last.is_free() and not was_enslaved(tale, hero), true)
+      is_rid = ever(tale, hero, from, lot => lot.has(:fear)) and not is_threatened_again(tale, hero)
+      verdict(is_rid and last.is_free() and not was_enslaved(tale, hero), true)
     }
     :find_help => if was_helped(tale, hero, from) {
       :yes
@@ -237,6 +239,19 @@ fn was_enslaved(tale: Tale, hero: Seat) -> Bool {
   for at, step in tale.steps {
     was_servant = step.before.scene.lots[hero].has(:servitude)
     if tale.scene_after(at).lots[hero].has(:servitude) and not was_servant { return true }
+  }
+
+  false
+}
+
+// Whether anyone threatens the hero after the last step that it's afraid at.
+fn is_threatened_again(tale: Tale, hero: Seat) -> Bool {
+  claim if not result { tale.leaves_in_peace(hero) }
+
+  for step in reverse tale.steps {
+    if step.before.scene.lots[hero].has(:fear) { return false }
+    some(Act { deal, move: :propose }) = step.act() else continue
+    if deal.kind is :threaten and deal.answerer == hero { return true }
   }
 
   false

@@ -515,7 +515,7 @@ pub spec fn Tale.leaves_safe(self, seat: Seat) -> Bool {
 // Whether nobody threatens an animal once it has been rid of fear for the last time.
 pub spec fn Tale.leaves_in_peace(self, seat: Seat) -> Bool {
   every at, step in @steps {
-    if step.act() is some(act) and act.deal.kind is :threaten and act.deal.answerer == seat {
+    if step.act() is some(act) and Conduct.bully.includes(act) and act.target() == seat {
       any later in at..@steps.size { @steps[later].before.scene.lots[seat].has(:fear) }
     }
   }
