@@ -352,3 +352,34 @@ test "a fox who makes peace, and is then robbed by the same bully, doesn't live 
   spared = calm.insisting(3, calm.alternatives(3)[0])
   expect attach(spared, Moral { conduct: :keep_word, outcome: :live_in_safety })?.hero == 1
 }
+
+test "an owl who helps a fox out of pity, and expects to be cheated, hasn't trusted him" {
+  var plot = Plot {
+    roles: [
+      Role { species: :fox, nature: :sly, start: :netted },
+      Role { species: :owl, nature: :wise },
+    ],
+  }
+
+  expect Outcome.cheated.judge(Tale(plot), 1, 0) == :yes
+  expect hero_of(plot, :trust_promise, :cheated) is none
+
+  plot.roles[1].nature = :thrifty
+  expect hero_of(plot, :trust_promise, :cheated) == 1
+}
+
+test "an owl who is made to flee from an alarm that she sees through hasn't believed it" {
+  tale = Tale(Plot {
+    roles: [
+      Role { species: :dog, nature: :greedy, start: :homeless },
+      Role { species: :owl, nature: :wise },
+    ],
+  })
+
+  alarm = tale.alternatives(0).first_where(choice => choice.act.deal.kind is :false_alarm)
+    else panic("he could raise an alarm")
+  alarmed = tale.insisting(0, alarm)
+  fled = alarmed.insisting(1, alarmed.alternatives(1)[0])
+  expect fled.end.lots[1].has(:cold)
+  expect attach(fled, Moral { conduct: :heed_rumor, outcome: :lose_home })?.hero is none
+}
