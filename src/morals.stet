@@ -38,6 +38,12 @@ pub type Fable {
       not step.doubts(@hero)
     }
   }
+  // One who is said to trust or believe really does, each time that it behaves that way.
+  claim if @moral.conduct is :trust_promise | :heed_rumor {
+    every step in @tale.steps[@at..] {
+      if step.breaks(Bar { seat: @hero, conduct: @moral.conduct }) { not step.is_wary() }
+    }
+  }
   // One who lives in safety ends free and unafraid, and the story never makes it a servant.
   claim if @moral.outcome is :live_in_safety { @tale.leaves_safe(@hero) }
   // Nobody threatens it again once its fear is over.

@@ -303,12 +303,17 @@ pub fn Step.act(self) -> Act? {
   if @event is :choice(choice) { choice.act } else { none }
 }
 
+// Whether this step answers a proposer, either way, without taking it at its word.
+pub fn Step.is_wary(self) -> Bool {
+  some(Act { deal, move: :agree | :refuse }) = @act() else return false
+  mind = @before.minds[deal.answerer]
+  not mind.believes(@before.scene, deal) or mind.expects_betrayal(@before.scene, deal)
+}
+
 // Whether this step turns down the animal at `seat` without taking it at its word.
 pub fn Step.doubts(self, seat: Seat) -> Bool {
   some(Act { deal, move: :refuse }) = @act() else return false
-  mind = @before.minds[deal.answerer]
-  deal.proposer == seat
-    and (not mind.believes(@before.scene, deal) or mind.expects_betrayal(@before.scene, deal))
+  deal.proposer == seat and @is_wary()
 }
 
 pub type Tale { pub readonly plot: Plot, pub readonly steps: List<Step>, pub readonly end: Scene }
