@@ -7,6 +7,9 @@
 - **If I insist twice on one line, may the animal later do what I picked first?** Here it may, of
   its own accord. The second pick replaces the first, and only the animal's own choice stays ruled
   out.
+- **Does an animal that goes along with a lie, without being fooled, prove a moral about it?** Here
+  it hasn't trusted a promise or believed a rumor, even if a listener insisted. It has still
+  listened to flattery or grasped at more, since those say only what it did.
 - **When is the hero "disbelieved" in a replay?** Here it is whenever someone turns it down out of
   doubt, from the conduct on. Besides an honest request that isn't believed, that takes in a promise
   that isn't trusted ("I don't trust you an inch") and a lie that's seen through, since rule 7 says

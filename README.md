@@ -80,6 +80,8 @@ These are proved of every moral. They also hold because the code checks each can
 - The outcome doesn't turn on different conduct of the hero's in a later dealing, other than asking
   for help.
 - What it says of the hero's freedom, home, food, fear or trouble agrees with how the story ends.
+- If it says that its hero trusts a promise or believes a rumor, the hero doesn't see through it or
+  expect to be cheated.
 - If it says that its hero isn't believed, nobody in that replay, from the conduct on, refuses the
   hero while disbelieving it or expecting it to cheat.
 - An animal that's said to live in safety ends out of fear, out of the net and out of service, and

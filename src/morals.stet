@@ -82,7 +82,7 @@ pub fn fables_at(tale: Tale, at: Size, is_wanted: fn(Moral) -> Bool) -> List<Fab
   if tale.is_pretense(at) { return fables }  // It shouldn't teach anyone what comes of helping.
   hero = act.actor()
   for conduct in Conduct.all {
-    if not conduct.includes(act) { continue }
+    if not conduct.includes(act) or lacks_belief(tale, at, hero, conduct) { continue }
     outcomes = Outcome.all.filter(outcome => {
       is_wanted(Moral { conduct, outcome }) and outcome.judge(tale, hero, at) is :yes
     })
@@ -102,6 +102,13 @@ pub fn fables_at(tale: Tale, at: Size, is_wanted: fn(Moral) -> Bool) -> List<Fab
   }
 
   fables
+}
+
+// Whether the conduct is to trust or believe, and the hero ever goes along without doing so.
+fn lacks_belief(tale: Tale, at: Size, hero: Seat, conduct: Conduct) -> Bool {
+  conduct is :trust_promise | :heed_rumor and tale.steps[at..].any(step => {
+    step.act() is some(act) and act.actor() == hero and conduct.includes(act) and step.is_wary()
+  })
 }
 
 // Whether the outcome turns on some other conduct of the hero's, in a later dealing. If a bully's
