@@ -25,6 +25,21 @@ test "the sheep mistook her protector, and then hoped against hope" {
   expect sheep[3].ends_with("She expected to be refused, but thought it worth a try.")
 }
 
+test "one who believes a lie but stays put isn't told that it made a mistake" {
+  plot = Plot {
+    roles: [
+      Role { species: :bear, nature: :greedy, start: :hungry },
+      Role { species: :frog, nature: :vain },
+    ],
+  }
+
+  tale = Tale(plot)
+  lure = tale.alternatives(0).first_where(choice => choice.act.deal.kind is :lure)
+    else panic("he could tell of a feast")
+  expect why_step(plot, tale.insisting(0, lure).steps[1])
+    == "The Frog chose to stay put because he wanted to be spared the bother. He took the Bear to be kind, when really he was greedy. He believed what he was told, though it wasn't true."
+}
+
 test "every choice can be explained, by the want that it was made for" (any_tale: AnyTale) {
   tale = any_tale.tale()
   for step in tale.steps {
