@@ -48,6 +48,15 @@ test "every choice can be explained, by the want that it was made for" (any_tale
   }
 }
 
+test "why speaks of a mistake only where an animal goes along with a lie" {
+  for tale in assorted_tales() {
+    for step in tale.steps {
+      if not why_step(tale.plot, step).contains("mistake") { continue }
+      expect step.act() is some(Act { deal, move: :agree }) and deal.kind.manner is :trick
+    }
+  }
+}
+
 test "the replay behind a moral about disbelief never shows the hero disbelieved" {
   var fables = List<Fable>()
   for tale in tales_of(each(Nature.sly, :proud), each(Start.hungry, :homeless)) {
