@@ -81,6 +81,9 @@ fn credence(plot: Plot, world: World, act: Act) -> List<Text> {
   is_believed = world.minds[act.actor()].believes(world.scene, act.deal)
   match (is_believed, act.deal.is_true()) {
     (true, true) => []
+    (true, false) if act.move is :refuse => [
+      "{one.he} believed what {one.he} was told, though it wasn't true.",
+    ]
     (true, false) => ["{one.he} believed what {one.he} was told, and that was {one.his} mistake."]
     (false, false) => ["{one.he} saw through the lie."]
     (false, true) => ["{one.he} thought that the trouble was a sham, though this time it was real."]
