@@ -1,3 +1,4 @@
+import ./plots { Role }
 import ./samples { AnyTale, fox_and_crow, lion_and_mouse }
 
 fn paragraphs(tale: Tale) -> List<Text> {
@@ -16,6 +17,18 @@ test "the fox and the crow, in words" {
 
 test "a kindness is remembered" {
   expect paragraphs(Tale(lion_and_mouse()))[5].starts_with("The Mouse had not forgotten")
+}
+
+test "a bully doesn't prowl about the door of one who has no home" {
+  tale = Tale(Plot {
+    roles: [
+      Role { species: :bear, nature: :fierce, start: :hungry },
+      Role { species: :stork, nature: :spiteful, start: :homeless },
+    ],
+  })
+
+  expect paragraphs(tale).first_where(line => line.contains("Do your worst"))
+    == `"Do your worst," said the Stork. So the Bear took to prowling after her, night after night.`
 }
 
 test "every story can be told, in whole sentences" (any_tale: AnyTale) {
