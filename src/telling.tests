@@ -1,5 +1,6 @@
+import ./ledgers { histories }
 import ./plots { Role }
-import ./samples { AnyTale, fox_and_crow, lion_and_mouse }
+import ./samples { AnyTale, assorted_tales, fox_and_crow, lion_and_mouse }
 
 fn paragraphs(tale: Tale) -> List<Text> {
   [opening(tale.plot)] + tale.steps.map(step => step_text(tale.plot, step)) + [ending(tale)]
@@ -29,6 +30,19 @@ test "a bully doesn't prowl about the door of one who has no home" {
 
   expect paragraphs(tale).first_where(line => line.contains("Do your worst"))
     == `"Do your worst," said the Stork. So the Bear took to prowling after her, night after night.`
+}
+
+test "an answer speaks of a door or a fireside only if the answerer has a home" {
+  for tale in assorted_tales() {
+    accounts = histories(tale)
+    for at, step in tale.steps {
+      act = step.act() else continue
+      line = step_text(tale.plot, step)
+      if act.move is :agree | :refuse and (line.contains("door") or line.contains("fire")) {
+        expect accounts[act.actor()][at].house is not none
+      }
+    }
+  }
 }
 
 test "every story can be told, in whole sentences" (any_tale: AnyTale) {
