@@ -282,6 +282,8 @@ fn Stage.refusal(self, kind: Kind) -> Text {
     :offer_shares => "And the basket stayed where it was."
     :flatter => "And {second.he} kept a firm hold on the {@food}."
     :lure | :false_alarm => "And {second.he} stayed where {second.he} was."
+    :threaten if @second_lot.has(:cold) =>
+      "So {first.name} took to prowling after {second.him}, night after night."
     :threaten => "So {first.name} took to prowling about {second.his} door, night after night."
   }
 }
