@@ -1,6 +1,16 @@
 # Notes
 
 ## Open questions about the spec
+- **May he withhold a sound moral, to be safe?** Here he sometimes does. He also drops a moral if,
+  in the replay, the outcome comes once some other conduct of the hero's is barred. In that second
+  replay the hero is free to take up the first conduct again, so the outcome may only have come of
+  that. Keeping both bars would allow more morals, and change some of his stories.
+- **Does what I insist on cover the same deed under another deal?** Here it doesn't. A Dog who's
+  made to leave the net uncut may cut it two lines later, for a reward.
+- **Does an animal "lose what it has" by its conduct, if a flood would have taken it anyway?** Here
+  it does, since only a trick or a threat counts as that loss. `why moral` tells of the flood, and
+  says that it would not have been left the poorer "by anyone".
+- **Is anyone who asks for shelter "a stranger"?** Here it is, even a friend or a master.
 - **Does an outcome go by the ending alone?** Here it mostly does. A replay in which the hero is
   freed and then caught again still shows that it wouldn't have won its freedom, and `why moral`
   says that it "would not have stayed free". A stricter reading would drop such morals.
@@ -28,7 +38,8 @@
 - **Must every animal in the cast take part?** Here it needn't. A short fable has parts for four at
   most, and the fabulist names those that he left out.
 - **Does "finds no such story" mean that there is none?** Here it doesn't. He tries a fixed number of
-  plots, and says only that he found none.
+  plots, and says only that he found none. So a large cast can miss a story that part of it has,
+  as all 18 animals do for `moral 17 g`, which the Lion and the Mouse can prove.
 
 ## Rules that must always hold
 1. Every animal acts for a want of its own, even when a listener insists.
@@ -48,6 +59,7 @@
 - A story that he plans has one to five dealings. One that a listener has changed may run longer.
 - He doesn't guess at a moral. Each half has to be one of his phrases, the start of just one of them,
   one of a few synonyms, or its number or letter.
+- Case and plain punctuation are ignored, so `insist -1` means line 1, and `?` is an empty line.
 - He proves unedifying morals too, such as "those who flatter eat well".
 - When he finds no story, he lists what he could prove about that conduct with that cast.
 - A new moral or cast ends the story that's being told. `tell` starts the current one afresh,
@@ -57,8 +69,7 @@
 - Insisting drops all that came after that line, including later insistence. The animal doesn't go
   back to what it was told not to do, unless a mishap comes first.
 - What a listener ruled out stays ruled out in a replay. If what was put in its place is barred, the
-  animal holds back. Only a bar on the other side of the choice, such as on thinking twice, lets it
-  go ahead.
+  animal holds back. Only a mishap, or a bar on the other side of the choice, lets it go ahead.
 - An `insist` that changes nothing leaves any lettered choices that he has just offered on offer.
 - After a change he keeps the ordered moral if it still holds. Otherwise he gives one other moral,
   about the changed choice if he can, or says that the ending proves none.

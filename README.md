@@ -64,8 +64,8 @@ These are proved of every story, whether he planned it, replayed it or a listene
 - It runs its course. Each line is the most pressing choice that anyone is ready to make, one that
   a listener's insistence put in its place, or the mishap once nobody has anything more to do. It
   stops only when nobody is ready to act, and the mishap has struck or would change nothing.
-- In a replay, an animal doesn't go back to a choice that a listener overruled, so long as it may
-  hold back or give the other answer, and has a want for that.
+- A replay respects the listeners. Where an animal would make a choice that they overruled on the
+  same side of the mishap, it does what they said or holds back, if it may and has a want for that.
 - It ends. So does his work on any line that's typed, though how long that takes isn't proved.
 - What an animal doesn't know never changes the choice that it makes for itself. That's the mishap
   to come, the others' minds and, unless it's sly or wise, their natures. Their natures can change
@@ -97,17 +97,18 @@ These are proved of the conversation.
   line that he doesn't follow.
 
 The proofs don't rule out a crash, and they take these as given, so they're only tested:
-- What each act and mishap does, and which events count as an outcome or a doubt. These are compared
-  with a listener's own account of the story (src/ledgers.tests), on drawn stories and on a fixed
-  set in which every outcome both comes and fails to.
+- What each act and mishap does, and which events count as an outcome or a doubt. So it isn't proved
+  that a "friend" is friendly, that an "enemy" hasn't forgiven, or that "help" was honest. These are
+  compared with a listener's own account of the story (src/ledgers.tests), on drawn stories and on a
+  fixed set in which every outcome both comes and fails to.
 - What an animal foresees, how it weighs that, which deals are possible, which acts count as a
   conduct or are barred, and whether an outcome turns on a later act. These are tested mostly by
   examples.
 
 These are only tested too:
 - That every question in a story or a replay gets an answer.
-- That he finds stories, says so when he finds none, and admits a moral whenever an ending supports
-  one.
+- That he finds stories, says so when he finds none, and admits a moral whenever one passes his
+  checks. Those can be too strict, as NOTES.md says.
 - That `why moral` prints the whole replay, and closes with a sentence that's true of it.
 - Splitting a line into words, reading the other commands, and that the words he prints match the
   story and the choices on offer.
