@@ -383,3 +383,31 @@ test "an owl who is made to flee from an alarm that she sees through hasn't beli
   expect fled.end.lots[1].has(:cold)
   expect attach(fled, Moral { conduct: :heed_rumor, outcome: :lose_home })?.hero is none
 }
+
+test "a mouse who is fed if she gives in doesn't find help by standing firm" {
+  plot = Plot {
+    roles: [
+      Role { species: :mouse, nature: :kind },
+      Role { species: :eagle, nature: :fierce },
+      Role { species: :bear, nature: :kind, start: :well_stocked },
+    ],
+    fortune: Fortune { mishap: :flood, victim: 0 },
+  }
+
+  expect Outcome.find_help.judge(Tale(plot), 0, 1) == :yes
+  expect hero_of(plot, :stand_firm, :find_help) is none
+}
+
+test "a hare who is cut loose in both tellings doesn't find help by thinking twice" {
+  plot = Plot {
+    roles: [
+      Role { species: :dog, nature: :kind },
+      Role { species: :eagle, nature: :proud, start: :well_stocked },
+      Role { species: :hare, nature: :vain, start: :hungry },
+    ],
+    fortune: Fortune { mishap: :net, victim: 2 },
+  }
+
+  expect Outcome.find_help.judge(Tale(plot), 2, 3) == :yes
+  expect hero_of(plot, :think_twice, :find_help) is none
+}

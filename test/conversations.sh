@@ -366,3 +366,105 @@ have happened.
 So she would still have been free.
 
 END
+
+# Help that would have come anyway proves nothing, and isn't listed.
+converse <<'END'
+> moral 13 f
+The moral is to be: Those who stand up to bullies find help in need.
+Pick a cast, as in: cast fox, crow
+
+> cast eagle, mouse, bear
+The cast is the Eagle, the Mouse and the Bear.
+Type tell when you're ready.
+
+> tell
+I can find no story with the Eagle, the Mouse and the Bear in which those who
+stand up to bullies find help in need because of it.
+Try a different cast. With this one, I could show that those who stand up to
+bullies...
+  moral 13 g: win their freedom
+  moral 13 i: live in fear
+  moral 13 k: keep what they have
+  moral 13 n: eat well
+
+END
+
+# Help is still a moral if the replay refuses it,
+converse <<'END'
+> those who show mercy find help in need
+The moral is to be: Those who show mercy find help in need.
+Pick a cast, as in: cast fox, crow
+
+> cast lion, mouse
+The cast is the Lion and the Mouse.
+Type tell when you're ready.
+
+> tell
+In a wood at the edge of a farm there lived a kind Lion and a thrifty Mouse.
+The Mouse had been caught by the Lion, and was made to fetch and carry.
+(Press Enter to go on, or type rest. Interrupt with why or insist.)
+
+> rest
+ 1. "Let me go," the Mouse begged the Lion. "Some day I may do you a good
+    turn."
+ 2. The Lion looked at the Mouse a long while, and let her go.
+ 3. Some days later, the Lion walked straight into a hunter's net.
+ 4. "Help!" cried the Lion from the net. "Mouse, come and cut me loose!"
+ 5. The Mouse had not forgotten the Lion's kindness. She worked at the cords
+    until they parted, and the Lion tumbled out.
+And there the matter rested.
+
+MORAL: Those who show mercy find help in need.
+
+> why moral
+Had the Lion not shown mercy, at line 2 or after, it would have gone like
+this:
+  - "You're far too useful," said the Lion. And he sent the Mouse back to
+    work.
+  - Some days later, the Lion walked straight into a hunter's net. That was
+    the end of his hold over the Mouse.
+  - "Help!" cried the Lion from the net. "Mouse, come and cut me loose!"
+  - "After the way you treated me?" said the Mouse. And she left the Lion
+    dangling.
+  - "Cut me out of this net," the Lion called to the Mouse, "and you shall
+    have a cheese for your trouble."
+  - "After the way you treated me?" said the Mouse. And she left the Lion
+    dangling.
+So he would have been left in trouble, with no help.
+
+END
+
+# or if nothing more happens in the replay.
+converse <<'END'
+> those who ask for help find help in need
+The moral is to be: Those who ask for help find help in need.
+Pick a cast, as in: cast fox, crow
+
+> cast wolf, eagle, owl, frog
+The cast is the Wolf, the Eagle, the Owl and the Frog.
+Type tell when you're ready.
+
+> tell
+In a wood at the edge of a farm there lived a proud Eagle, a fierce Wolf, a
+timid Frog and a wise Owl. The Wolf had eaten nothing for days. The Owl lived
+in fear of the Eagle, who prowled about her door.
+(Press Enter to go on, or type rest. Interrupt with why or insist.)
+
+> rest
+ 1. The Wolf stood over the Frog. "Give me a cheese," he said, "or you'll
+    never sleep easy again."
+ 2. Trembling, the Frog handed one over.
+ 3. Some days later, the Frog walked straight into a hunter's net.
+ 4. "Help!" cried the Frog from the net. "Owl, come and cut me loose!"
+ 5. The Owl worked at the cords until they parted, and the Frog tumbled out.
+And so the Frog was left with nothing to eat. The Owl was left in fear of the
+Eagle.
+
+MORAL: Those who ask for help find help in need.
+
+> why moral
+Had the Frog not asked for help, at line 4 or after, nothing more would have
+happened.
+So he would have been left in trouble, with no help.
+
+END
