@@ -1,4 +1,4 @@
-import ./ledgers { Account, histories }
+import ./ledgers { Account, News, histories }
 import ./morals { Moral, attach, fables_at }
 import ./outcomes { Outcome }
 import ./plots { Fortune, Role, Start }
@@ -58,13 +58,8 @@ test "why speaks of a mistake only where an animal goes along with a lie" {
 }
 
 test "the replay behind a moral about disbelief never shows the hero disbelieved" {
-  var fables = List<Fable>()
-  for tale in tales_of(each(Nature.sly, :proud), each(Start.hungry, :homeless)) {
-    for at in 0..tale.steps.size {
-      fables.append(fables_at(tale, at, moral => moral.outcome is :disbelieved))
-    }
-  }
-
+  fables =
+    fables_about(:disbelieved, tales_of(each(Nature.sly, :proud), each(Start.hungry, :homeless)))
   expect not fables.is_empty()
   for fable in fables {
     for step in fable.counterfactual().steps[fable.at..] {
@@ -74,6 +69,31 @@ test "the replay behind a moral about disbelief never shows the hero disbelieved
         expect not line.contains(doubt)
       }
     }
+  }
+}
+
+fn fables_about(outcome: Outcome, tales: [Tale]) -> List<Fable> {
+  var fables = List<Fable>()
+  for tale in tales {
+    for at in 0..tale.steps.size {
+      fables.append(fables_at(tale, at, moral => moral.outcome == outcome))
+    }
+  }
+
+  fables
+}
+
+// What a listener hears of the hero in the replay, from the conduct on.
+fn news_in_replay(fable: Fable) -> List<News> {
+  histories(fable.counterfactual())[fable.hero][fable.at + 1..].flat_map(account => account.news)
+}
+
+test "the replay behind a moral about finding help never shows anyone aiding the hero" {
+  start = each(Start.hungry, :homeless, :netted, :held_by(1), :menaced_by(2))
+  fables = fables_about(:find_help, tales_of(:vain, start))
+  expect not fables.is_empty()
+  for fable in fables {
+    expect not news_in_replay(fable).any(news => news is :granted(_) | :paid_for_rescue)
   }
 }
 

@@ -38,6 +38,15 @@ pub type Fable {
       not step.doubts(@hero)
     }
   }
+  // Nor does it get the credit for help if anyone would have come to the hero's aid without it.
+  claim if @moral.outcome is :find_help {
+    every step in @tale.replayed(@at, Bar { seat: @hero, conduct: @moral.conduct }).steps[@at..] {
+      if step.act() is some(Act { deal, move: :agree }) and deal.proposer == @hero {
+        deal.kind is not :ask_food | :ask_shelter | :ask_rescue | :ask_mercy | :ask_protection
+          | :offer_reward
+      }
+    }
+  }
   // One who is said to trust or believe really does, each time that it behaves that way.
   claim if @moral.conduct is :trust_promise | :heed_rumor {
     every step in @tale.steps[@at..] {
