@@ -53,6 +53,8 @@
 7. The replay that `why moral` tells never shows the hero disbelieved, when the moral says that its
    conduct is why it isn't believed.
 8. No animal that its story enslaves is said to live in safety.
+9. When a moral says that its hero finds help in need, the replay that `why moral` tells never shows
+   anyone coming to that hero's aid.
 
 ## Other rules
 - The same moral and cast always give the same stories, in the same order. Nothing is saved.
@@ -85,4 +87,6 @@
 - A friend is one whom the hero has newly helped or dealt fairly with. It doesn't count if it then
   cheats, threatens, lies to or turns away the hero, or ends as its bully or master. An enemy is one
   whom the hero has newly wronged, and doesn't count if it then lets bygones be bygones.
+- Aid in a replay is granting the hero's request for food, shelter, rescue, mercy or protection, or
+  cutting it out of the net for a reward. It counts even if it doesn't last, or is then betrayed.
 - Help that the helper at once betrays supports no moral about helping, or about finding help.

@@ -84,6 +84,8 @@ These are proved of every moral. They also hold because the code checks each can
   expect to be cheated.
 - If it says that its hero isn't believed, nobody in that replay, from the conduct on, refuses the
   hero while disbelieving it or expecting it to cheat.
+- If it says that its hero finds help in need, nobody in that replay, from the conduct on, grants
+  the hero's request for food, shelter, rescue, mercy or protection, or frees it for a reward.
 - An animal that's said to live in safety ends out of fear, out of the net and out of service, and
   no line of its story makes it a servant. Nobody threatens it once its fear is over. The replay
   leaves it in fear.

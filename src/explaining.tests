@@ -113,7 +113,6 @@ fn is_borne_out(words: Str, history: [Account]) -> Bool {
     "not have been left in trouble" => last.troubles().is_empty()
     "have been left in trouble, with no help" => not last.troubles().is_empty()
       and not news.any(each => each is :granted(_) | :paid_for_rescue)
-    "have been left in trouble in the end" => not last.troubles().is_empty()
     "not have gone free" => not last.is_free() and not turns(history, each => each.is_free())
     "not have stayed free" => not last.is_free() and turns(history, each => each.is_free())
     "not have been free in the end" => not last.is_free()
@@ -191,7 +190,7 @@ test "every outcome's closing sentence is borne out by the replays that it follo
   for outcome in Outcome.all { expect closings.has(outcome.otherwise) }
 }
 
-test "he doesn't deny the help or the freedom that a replay has just shown" {
+test "he doesn't deny the freedom or the help that a replay shows, though neither lasts" {
   // Barred from asking, the Fox buys his way out of the net, and then walks into another.
   tale = Tale(Plot {
     roles: [
@@ -201,11 +200,12 @@ test "he doesn't deny the help or the freedom that a replay has just shown" {
     fortune: Fortune { mishap: :net, victim: 0 },
   })
 
-  (outcome, closing) = each(
-    (Outcome.go_free, "So he would not have stayed free."),
-    (Outcome.find_help, "So he would have been left in trouble in the end."),
-  )
-  fable = attach(tale, Moral { conduct: :ask_help, outcome }) else panic("it proves the moral")
+  fable =
+    attach(tale, Moral { conduct: :ask_help, outcome: :go_free }) else panic("it proves the moral")
   expect justification(fable).contains("soon had the Fox out.")
-  expect justification(fable).ends_with(closing)
+  expect justification(fable).ends_with("So he would not have stayed free.")
+
+  // A rescue that's paid for is help all the same.
+  expect Outcome.find_help.judge(tale, 0, 0) == :yes
+  expect attach(tale, Moral { conduct: :ask_help, outcome: :find_help })?.hero is none
 }

@@ -102,6 +102,7 @@ pub fn fables_at(tale: Tale, at: Size, is_wanted: fn(Moral) -> Bool) -> List<Fab
     for outcome in outcomes {
       moral = Moral { conduct, outcome }
       if outcome.judge(replay, hero, at) is not :no { continue }
+      if outcome.comes_anyway(replay, hero, at) { continue }
       if has_nearer_cause(tale, at, act, moral, repeats_from: end_of_dealing(tale, at)) { continue }
 
       // If the same deal comes up again in the replay, it's the bar that decides it.

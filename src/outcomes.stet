@@ -166,6 +166,12 @@ pub fn Outcome.judge(self, tale: Tale, hero: Seat, from: Size) -> Verdict {
   }
 }
 
+// Whether a listener who hears the replay could say "but that happened anyway", though the outcome
+// is judged not to have come in it.
+pub fn Outcome.comes_anyway(self, replay: Tale, hero: Seat, from: Size) -> Bool {
+  self is :find_help and replay.steps[from..].any(step => is_aided(step, hero))
+}
+
 // What to say after "she would", of a replay in which the outcome is judged not to have come. A
 // verdict goes by the ending, so the usual words would deny what the replay shows along the way.
 pub fn Outcome.otherwise_in(self, replay: Tale, hero: Seat, from: Size) -> Str {
@@ -185,7 +191,6 @@ fn Outcome.careful_words(self, step: Step, after: Scene, hero: Seat) -> Str? {
   match self {
     :lose_food if step.event is :choice(_) and was.owns_home() and not now.owns_home() =>
       "not have been left with less to eat by anyone"
-    :find_help if is_aided(step, hero) => "have been left in trouble in the end"
     :go_free if now.is_free() and not was.is_free() => "not have stayed free"
     :live_in_fear if now.has(:fear) and not was.has(:fear) => "have had nothing to fear in the end"
     :eat_well if now.food > was.food => "have been no better fed in the end"
