@@ -411,3 +411,39 @@ test "a hare who is cut loose in both tellings doesn't find help by thinking twi
   expect Outcome.find_help.judge(Tale(plot), 2, 3) == :yes
   expect hero_of(plot, :think_twice, :find_help) is none
 }
+
+test "a good guest whom a flood would have left with nothing doesn't lose it by keeping her word" {
+  plot = Plot {
+    roles: [
+      Role { species: :owl, nature: :proud, start: :homeless },
+      Role { species: :stork, nature: :kind },
+      Role { species: :fox, nature: :sly },
+    ],
+    has_basket: true,
+    fortune: Fortune { mishap: :flood, victim: 0 },
+  }
+
+  expect Outcome.lose_food.judge(Tale(plot), 0, 2) == :yes
+  expect hero_of(plot, :keep_word, :lose_food) is none
+}
+
+test "one who is robbed on the spot loses what it has, whatever flood would have come" {
+  (conduct, rogue, dupe) = each(
+    (
+      Conduct.heed_flattery,
+      Role { species: :fox, nature: :sly },
+      Role { species: :crow, nature: :vain },
+    ),
+    (
+      Conduct.give_in,
+      Role { species: :wolf, nature: :fierce },
+      Role { species: :sheep, nature: :timid },
+    ),
+    (Conduct.grasp, Role { species: :fox, nature: :sly }, Role { species: :dog, nature: :greedy }),
+  )
+  flood = Fortune { mishap: :flood, victim: 1 }
+  tale = Tale(Plot { roles: [Role { ..rogue, start: :hungry }, dupe], fortune: flood })
+  fable = attach(tale, Moral { conduct, outcome: :lose_food }) else panic("it proves the moral")
+  expect fable.hero == 1
+  expect fable.counterfactual().steps.any(step => step.event == :fortune(flood))
+}

@@ -468,3 +468,96 @@ happened.
 So he would have been left in trouble, with no help.
 
 END
+
+# A loss that a flood would have brought anyway proves nothing, and isn't listed.
+converse <<'END'
+> moral 2 c
+The moral is to be: Those who keep their word lose what they have.
+Pick a cast, as in: cast fox, crow
+
+> cast fox, owl, stork
+The cast is the Fox, the Owl and the Stork.
+Type tell when you're ready.
+
+> tell
+I can find no story with the Fox, the Owl and the Stork in which those who
+keep their word lose what they have because of it.
+Try a different cast. With this one, I could show that those who keep their
+word...
+  moral 2 e: are left without help
+  moral 2 f: find help in need
+  moral 2 g: win their freedom
+  moral 2 j: live in safety
+  moral 2 k: keep what they have
+  moral 2 l: go hungry
+  moral 2 n: eat well
+  moral 2 o: find a home
+  moral 2 q: win a friend
+
+END
+
+# But one who gives in loses his food on the spot, whatever flood comes in the replay.
+converse <<'END'
+> those who trust a promise go hungry
+The moral is to be: Those who trust a promise go hungry.
+Pick a cast, as in: cast fox, crow
+
+> cast eagle, bear, dog
+The cast is the Eagle, the Bear and the Dog.
+Type tell when you're ready.
+
+> tell
+(This one has no part for the Eagle.)
+In a wood at the edge of a farm there lived a greedy Bear and an idle Dog. A
+basket with two cheeses in it lay in the ditch, too heavy for one to lift.
+(Press Enter to go on, or type rest. Interrupt with why or insist.)
+
+> rest
+ 1. "Help me haul that basket out of the ditch," said the Bear to the Dog,
+    "and we'll go halves."
+ 2. The Dog took one handle and the Bear the other, and up it came.
+ 3. "One is mine because I found it," said the Bear, "and the other because I
+    say so." And he took both.
+ 4. That spring the river rose, and swept away every crumb that the Dog had.
+ 5. The Dog went to the Bear. "You have cheeses to spare, and I have none," he
+    said. "Will you give me one?"
+ 6. "More fool you, to ask me," said the Bear. And he kept every crumb.
+And so the Dog was left with nothing to eat.
+
+MORAL: Those who trust a promise go hungry.
+
+> insist 3
+Very well. It went like this instead.
+ 3. The Bear shared fairly, one cheese each, and they parted friends.
+
+> rest
+ 4. The Bear stood over the Dog. "Give me a cheese," he said, "or you'll never
+    sleep easy again."
+ 5. Trembling, the Dog handed one over.
+ 6. That spring the river rose, and swept away every crumb that the Dog had.
+ 7. The Dog went to the Bear. "You have cheeses to spare, and I have none," he
+    said. "Will you give me one?"
+ 8. "That was then, and this is now," said the Bear. And he kept every crumb.
+And so the Dog was left with nothing to eat.
+
+I must admit that this no longer shows that those who trust a promise go
+hungry. It has a moral of its own.
+MORAL: Those who give in to bullies lose what they have.
+
+> why moral
+Had the Dog not given in, at line 5 or after, it would have gone like this:
+  - "Do your worst," said the Dog. So the Bear took to prowling about his
+    door, night after night.
+  - That spring the river rose, and swept away every crumb that the Dog had.
+  - "Why make do with so little?" said the Dog to the Bear. "A whole cartload
+    of cheeses has spilled beyond the hill. Drop everything and run!" There
+    was no such cart.
+  - Off went the Bear, over the hill and straight into a hunter's net, while
+    the Dog helped himself to all the food that the Bear had left behind. That
+    was the end of his hold over the Dog.
+  - "Help!" cried the Bear from the net. "Dog, come and cut me loose!"
+  - "After the way you treated me?" said the Dog. And he left the Bear
+    dangling.
+So he would not have been left the poorer by anyone.
+
+END
