@@ -2,7 +2,9 @@ import ./ledgers { Account, News, histories }
 import ./morals { Moral, attach, fables_at }
 import ./outcomes { Outcome }
 import ./plots { Fortune, Role, Start }
-import ./samples { AnyTale, assorted_tales, fox_and_crow, sheep_and_protector, tales_of }
+import ./samples {
+  AnyTale, assorted_tales, flood_tales, fox_and_crow, sheep_and_protector, tales_of,
+}
 import ./tales { Bar, Tale }
 
 fn reasons(plot: Plot) -> List<Text> { Tale(plot).steps.map(step => why_step(plot, step)) }
@@ -95,6 +97,25 @@ test "the replay behind a moral about finding help never shows anyone aiding the
   for fable in fables {
     expect not news_in_replay(fable).any(news => news is :granted(_) | :paid_for_rescue)
   }
+}
+
+// Whether a listener hears of the hero being robbed before the story moves on from its conduct.
+fn is_robbed_on_the_spot(fable: Fable) -> Bool {
+  steps = fable.tale.steps
+  history = histories(fable.tale)[fable.hero]
+  for at in fable.at..steps.size {
+    if steps[at].act()?.deal != steps[fable.at].act()?.deal { break }
+    if history[at + 1].news.has(:robbed) { return true }
+  }
+
+  false
+}
+
+test "a flood takes the hero's food in the replay behind a loss only if it was robbed on the spot" {
+  fables = fables_about(:lose_food, flood_tales())
+  flooded = fables.filter(fable => news_in_replay(fable).has(:flooded))
+  expect not flooded.is_empty() and not fables.all(fable => is_robbed_on_the_spot(fable))
+  expect flooded.all(fable => is_robbed_on_the_spot(fable))
 }
 
 // Whether these words, after "she would", are true of an animal's history from the conduct on.

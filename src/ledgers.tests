@@ -11,6 +11,7 @@ pub type News =
   | fed
   | threatened
   | robbed
+  | flooded  // And it had food to lose.
   | evicted
   | cheated
   | enslaved
@@ -183,7 +184,10 @@ fn Ledger.refuse(edit self, act: Act, line: Str) {
 fn Ledger.suffer(edit self, fortune: Fortune) {
   match fortune.mishap {
     :net => @net(fortune.victim)
-    :flood => @accounts[fortune.victim].food = 0
+    :flood => {
+      if @accounts[fortune.victim].food > 0 { @tell(fortune.victim, :flooded) }
+      @accounts[fortune.victim].food = 0
+    }
     :storm => for seat in 0..@accounts.size {
       if @accounts[seat].house == fortune.victim { @house(seat, none, is_guest: false) }
     }

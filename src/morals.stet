@@ -47,6 +47,14 @@ pub type Fable {
       }
     }
   }
+  // Nor is it blamed for a loss if a mishap would have taken the hero's food without it, unless the
+  // hero loses food in that very dealing.
+  claim if @moral.outcome is :lose_food {
+    @tale.replayed(@at, Bar { seat: @hero, conduct: @moral.conduct }).spares_food(@hero, @at)
+      or any later in @at..@tale.steps.size {
+        @tale.costs_food(@hero, later) and not is_later_dealing(@tale, @at, later)
+      }
+  }
   // One who is said to trust or believe really does, each time that it behaves that way.
   claim if @moral.conduct is :trust_promise | :heed_rumor {
     every step in @tale.steps[@at..] {

@@ -94,6 +94,32 @@ pub fn tales_of(nature: Nature, start: Start) -> List<Tale> {
   tales
 }
 
+// For losses that come some while after the conduct, which are rarer still. An Owl and a Stork of
+// each nature meet a sly Fox and find a basket, and a flood strikes one of them.
+pub fn flood_tales() -> List<Tale> {
+  var tales = List<Tale>()
+  for owl_nature in Nature.all {
+    for stork_nature in Nature.all {
+      for start in [Start.well_stocked, :homeless] {
+        roles: List<Role> = [
+          Role { species: :owl, nature: owl_nature, start },
+          Role { species: :stork, nature: stork_nature },
+          Role { species: :fox, nature: :sly },
+        ]
+        for victim in 0..2 {
+          tales.push(Tale(Plot {
+            roles,
+            has_basket: true,
+            fortune: Fortune { mishap: :flood, victim },
+          }))
+        }
+      }
+    }
+  }
+
+  tales
+}
+
 // Generated tales are mostly quiet ones. These are the same each time, and more eventful: everyone
 // has its own species, a mishap always comes, and a listener changes two lines.
 pub fn assorted_tales() -> List<Tale> {

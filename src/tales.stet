@@ -508,6 +508,18 @@ pub fn Tale.is_pretense(self, at: Size) -> Bool {
     and next.actor() == act.actor()
 }
 
+// Whether the step at `at` leaves an animal with less food than it had.
+pub fn Tale.costs_food(self, seat: Seat, at: Size) -> Bool {
+  @scene_after(at).lots[seat].food < @steps[at].before.scene.lots[seat].food
+}
+
+// Whether no mishap takes any of an animal's food, from the step at `from` on.
+pub spec fn Tale.spares_food(self, seat: Seat, from: Size) -> Bool {
+  every at in from..@steps.size {
+    if @steps[at].event is :fortune(_) { not @costs_food(seat, at) }
+  }
+}
+
 // Whether an animal ends free and unafraid, and is a servant after a step only if it was before.
 pub spec fn Tale.leaves_safe(self, seat: Seat) -> Bool {
   @end.lots[seat].is_free() and not @end.lots[seat].has(:fear) and every at in 0..@steps.size {
