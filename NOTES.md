@@ -7,9 +7,6 @@
   that. Keeping both bars would allow more morals, and change some of his stories.
 - **Does what I insist on cover the same deed under another deal?** Here it doesn't. A Dog who's
   made to leave the net uncut may cut it two lines later, for a reward.
-- **Does an animal "lose what it has" by its conduct, if a flood would have taken it anyway?** Here
-  it does, since only a trick or a threat counts as that loss. `why moral` tells of the flood, and
-  says that it would not have been left the poorer "by anyone".
 - **Is anyone who asks for shelter "a stranger"?** Here it is, even a friend or a master.
 - **Does an outcome go by the ending alone?** Here it mostly does. A replay in which the hero is
   freed and then caught again still shows that it wouldn't have won its freedom, and `why moral`
@@ -55,6 +52,8 @@
 8. No animal that its story enslaves is said to live in safety.
 9. When a moral says that its hero finds help in need, the replay that `why moral` tells never shows
    anyone coming to that hero's aid.
+10. When a moral says that its hero loses what it has, either it lost food in the dealing of its
+    conduct, or no flood takes its food in the replay.
 
 ## Other rules
 - The same moral and cast always give the same stories, in the same order. Nothing is saved.
@@ -89,4 +88,8 @@
   whom the hero has newly wronged, and doesn't count if it then lets bygones be bygones.
 - Aid in a replay is granting the hero's request for food, shelter, rescue, mercy or protection, or
   cutting it out of the net for a reward. It counts even if it doesn't last, or is then betrayed.
+- An animal loses what it has only to a trick or a threat, and not by giving or paying. If that's in
+  the dealing of its conduct, as by singing, giving in or running after a feast, the moral stands
+  whatever flood comes in the replay. `why moral` then tells of the flood, and says that the animal
+  would not have been left the poorer "by anyone".
 - Help that the helper at once betrays supports no moral about helping, or about finding help.

@@ -86,6 +86,8 @@ These are proved of every moral. They also hold because the code checks each can
   hero while disbelieving it or expecting it to cheat.
 - If it says that its hero finds help in need, nobody in that replay, from the conduct on, grants
   the hero's request for food, shelter, rescue, mercy or protection, or frees it for a reward.
+- If it says that its hero loses what it has, either the hero loses food in the dealing of its
+  conduct, or no mishap takes any of its food in that replay, from the conduct on.
 - An animal that's said to live in safety ends out of fear, out of the net and out of service, and
   no line of its story makes it a servant. Nobody threatens it once its fear is over. The replay
   leaves it in fear.

@@ -1,7 +1,7 @@
 // Decides whether a story proves a moral.
 import ./conduct { Conduct }
 import ./dealings { Act, Seat }
-import ./outcomes { Outcome }
+import ./outcomes { Outcome, was_stripped }
 import ./tales { Bar, Tale }
 
 pub data Moral { conduct: Conduct, outcome: Outcome }
@@ -110,8 +110,13 @@ pub fn fables_at(tale: Tale, at: Size, is_wanted: fn(Moral) -> Bool) -> List<Fab
     for outcome in outcomes {
       moral = Moral { conduct, outcome }
       if outcome.judge(replay, hero, at) is not :no { continue }
-      if outcome.comes_anyway(replay, hero, at) { continue }
-      if has_nearer_cause(tale, at, act, moral, repeats_from: end_of_dealing(tale, at)) { continue }
+
+      // What's lost in the conduct's own dealing is lost by it, whatever flood would have come
+      // later.
+      dealing_end = end_of_dealing(tale, at)
+      is_lost_on_the_spot = outcome is :lose_food and was_stripped(tale, hero, at, dealing_end)
+      if outcome.comes_anyway(replay, hero, at) and not is_lost_on_the_spot { continue }
+      if has_nearer_cause(tale, at, act, moral, repeats_from: dealing_end) { continue }
 
       // If the same deal comes up again in the replay, it's the bar that decides it.
       if has_nearer_cause(replay, at, act, moral, repeats_from: replay.steps.size) { continue }

@@ -427,6 +427,24 @@ test "a good guest whom a flood would have left with nothing doesn't lose it by 
   expect hero_of(plot, :keep_word, :lose_food) is none
 }
 
+test "a loss in a later dealing stands, if the flood in the replay takes another's food" {
+  flood = Fortune { mishap: :flood, victim: 0 }
+  tale = Tale(Plot {
+    roles: [
+      Role { species: :fox, nature: :vain, start: :hungry },
+      Role { species: :owl, nature: :proud, start: :hungry },
+      Role { species: :wolf, nature: :fierce },
+    ],
+    has_basket: true,
+    fortune: flood,
+  })
+
+  fable = attach(tale, Moral { conduct: :break_word, outcome: :lose_food })
+    else panic("it proves the moral")
+  expect fable.hero == 1
+  expect fable.counterfactual().steps.any(step => step.event == :fortune(flood))
+}
+
 test "one who is robbed on the spot loses what it has, whatever flood would have come" {
   (conduct, rogue, dupe) = each(
     (

@@ -1,5 +1,6 @@
 // The second half of a moral: what becomes of the animal.
 import ./dealings { Act, Kind, Move, Seat }
+import ./plots { Fortune }
 import ./scene { Lot, Scene, Standing, Trouble }
 import ./tales { Step, Tale }
 
@@ -109,7 +110,10 @@ pub fn Outcome.judge(self, tale: Tale, hero: Seat, from: Size) -> Verdict {
     :lose_home => verdict(first.owns_home(), not has_same_home)
     :left_in_cold => verdict(true, last.has(:cold))
     :find_home => verdict(ever(tale, hero, from, lot => lot.has(:cold)), not last.has(:cold))
-    :lose_food => verdict(first.food > 0, last.food < first.food and was_stripped(tale, hero, from))
+    :lose_food => verdict(
+      first.food > 0,
+      last.food < first.food and was_stripped(tale, hero, from, tale.steps.size),
+    )
     :keep_goods => if last.food >= first.food and (has_same_home or not first.owns_home()) {
       // What's lost and then made up again hasn't been kept.
       was_poorer = ever(tale, hero, from, lot => lot.food < first.food)
@@ -169,7 +173,15 @@ pub fn Outcome.judge(self, tale: Tale, hero: Seat, from: Size) -> Verdict {
 // Whether a listener who hears the replay could say "but that happened anyway", though the outcome
 // is judged not to have come in it.
 pub fn Outcome.comes_anyway(self, replay: Tale, hero: Seat, from: Size) -> Bool {
-  self is :find_help and replay.steps[from..].any(step => is_aided(step, hero))
+  claim if self is :lose_food and not result { replay.spares_food(hero, from) }
+
+  steps = replay.steps[from..]
+  match self {
+    :find_help => steps.any(step => is_aided(step, hero))
+    :lose_food =>
+      steps.any(step => step.event == :fortune(Fortune { mishap: :flood, victim: hero }))
+    else => false
+  }
 }
 
 // What to say after "she would", of a replay in which the outcome is judged not to have come. A
@@ -262,12 +274,15 @@ fn is_threatened_again(tale: Tale, hero: Seat) -> Bool {
   false
 }
 
-// Whether someone took the hero's food by a trick or a threat.
-fn was_stripped(tale: Tale, hero: Seat, from: Size) -> Bool {
-  for at in from..tale.steps.size {
+// Whether someone took the hero's food by a trick or a threat, in the steps `from..until`.
+pub fn was_stripped(tale: Tale, hero: Seat, from: Size, until: Size) -> Bool {
+  claim if result {
+    any at in from..until { tale.costs_food(hero, at) }
+  }
+
+  for at in from..until {
     act = tale.steps[at].act() else continue
-    has_less = tale.scene_after(at).lots[hero].food < tale.steps[at].before.scene.lots[hero].food
-    if has_less and act.deal.kind.manner is :trick | :threat { return true }
+    if tale.costs_food(hero, at) and act.deal.kind.manner is :trick | :threat { return true }
   }
 
   false

@@ -25,6 +25,14 @@ pub data Fortune { mishap: Mishap, victim: Seat }
 
 // The scene after the mishap, or none if it would change nothing.
 pub fn Fortune.strike(self, scene: Scene) -> Scene? {
+  // Only a flood takes food, and only its victim's.
+  claim if result is some(after) {
+    every seat: Seat {
+      after.lots[seat].food
+        == if @mishap is :flood and seat == @victim { 0 } else { scene.lots[seat].food }
+    }
+  }
+
   var next = scene
   match @mishap {
     :net => next.ensnare(@victim)

@@ -100,7 +100,7 @@ pub fn flood_tales() -> List<Tale> {
   var tales = List<Tale>()
   for owl_nature in Nature.all {
     for stork_nature in Nature.all {
-      for start in [Start.well_stocked, :homeless] {
+      for start in [Start.well_stocked, :hungry, :homeless] {
         roles: List<Role> = [
           Role { species: :owl, nature: owl_nature, start },
           Role { species: :stork, nature: stork_nature },
