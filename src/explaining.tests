@@ -230,3 +230,17 @@ test "he doesn't deny the freedom or the help that a replay shows, though neithe
   expect Outcome.find_help.judge(tale, 0, 0) == :yes
   expect attach(tale, Moral { conduct: :ask_help, outcome: :find_help })?.hero is none
 }
+
+test "an owl who lets in her own master has taken in the homeless, and not a stranger" {
+  tale = Tale(Plot {
+    roles: [
+      Role { species: :dog, nature: :greedy, start: :homeless },
+      Role { species: :owl, nature: :wise, start: :held_by(0) },
+    ],
+  })
+
+  fable =
+    attach(tale, Moral { conduct: :take_in, outcome: :go_free }) else panic("it proves the moral")
+  expect fable.moral.sentence() == "Those who take in the homeless win their freedom."
+  expect justification(fable).starts_with("Had the Owl not taken in the homeless, at line 2")
+}

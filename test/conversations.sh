@@ -561,3 +561,73 @@ Had the Dog not given in, at line 5 or after, it would have gone like this:
 So he would not have been left the poorer by anyone.
 
 END
+
+# He says "the homeless", and still follows "a stranger".
+converse <<'END'
+> morals
+Those who...
+  1. break their word            a. lose their freedom
+  2. keep their word             b. lose their home
+  3. demand a protector          c. lose what they have
+  4. flatter                     d. are not believed when they tell the truth
+  5. tell lies                   e. are left without help
+  6. bully the weak              f. find help in need
+  7. listen to flattery          g. win their freedom
+  8. grasp at more               h. keep their freedom
+  9. believe every rumor         i. live in fear
+ 10. sell themselves for a meal  j. live in safety
+ 11. trust a promise             k. keep what they have
+ 12. give in to bullies          l. go hungry
+ 13. stand up to bullies         m. are left out in the cold
+ 14. show mercy                  n. eat well
+ 15. take in the homeless        o. find a home
+ 16. help others                 p. are cheated
+ 17. refuse to help              q. win a friend
+ 18. ask for help                r. make an enemy
+ 19. think twice
+Join one from each side, in words or as in: moral 3 a
+
+> those who take in a stranger win their freedom
+The moral is to be: Those who take in the homeless win their freedom.
+Pick a cast, as in: cast fox, crow
+
+> cast owl, dog
+The cast is the Owl and the Dog.
+Type tell when you're ready.
+
+> tell
+In a wood at the edge of a farm there lived a greedy Dog and a wise Owl. The
+Dog had no roof, and winter was coming. The Owl had been caught by the Dog,
+and was made to fetch and carry.
+(Press Enter to go on, or type rest. Interrupt with why or insist.)
+
+> rest
+ 1. The Dog knocked at the hollow oak, where the Owl lived. "Let me in out of
+    the cold," he said. "I promise I'll be no trouble."
+ 2. The Owl opened the door, and made room by the fire.
+ 3. The Dog was as good as his word, and no trouble at all.
+ 4. "Let me go," the Owl begged the Dog. "Some day I may do you a good turn."
+ 5. The Dog had not forgotten the Owl's kindness. He looked at the Owl a long
+    while, and let her go.
+And there the matter rested.
+
+MORAL: Those who take in the homeless win their freedom.
+
+> why moral
+Had the Owl not taken in the homeless, at line 2 or after, it would have gone
+like this:
+  - "What have you ever done for me?" said the Owl. And she shut the door.
+  - "Let me go," the Owl begged the Dog. "Some day I may do you a good turn."
+  - "After the way you treated me?" said the Dog. And he sent the Owl back to
+    work.
+So she would not have gone free.
+
+> those who take in the homeless win a friend
+The moral is to be: Those who take in the homeless win a friend.
+Type tell when you're ready.
+
+> moral 15 n
+The moral is to be: Those who take in the homeless eat well.
+Type tell when you're ready.
+
+END
