@@ -7,7 +7,6 @@
   that. Keeping both bars would allow more morals, and change some of his stories.
 - **Does what I insist on cover the same deed under another deal?** Here it doesn't. A Dog who's
   made to leave the net uncut may cut it two lines later, for a reward.
-- **Is anyone who asks for shelter "a stranger"?** Here it is, even a friend or a master.
 - **Does an outcome go by the ending alone?** Here it mostly does. A replay in which the hero is
   freed and then caught again still shows that it wouldn't have won its freedom, and `why moral`
   says that it "would not have stayed free". A stricter reading would drop such morals.
@@ -60,6 +59,8 @@
 - A story that he plans has one to five dealings. One that a listener has changed may run longer.
 - He doesn't guess at a moral. Each half has to be one of his phrases, the start of just one of them,
   one of a few synonyms, or its number or letter.
+- To "take in the homeless" is to shelter anyone who asks, even a friend or a master. Typing "take in
+  a stranger" orders it too.
 - Case and plain punctuation are ignored, so `insist -1` means line 1, and `?` is an empty line.
 - He proves unedifying morals too, such as "those who flatter eat well".
 - When he finds no story, he lists what he could prove about that conduct with that cast.

@@ -158,6 +158,7 @@ const conduct_synonyms: List<(Text, Conduct)> = [
   ("keep their promises", :keep_word),
   ("are greedy", :grasp),
   ("believe every rumour", :heed_rumor),
+  ("take in a stranger", :take_in),
   ("look before they leap", :think_twice),
 ]
 

@@ -18,7 +18,7 @@ pub table Conduct  | phrase: Str                  | if_not: Str {
   give_in          | "give in to bullies"         | "given in"
   stand_firm       | "stand up to bullies"        | "stood firm"
   show_mercy       | "show mercy"                 | "shown mercy"
-  take_in          | "take in a stranger"         | "taken in a stranger"
+  take_in          | "take in the homeless"       | "taken in the homeless"
   help             | "help others"                | "helped"
   refuse_help      | "refuse to help"             | "refused to help"
   ask_help         | "ask for help"               | "asked for help"
