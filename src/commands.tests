@@ -48,3 +48,10 @@ test "every synonym is understood" {
       == :choose_moral(Moral { conduct, outcome: :eat_well })
   }
 }
+
+test "pasted quotes, ellipses and dashes aren't parts of words" {
+  expect parse(each("‘Those who flatter eat well’", "those who flatter eat well…"))
+    == :choose_moral(Moral { conduct: :flatter, outcome: :eat_well })
+  expect parse("cast fox–crow") == :choose_cast([:fox, :crow])
+  expect parse(each("insist — 1", "insist -1")) == :insist(:line(1))
+}

@@ -631,3 +631,45 @@ The moral is to be: Those who take in the homeless eat well.
 Type tell when you're ready.
 
 END
+
+# Pasted punctuation is read as a comma is.
+converse <<'END'
+> ‘Those who flatter eat well’
+The moral is to be: Those who flatter eat well.
+Pick a cast, as in: cast fox, crow
+
+> those who listen to flattery… lose what they have…
+The moral is to be: Those who listen to flattery lose what they have.
+Pick a cast, as in: cast fox, crow
+
+> cast fox–crow
+The cast is the Fox and the Crow.
+Type tell when you're ready.
+
+> tell
+In a wood at the edge of a farm there lived a vain Crow and a sly Fox. The Fox
+had eaten nothing for days.
+(Press Enter to go on, or type rest. Interrupt with why or insist.)
+
+> rest
+ 1. The Fox came upon the Crow, who had a cheese in her mouth. "How splendid
+    you look!" he said. "If your voice is half as fine, you have no equal in
+    the wood. Won't you sing?"
+ 2. The Crow drew herself up and sang, and down fell the cheese.
+ 3. The Fox snapped it up. "A fine voice," he said. "A pity about the wits."
+And so the Crow was left with nothing to eat.
+
+MORAL: Those who listen to flattery lose what they have.
+
+> insist — 2
+Very well. It went like this instead.
+ 2. "No, thank you," said the Crow. And she kept a firm hold on the cheese.
+
+> rest
+And so the Fox was left with nothing to eat.
+
+I must admit that this no longer shows that those who listen to flattery lose
+what they have. It has a moral of its own.
+MORAL: Those who think twice keep what they have.
+
+END
