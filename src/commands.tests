@@ -55,3 +55,29 @@ test "pasted quotes, ellipses and dashes aren't parts of words" {
   expect parse("cast fox–crow") == :choose_cast([:fox, :crow])
   expect parse(each("insist — 1", "insist -1")) == :insist(:line(1))
 }
+
+// What he makes of a line, whether or not he follows it.
+fn reading_of(line: Str) -> (Command?, Confusion?) {
+  command = parse(line) catch confusion { return (none, confusion) }
+  (command, none)
+}
+
+test "in every command, a pasted mark is as good as a comma, wherever it falls" {
+  line = each(
+    "",
+    "b",
+    "go on",
+    "cast fox crow",
+    "moral 3a",
+    "those who lie go hungry",
+    "why the fox",
+    "why moral",
+    "insist line 12",
+    "no the crow",
+  )
+  for at in 0..=line.size {
+    for mark in "‘’“”…–—".chars {
+      expect reading_of("{line[..at]}{mark}{line[at..]}") == reading_of("{line[..at]},{line[at..]}")
+    }
+  }
+}
