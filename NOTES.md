@@ -62,6 +62,7 @@
 - To "take in the homeless" is to shelter anyone who asks, even a friend or a master. Typing "take in
   a stranger" orders it too.
 - Case and plain punctuation are ignored, so `insist -1` means line 1, and `?` is an empty line.
+  In every command, ‘ ’ “ ” … – and — are read as a comma is.
 - He proves unedifying morals too, such as "those who flatter eat well".
 - When he finds no story, he lists what he could prove about that conduct with that cast.
 - A new moral or cast ends the story that's being told. `tell` starts the current one afresh,

@@ -85,8 +85,9 @@ pub fn parse(line: Str) -> Command {
 fn words_of(line: Str) -> List<Text> {
   var spaced = "", was_digit = false
   for char in line.chars {
+    is_punctuation = char is '‘' | '’' | '“' | '”' | '…' | '–' | '—'
     is_kept = char is 'a'..='z' | 'A'..='Z' | '0'..='9'
-      or (Int(char) > 127 and not char.is_unsafe_to_print() and char is not '“' | '”' | '’')
+      or (Int(char) > 127 and not char.is_unsafe_to_print() and not is_punctuation)
     if not is_kept or char.is_digit() != was_digit { spaced.push(' ') }
     if is_kept { spaced.push_char(char.lower_ascii()) }
     was_digit = char.is_digit()
