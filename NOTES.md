@@ -1,41 +1,7 @@
 # Notes
 
 ## Open questions about the spec
-- **May he withhold a sound moral, to be safe?** Here he sometimes does. He also drops a moral if,
-  in the replay, the outcome comes once some other conduct of the hero's is barred. In that second
-  replay the hero is free to take up the first conduct again, so the outcome may only have come of
-  that. Keeping both bars would allow more morals, and change some of his stories.
-- **Does what I insist on cover the same deed under another deal?** Here it doesn't. A Dog who's
-  made to leave the net uncut may cut it two lines later, for a reward.
-- **Does an outcome go by the ending alone?** Here it mostly does. A replay in which the hero is
-  freed and then caught again still shows that it wouldn't have won its freedom, and `why moral`
-  says that it "would not have stayed free". A stricter reading would drop such morals.
-- **If I insist twice on one line, may the animal later do what I picked first?** Here it may, of
-  its own accord. The second pick replaces the first, and only the animal's own choice stays ruled
-  out.
-- **Does an animal that goes along with a lie, without being fooled, prove a moral about it?** Here
-  it hasn't trusted a promise or believed a rumor, even if a listener insisted. It has still
-  listened to flattery or grasped at more, since those say only what it did.
-- **When is the hero "disbelieved" in a replay?** Here it is whenever someone turns it down out of
-  doubt, from the conduct on. Besides an honest request that isn't believed, that takes in a promise
-  that isn't trusted ("I don't trust you an inch") and a lie that's seen through, since rule 7 says
-  never. A refusal out of a grudge or idleness doesn't count. In the story itself, only a known
-  cheat's honest request counts.
-- **Can an animal that was enslaved before its conduct, and then freed, live in safety?** Here it
-  can't, by rule 8, though the ticket's own condition looks only at what follows the conduct. One
-  that's a servant when the story opens, and is freed, can.
-- **When does conduct "really lead to" an outcome?** Here it does if the animal behaves that way,
-  the outcome comes to that same animal, and it doesn't come when the story is replayed from that
-  moment with the animal barred from the conduct. The conduct needn't be the only cause, but it
-  doesn't count if the outcome turns on different conduct of that animal's in a later dealing,
-  even the same deal over again.
-- **Does an animal still act for a want of its own when a listener insists?** Here it does. The
-  fabulist lets a lesser want of the animal's win, and offers no choice that serves none.
-- **Must every animal in the cast take part?** Here it needn't. A short fable has parts for four at
-  most, and the fabulist names those that he left out.
-- **Does "finds no such story" mean that there is none?** Here it doesn't. He tries a fixed number of
-  plots, and says only that he found none. So a large cast can miss a story that part of it has,
-  as all 18 animals do for `moral 17 g`, which the Lion and the Mouse can prove.
+None.
 
 ## Rules that must always hold
 1. Every animal acts for a want of its own, even when a listener insists.
@@ -55,35 +21,72 @@
     conduct, or no flood takes its food in the replay.
 
 ## Other rules
+### Orders and stories
 - The same moral and cast always give the same stories, in the same order. Nothing is saved.
 - A story that he plans has one to five dealings. One that a listener has changed may run longer.
-- He doesn't guess at a moral. Each half has to be one of his phrases, the start of just one of them,
-  one of a few synonyms, or its number or letter.
-- To "take in the homeless" is to shelter anyone who asks, even a friend or a master. Typing "take in
-  a stranger" orders it too.
+- Not every animal in the cast has to take part. A short fable has parts for four at most, and he
+  names those that he left out.
+- He tries a fixed number of plots, and says only that he found no story. So a large cast can miss a
+  story that part of it has, as all 18 animals do for `moral 17 g`, which the Lion and the Mouse can
+  prove.
+- He doesn't guess at a moral. Each half has to be one of his phrases, the start of just one of
+  them, one of a few synonyms, or its number or letter.
+- To "take in the homeless" is to shelter anyone who asks, even a friend or a master. Typing "take
+  in a stranger" orders it too.
 - Case and plain punctuation are ignored, so `insist -1` means line 1, and `?` is an empty line.
   In every command, ‘ ’ “ ” … – and — are read as a comma is.
 - He proves unedifying morals too, such as "those who flatter eat well".
 - When he finds no story, he lists what he could prove about that conduct with that cast.
 - A new moral or cast ends the story that's being told. `tell` starts the current one afresh,
   without the listeners' changes.
+- Sly and wise animals know the others' natures. The rest take everyone to be kind until they see a
+  threat or a cheat, and everyone sees those.
+- Nobody tries the same thing on the same animal twice, unless a mishap comes between.
+
+### Asking and insisting
 - Only lines that have been told can be asked about or insisted on, even after the ending. A mishap
   is nobody's choice.
+- When a listener insists, he lets a lesser want of the animal's win. He offers no choice that
+  serves none.
 - Insisting drops all that came after that line, including later insistence. The animal doesn't go
   back to what it was told not to do, unless a mishap comes first.
+- What a listener insists on doesn't cover the same deed under another deal. A Dog who's made to
+  leave the net uncut may cut it two lines later, for a reward.
+- If a listener insists twice on one line, the second pick replaces the first. Only the animal's own
+  choice stays ruled out, so it may later do the first pick of its own accord.
 - What a listener ruled out stays ruled out in a replay. If what was put in its place is barred, the
   animal holds back. Only a mishap, or a bar on the other side of the choice, lets it go ahead.
 - An `insist` that changes nothing leaves any lettered choices that he has just offered on offer.
 - After a change he keeps the ordered moral if it still holds. Otherwise he gives one other moral,
   about the changed choice if he can, or says that the ending proves none.
-- Sly and wise animals know the others' natures. The rest take everyone to be kind until they see a
-  threat or a cheat, and everyone sees those.
-- Nobody tries the same thing on the same animal twice, unless a mishap comes between.
+
+### What proves a moral
+- Conduct "really leads to" an outcome if the animal behaves that way, the outcome comes to that
+  same animal, and it doesn't come when the story is replayed from that moment with the animal
+  barred from the conduct. The conduct needn't be the only cause, but it doesn't count if the
+  outcome turns on different conduct of that animal's in a later dealing, even the same deal over
+  again.
+- He may withhold a sound moral, to be safe. He also drops one if, in the replay, the outcome comes
+  once some other conduct of the hero's is barred, though in that second replay the hero is free to
+  take up the first conduct again.
+- Rules 9 and 10 hold for the stories that he plans, the morals that he admits after a change, and
+  the list of what he could prove. A story that fails them is passed over.
+- Any other outcome goes by the ending, except as this page says. A replay in which the hero is
+  freed and then caught again still shows that it wouldn't have won its freedom, and `why moral`
+  says that it "would not have stayed free".
+- An animal that goes along with a lie without being fooled hasn't trusted a promise or believed a
+  rumor, even if a listener insisted. It has still listened to flattery or grasped at more, since
+  those say only what it did.
+- In a replay, the hero is "disbelieved" whenever someone turns it down out of doubt, from the
+  conduct on. Besides an honest request that isn't believed, that takes in a promise that isn't
+  trusted ("I don't trust you an inch") and a lie that's seen through. A refusal out of a grudge or
+  idleness doesn't count. In the story itself, only a known cheat's honest request counts.
 - To live in safety, an animal has to have been in fear, and end rid of it, out of the net and out
   of anyone's service. Nobody may threaten it once its fear is over. The replay has to leave it in
-  fear, and not merely unfree.
+  fear, and not merely unfree. One that's enslaved before its conduct can't live in safety, even if
+  it's freed. One that's a servant when the story opens, and is freed, can.
 - The last sentence of `why moral` is about the replay from the conduct on. If the replay shows
-  something that doesn't last or doesn't count, such as a rescue or a meal, he says how things stand
+  something that doesn't last or doesn't count, such as a fright or a meal, he says how things stand
   "in the end" and doesn't deny it. "A good name" is lost only by cheating, and not by bullying.
 - A friend is one whom the hero has newly helped or dealt fairly with. It doesn't count if it then
   cheats, threatens, lies to or turns away the hero, or ends as its bully or master. An enemy is one

@@ -113,6 +113,8 @@ These are only tested too:
 - That every question in a story or a replay gets an answer.
 - That he finds stories, says so when he finds none, and admits a moral whenever one passes his
   checks. Those can be too strict, as NOTES.md says.
+- That a moral about losing what one has stands, whatever flood comes in the replay, if the hero is
+  robbed in the dealing of its conduct.
 - That `why moral` prints the whole replay, and closes with a sentence that's true of it.
 - Splitting a line into words, reading the other commands, and that the words he prints match the
   story and the choices on offer.
