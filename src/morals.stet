@@ -115,6 +115,14 @@ pub fn fables_at(tale: Tale, at: Size, is_wanted: fn(Moral) -> Bool) -> List<Fab
       // later.
       dealing_end = end_of_dealing(tale, at)
       is_lost_on_the_spot = outcome is :lose_food and was_stripped(tale, hero, at, dealing_end)
+
+      // Without this step, the claim on floods is proved only by a long search.
+      prove if is_lost_on_the_spot {
+        any later in at..tale.steps.size {
+          tale.costs_food(hero, later) and not is_later_dealing(tale, at, later)
+        }
+      }
+
       if outcome.comes_anyway(replay, hero, at) and not is_lost_on_the_spot { continue }
       if has_nearer_cause(tale, at, act, moral, repeats_from: dealing_end) { continue }
 
@@ -169,6 +177,7 @@ fn conduct_in(act: Act) -> Conduct? {
 
 // The first step after `at` that doesn't belong to the same dealing.
 fn end_of_dealing(tale: Tale, at: Size) -> Size {
+  claim result <= tale.steps.size
   claim every later in at..tale.steps.size {
     is_later_dealing(tale, at, later) == (result <= later)
   }
