@@ -1,7 +1,10 @@
 # Notes
 
 ## Open questions about the spec
-None.
+- Should `casts` rank threes by how many animals they share with the present cast? The ticket says
+  that only of pairs, so threes go alphabetically.
+- Should a `casts` that finds nothing withdraw the choices that `insist` has just offered? It makes
+  no offer, so a letter still answers `insist`.
 
 ## Rules that must always hold
 1. Every animal acts for a want of its own, even when a listener insists.
@@ -19,6 +22,9 @@ None.
    anyone coming to that hero's aid.
 10. When a moral says that its hero loses what it has, either it lost food in the dealing of its
     conduct, or no flood takes its food in the replay.
+11. If I pick a cast that he offers and type `tell`, I get a story for my moral and my star.
+12. While there's a star, every story that he begins is about it, and he never gives a moral about
+    another animal without saying so.
 
 ## Other rules
 ### Orders and stories
@@ -36,12 +42,35 @@ None.
 - Case and plain punctuation are ignored, so `insist -1` means line 1, and `?` is an empty line.
   In every command, ‘ ’ “ ” … – and — are read as a comma is.
 - He proves unedifying morals too, such as "those who flatter eat well".
-- When he finds no story, he lists what he could prove about that conduct with that cast.
-- A new moral or cast ends the story that's being told. `tell` starts the current one afresh,
+- When he finds no story, he points to `casts`, and lists the outcomes of that conduct for which
+  `tell` would give a story, with that cast and star.
+- A new moral, cast or star ends the story that's being told. `tell` starts the current one afresh,
   without the listeners' changes.
 - Sly and wise animals know the others' natures. The rest take everyone to be kind until they see a
   threat or a cheat, and everyone sees those.
 - Nobody tries the same thing on the same animal twice, unless a mishap comes between.
+
+### The star
+- A story or a moral is about its hero, the animal whose conduct `why moral` replays.
+- A star lasts through new morals and casts. Naming the same star again, or `star anyone` when
+  there's none, still ends the story. A `star` that he doesn't follow changes nothing.
+- With a star he gives the stories that he'd give without one, in the same order, less those about
+  another animal. He makes no search of his own for the star.
+- With a moral, and a cast that lacks the star, he says so and points to `casts`. That's all he says
+  if asked to begin.
+
+### Finding a cast
+- `casts` offers the first five casts, or fewer, with which `tell` would give a story. The present
+  cast may be one of them. It takes under ten seconds, even to find none.
+- Pairs come first: those with two animals of the present cast, then one, then none. He passes over
+  a pair if one of its animals, other than the star, is already in two offers.
+- Only if no pair works does he try threes: any three of the Crow, Lion, Stork and Wolf, or the star
+  and two others of those. An animal may be in any number of these offers.
+- Each offer names its animals alphabetically, and ties between casts go alphabetically too.
+- `casts` leaves the story as it is. A letter answers only the latest offer, from `casts` or
+  `insist`. Picking a cast does just what typing it would.
+- Casts stay on offer until a moral, cast or star is given, or a story begins, goes on or is
+  changed. So they outlast a `tell` or `another` that finds nothing, and Enter after the end.
 
 ### Asking and insisting
 - Only lines that have been told can be asked about or insisted on, even after the ending. A mishap
@@ -57,8 +86,9 @@ None.
 - What a listener ruled out stays ruled out in a replay. If what was put in its place is barred, the
   animal holds back. Only a mishap, or a bar on the other side of the choice, lets it go ahead.
 - An `insist` that changes nothing leaves any lettered choices that he has just offered on offer.
-- After a change he keeps the ordered moral if it still holds. Otherwise he gives one other moral,
-  about the changed choice if he can, or says that the ending proves none.
+- After a change he keeps the ordered moral if it still holds: of the star if he can, or else of
+  anyone. Otherwise he gives one other moral, or says that the ending proves none. He prefers one
+  about the star, and after that, one about the changed choice.
 
 ### What proves a moral
 - Conduct "really leads to" an outcome if the animal behaves that way, the outcome comes to that
