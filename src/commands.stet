@@ -10,6 +10,7 @@ pub type Command =
   | list_morals
   | choose_cast(List<Species>)
   | choose_moral(Moral)
+  | choose_star(Species?)
   | tell
   | another
   | go_on
@@ -33,6 +34,7 @@ pub type Confusion =
   | unknown_command
   | unknown_animal(Text)
   | too_few_animals
+  | unknown_star
   | unknown_conduct
   | unknown_outcome(Conduct)
   | no_line_or_animal
@@ -61,6 +63,7 @@ pub fn parse(line: Str) -> Command {
     "cast" => return :choose_cast(parse_cast(rest))
     "moral" => return :choose_moral(parse_moral(rest))
     "those" => return :choose_moral(parse_moral(words))
+    "star" => return :choose_star(parse_star(rest))
     "why" if rest.has("moral") => return :why_moral
     "why" => return :why(parse_reference(rest))
     "insist" | "no" => return parse_insistence(rest)
@@ -105,6 +108,14 @@ fn parse_cast(words: [Text]) -> List<Species> {
 
   if cast.size < 2 { fail Confusion.too_few_animals }
   cast
+}
+
+fn parse_star(words: [Text]) -> Species? {
+  match words {
+    ["anyone"] => none
+    [name] | ["the", name] if Species.from_name(name) is some(star) => star
+    else => fail Confusion.unknown_star
+  }
 }
 
 fn parse_reference(words: [Text]) -> Reference {

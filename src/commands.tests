@@ -39,6 +39,26 @@ test "a cast is two or more different animals" {
   expect parse(each("cast", "cast fox", "cast fox fox")) fails :too_few_animals
 }
 
+test "a star is one animal, or anyone" {
+  for species in Species.all {
+    expect parse("star {species.name}") == :choose_star(species)
+    expect parse("Star the {species.title}!") == :choose_star(species)
+  }
+
+  expect parse("star anyone") == :choose_star(none)
+  line = each(
+    "star",
+    "star the",
+    "star horse",
+    "star a hare",
+    "star fox, crow",
+    "star hare hare",
+    "star the anyone",
+    "star anyone else",
+  )
+  expect parse(line) fails :unknown_star
+}
+
 expect parse("") == :go_on and parse("  Go on!") == :go_on
 expect parse("sing") fails :unknown_command
 
@@ -68,6 +88,7 @@ test "in every command, a pasted mark is as good as a comma, wherever it falls" 
     "b",
     "go on",
     "cast fox crow",
+    "star the hare",
     "moral 3a",
     "those who lie go hungry",
     "why the fox",

@@ -138,8 +138,14 @@ pub fn Repertoire.fables(self, moral: Moral) -> List<Fable> {
   without_repeats(best_first(polished))
 }
 
-// What he could show to come of this conduct, in the order of the list of outcomes.
-pub fn Repertoire.outcomes_of(self, conduct: Conduct) -> List<Outcome> {
+// Those that are about the star. They're picked out last, so that a star never brings in a story
+// that he wouldn't otherwise tell, and because polishing can change a story's hero.
+pub fn Repertoire.fables_about(self, moral: Moral, star: Species?) -> List<Fable> {
+  @fables(moral).filter(fable => fable.is_about(star))
+}
+
+// What he could show to come of this conduct in the star, in the order of the list of outcomes.
+pub fn Repertoire.outcomes_of(self, conduct: Conduct, star: Species?) -> List<Outcome> {
   var found = Set<Outcome>()
   for tale in @tales {
     for at in 0..tale.steps.size {
@@ -149,7 +155,10 @@ pub fn Repertoire.outcomes_of(self, conduct: Conduct) -> List<Outcome> {
     }
   }
 
-  Outcome.all.filter(outcome => found.has(outcome))
+  Outcome.all.filter(outcome => {
+    found.has(outcome)
+      and (star is none or not @fables_about(Moral { conduct, outcome }, star).is_empty())
+  })
 }
 
 fn best_first(take fables: List<Fable>) -> List<Fable> {

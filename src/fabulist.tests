@@ -43,6 +43,6 @@ test "nobody plays two parts, or a nature that isn't theirs" (
 test "he suggests just the outcomes that he has stories for" {
   repertoire = Repertoire([:fox, :crow], 300)
   conduct = each(Conduct.lie, :break_word, :demand_protector)
-  expect repertoire.outcomes_of(conduct)
+  expect repertoire.outcomes_of(conduct, none)
     == Outcome.all.filter(outcome => not repertoire.fables(Moral { conduct, outcome }).is_empty())
 }

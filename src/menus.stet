@@ -24,6 +24,7 @@ const help_lines: List<(Text, Text)> = [
   ("those who ...", "Order a moral. Or pick its halves, as in: moral 3 a"),
   ("animals", "List the animals."),
   ("cast fox, crow", "Pick two or more of them."),
+  ("star hare", "Say whom the moral is about. To clear it: star anyone"),
   ("tell", "Begin the story."),
   ("(an empty line)", "Hear what happens next."),
   ("rest", "Hear it to the end."),
@@ -69,6 +70,7 @@ pub fn confusion(edit page: Page, reason: Confusion) {
     :unknown_animal(word) =>
       "I know no animal called \"{word}\". Type animals to see those that I do."
     :too_few_animals => "A fable needs at least two different animals, as in: cast fox, crow"
+    :unknown_star => "Name one of my animals, as in: star hare"
     :no_story => "I haven't begun a story yet."
     :not_a_choice => "Nobody chose that, so there's nobody to choose differently."
     :not_on_offer => "I haven't offered a choice with that letter."

@@ -1,4 +1,5 @@
 // Decides whether a story proves a moral.
+import ./animals { Species }
 import ./conduct { Conduct }
 import ./dealings { Act, Seat }
 import ./outcomes { Outcome, was_stripped }
@@ -74,6 +75,11 @@ pub type Fable {
 spec fn is_later_dealing(tale: Tale, at: Int, later: Int) -> Bool {
   any between, step in tale.steps { at < between <= later and step.before.question is none }
 }
+
+pub fn Fable.hero_species(self) -> Species { @tale.plot.roles[@hero].species }
+
+// Whether the moral is about the star. With no star, any hero will do.
+pub fn Fable.is_about(self, star: Species?) -> Bool { star is none or star == @hero_species() }
 
 // How the story would have gone without the hero's conduct.
 pub fn Fable.counterfactual(self) -> Tale {

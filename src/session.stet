@@ -9,11 +9,14 @@ import ./morals { Fable, Moral }
 import ./recital { Recital }
 import ./wording { name_of, series }
 
+const recast_advice = "Try a different cast."
+
 pub type Session {
   attempts: Size,  // How many plots he tries for a cast.
   repertoire: Repertoire? = none,
   moral: Moral? = none,
-  stories_begun: Size = 0,  // For this moral and cast.
+  star: Species? = none,    // Whom the moral has to be about.
+  stories_begun: Size = 0,  // For this moral, cast and star.
   recital: Recital? = none,
   pub readonly is_over: Bool = false,
 }
@@ -44,7 +47,7 @@ pub fn Session.reply(edit self, line: Str) -> Page {
 }
 
 spec fn Session.has_order_of(self, other: Session) -> Bool {
-  @moral == other.moral and @repertoire == other.repertoire
+  @moral == other.moral and @repertoire == other.repertoire and @star == other.star
 }
 
 // Whether a command has done just what was asked for, to the order and to an interrupted story.
@@ -61,9 +64,16 @@ spec fn Session.answers(self, before: Session, command: Command) -> Bool {
       and @has_order_of(before)
     :insist_vaguely(_) | :why(_) | :why_moral | :help | :list_animals | :list_morals =>
       self == before
-    :choose_cast(cast) =>
-      @repertoire is some(repertoire) and repertoire.cast == cast and @moral == before.moral
-    :choose_moral(moral) => @moral == moral and @repertoire == before.repertoire
+    :choose_cast(cast) => @repertoire is some(repertoire)
+      and repertoire.cast == cast
+      and @moral == before.moral
+      and @star == before.star
+    :choose_moral(moral) =>
+      @moral == moral and @repertoire == before.repertoire and @star == before.star
+    :choose_star(star) => @star == star
+      and @moral == before.moral
+      and @repertoire == before.repertoire
+      and @recital is none
     :tell | :another | :go_on | :finish | :quit => @has_order_of(before)
   }
 }
@@ -86,6 +96,17 @@ fn Session.obey(edit self, command: Command, edit page: Page) {
       @drop_story()
       @moral = moral
       @acknowledge("The moral is to be: {moral.sentence()}", edit page)
+    }
+    :choose_star(star) => {
+      @drop_story()
+      @star = star
+      @acknowledge(
+        match star {
+          some(species) => "The star is {name_of(species).name}."
+          none => "Any animal may be the star."
+        },
+        edit page,
+      )
     }
     :tell => @begin(max(@stories_begun - 1, 0), edit page)
     :another => @begin(@stories_begun, edit page)
@@ -128,10 +149,22 @@ fn Session.acknowledge(self, order: Str, edit page: Page) {
   page.say(@next_step())
 }
 
-fn Session.next_step(self) -> Str {
+fn Session.next_step(self) -> Text {
   if @moral is none { return "Give me a moral. Type morals to see how." }
   if @repertoire is none { return "Pick a cast, as in: cast fox, crow" }
+  if @missing_star() is some(star) { return "The {star.title} isn't in the cast. {recast_advice}" }
   "Type tell when you're ready."
+}
+
+// The star, if he has a cast that lacks it.
+fn Session.missing_star(self) -> Species? {
+  star = try @star
+  if @repertoire is some(repertoire) and not repertoire.cast.has(star) { star } else { none }
+}
+
+// The end of a sentence about what he can't find.
+fn Session.star_clause(self) -> Text {
+  if @star is some(star) { ", with {name_of(star).name} as the star" } else { "" }
 }
 
 // Begins the story at this position among those that he finds.
@@ -144,14 +177,16 @@ fn Session.begin(edit self, position: Size, edit page: Page) {
     return
   }
 
-  fables = repertoire.fables(moral)
+  if @missing_star() is not none { return page.say(@next_step()) }
+
+  fables = repertoire.fables_about(moral, @star)
   fable = fables.get(position) else {
     which = if fables.is_empty() { "story" } else { "other story" }
     page.say("""
       I can find no {which} with {names(repertoire.cast)} in which those who {moral.conduct.phrase}
-      {moral.outcome.phrase} because of it.
+      {moral.outcome.phrase} because of it{@star_clause()}.
       """)
-    if fables.is_empty() { suggest(repertoire, moral.conduct, edit page) }
+    if fables.is_empty() { suggest(repertoire, moral.conduct, @star, edit page) }
     return
   }
 
@@ -161,14 +196,15 @@ fn Session.begin(edit self, position: Size, edit page: Page) {
   page.say("(Press Enter to go on, or type rest. Interrupt with why or insist.)")
 }
 
-fn suggest(repertoire: Repertoire, conduct: Conduct, edit page: Page) {
-  outcomes = repertoire.outcomes_of(conduct)
+fn suggest(repertoire: Repertoire, conduct: Conduct, star: Species?, edit page: Page) {
+  outcomes = repertoire.outcomes_of(conduct, star)
   if outcomes.is_empty() {
-    page.say("With these animals I can prove nothing about that conduct. Try a different cast.")
+    in_star = if star is some(species) { " in {name_of(species).name}" } else { "" }
+    page.say("With these animals I can prove nothing about that conduct{in_star}. {recast_advice}")
     return
   }
 
-  page.say("Try a different cast. With this one, I could show that those who {conduct.phrase}...")
+  page.say("{recast_advice} With this one, I could show that those who {conduct.phrase}...")
   for outcome in outcomes {
     page.item("  moral {Int(conduct) + 1} {letter(Int(outcome))}: ", outcome.phrase)
   }

@@ -287,3 +287,67 @@ test "when I insist, either the choice that I pointed to changes, or nothing doe
   expect reply.starts_with("Very well. It went like this instead. {line}. ")
   expect session.hear("why {line}").contains("You insisted")
 }
+
+test "a star lasts through new morals and casts, and he won't begin without it" {
+  var session = Session(test_attempts)
+  expect session.hear("star hare")
+    == "The star is the Hare. Give me a moral. Type morals to see how."
+  expect session.hear("cast fox crow").ends_with("Give me a moral. Type morals to see how.")
+  missing = "The Hare isn't in the cast. Try a different cast."
+  expect session.hear(flattery).ends_with(missing)
+  for line in ["tell", "another", "", "rest"] { expect session.hear(line) == missing }
+  expect session.hear("star anyone") == "Any animal may be the star. Type tell when you're ready."
+  expect session.hear("tell").starts_with("In a wood")
+}
+
+test "naming or clearing a star ends the story, and a mistyped one changes nothing" {
+  var session = telling_of_protector(2)
+  before = copy session
+  expect session.hear("star horse") == "Name one of my animals, as in: star hare"
+  expect session == before
+  _ = session.hear(each("star sheep", "star anyone"))
+  expect session.hear("why") == "I haven't begun a story yet."
+}
+
+// Each story that he has yet to begin, told to the end and followed by its replay.
+fn Session.hear_other_stories(edit self) -> List<Text> {
+  var stories = List<Text>()
+  loop {
+    opening = @hear("another")
+    if opening.starts_with("I can find no ") { return stories }
+    stories.push("{opening} {@hear("rest")} {@hear("why moral")}")
+  }
+}
+
+test "a star's stories are the usual ones in the usual order, less those about another animal" {
+  var session = ordered(["those who help others win a friend", "cast lion mouse"])
+  usual = session.hear_other_stories()
+  for star in ["Lion", "Mouse"] {
+    _ = session.hear("star {star}")
+    stories = session.hear_other_stories()
+    expect 0 < stories.size < usual.size
+    expect stories == usual.filter(story => story.contains("Had the {star} not helped"))
+    expect session.hear("another")
+      == "I can find no other story with the Lion and the Mouse in which those who help others win a friend because of it, with the {star} as the star."
+  }
+}
+
+test "with a star, he lists just the outcomes that he would tell a story for" {
+  var session = ordered(["cast fox crow", each("star fox", "star crow")])
+  conduct = each(5, 7)
+  _ = session.hear("moral {conduct} f")
+  listing = session.hear("tell")
+  expect listing.starts_with("I can find no story")
+  for outcome in 0..18 {
+    order = "moral {conduct} {letter(outcome)}"
+    _ = session.hear(order)
+    expect listing.contains("{order}: ") == session.hear("tell").starts_with("In a wood")
+  }
+}
+
+test "he says so if he can prove nothing about that conduct in the star" {
+  var session = ordered([flattery, "cast fox crow", "star fox"])
+  expect session.hear("tell").contains(
+    "because of it, with the Fox as the star. With these animals I can prove nothing about that conduct in the Fox. "
+  )
+}
