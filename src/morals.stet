@@ -195,29 +195,40 @@ fn end_of_dealing(tale: Tale, at: Size) -> Size {
   tale.steps.size
 }
 
-// Attaches the moral to the story, if the story proves it. Since a bar holds to the end of a story,
-// it's the latest step that passes the test which made the difference.
-pub fn attach(tale: Tale, moral: Moral) -> Fable? {
+// Attaches the moral to the story, if the story proves it of the star. Since a bar holds to the end
+// of a story, it's the latest step that passes the test which made the difference.
+pub fn attach(tale: Tale, moral: Moral, star: Species? = none) -> Fable? {
   claim if result is some(fable) { fable.tale == tale and fable.moral == moral }
 
   for at in reverse 0..tale.steps.size {
-    if fables_at(tale, at, each => each == moral).first() is some(fable) { return fable }
+    if fables_at(tale, at, each => each == moral).first() is some(fable) and fable.is_about(star) {
+      return fable
+    }
   }
 
   none
 }
 
 // The moral of a story that a listener has changed at the step `changed`. It's the one that was
-// ordered if that still holds, or else the most telling one, preferably about the change itself.
-pub fn admit(tale: Tale, ordered: Moral, changed: Size) -> Fable? {
+// ordered if that still holds, or else the most telling one. Each is about the star if it can be.
+pub fn admit(tale: Tale, ordered: Moral, changed: Size, star: Species?) -> Fable? {
   claim if result is some(fable) { fable.tale == tale }
 
-  if attach(tale, ordered) is some(fable) { return fable }
+  attach(tale, ordered, star)
+    else attach(tale, ordered)
+    else most_telling(tale, changed, star)
+    else most_telling(tale, changed, none)
+}
+
+// The most telling moral about the star, preferably one that hangs on the step `changed`.
+fn most_telling(tale: Tale, changed: Size, star: Species?) -> Fable? {
+  claim if result is some(fable) { fable.tale == tale }
+
   var fables = List<Fable>()
   for at in reverse 0..tale.steps.size {
     // As in `attach`, a moral hangs on the latest step that will bear it.
     found = fables_at(tale, at, moral => not fables.any(fable => fable.moral == moral))
-    fables.append(found)
+    fables.append(found.filter(fable => fable.is_about(star)))
   }
 
   fables.min_by(fable => (fable.at != changed, Int(fable.moral.outcome), Int(fable.moral.conduct)))

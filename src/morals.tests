@@ -1,7 +1,9 @@
 import ./animals { Nature }
 import ./dealings { Kind, Move }
 import ./plots { Fortune, Plot, Role, Start }
-import ./samples { AnyTale, fox_and_crow, lion_and_mouse, sheep_and_protector, tales_of }
+import ./samples {
+  AnyTale, assorted_tales, fox_and_crow, lion_and_mouse, sheep_and_protector, tales_of,
+}
 
 fn hero_of(plot: Plot, conduct: Conduct, outcome: Outcome) -> Seat? {
   attach(Tale(plot), Moral { conduct, outcome })?.hero
@@ -137,9 +139,43 @@ test "he admits a moral whenever there is one, and the ordered one if he can" (
   }
 
   unsupported = Moral { conduct: :sell_service, outcome: :keep_freedom }
-  admitted = admit(tale, unsupported, Int(changed))
+  admitted = admit(tale, unsupported, Int(changed), none)
   expect (admitted is none) == morals.is_empty()
-  if morals.last() is some(ordered) { expect admit(tale, ordered, Int(changed))?.moral == ordered }
+  if morals.last() is some(ordered) {
+    expect admit(tale, ordered, Int(changed), none)?.moral == ordered
+  }
+}
+
+// Which of a story's fables, in the order of their steps, NOTES.md says that he admits.
+fn expected_admission(fables: [Fable], ordered: Moral, changed: Size, star: Species) -> Fable? {
+  kept = fables.filter(fable => fable.moral == ordered)
+  anyones = if kept.is_empty() { copy fables } else { kept }
+  stars = anyones.filter(fable => fable.tale.plot.roles[fable.hero].species == star)
+  preferred = if stars.is_empty() { anyones } else { stars }
+  preferred
+    .filter(fable => not preferred.any(other => other.moral == fable.moral and other.at > fable.at))
+    .min_by(fable => (fable.at != changed, Int(fable.moral.outcome), Int(fable.moral.conduct)))
+}
+
+test "he prefers the ordered moral, then one about the star, then one about the change" {
+  var has_met_two_heroes = false
+  for tale in assorted_tales().first_items(40) {
+    var fables = List<Fable>()
+    for at in 0..tale.steps.size { fables.append(fables_at(tale, at, _ => true)) }
+    first = fables.first() else continue
+    if fables.any(other => other.moral == first.moral and other.hero != first.hero) {
+      has_met_two_heroes = true
+    }
+
+    for ordered in [first.moral, Moral { conduct: :sell_service, outcome: :keep_freedom }] {
+      for role in tale.plot.roles {
+        expect admit(tale, ordered, first.at, role.species)
+          == expected_admission(fables, ordered, first.at, role.species)
+      }
+    }
+  }
+
+  expect has_met_two_heroes
 }
 
 test "asking for help isn't why one goes without it" {

@@ -13,6 +13,7 @@ import ./wording { name_at, name_of }
 pub type Recital {
   tale: Tale,
   ordered: Moral,
+  star: Species?,
   fable: Fable?,  // The moral that this tale proves, if it proves any.
   told: Size = 0,
   offered_at: Size? = none,  // The step whose alternatives he has just listed.
@@ -33,9 +34,9 @@ pub spec fn Recital.is_as_ordered(self) -> Bool {
   @told == 0 and @fable is some(fable) and fable.moral == @ordered
 }
 
-pub fn Recital.begin(take fable: Fable, edit page: Page) -> Recital {
+pub fn Recital.begin(take fable: Fable, star: Species?, edit page: Page) -> Recital {
   page.say(telling.opening(fable.tale.plot))
-  Recital { tale: fable.tale, ordered: fable.moral, fable }
+  Recital { tale: fable.tale, ordered: fable.moral, star, fable }
 }
 
 // Tells the next line, or else the ending and its moral.
@@ -69,6 +70,9 @@ fn Recital.conclude(self, edit page: Page) {
   }
 
   page.item("MORAL: ", fable.moral.sentence())
+  if @star is some(star) and not fable.is_about(star) {
+    page.line("That's about the {fable.hero_species().title}, and not the {star.title}.")
+  }
 }
 
 // Whether the step at `at` has been told, and is a choice of this animal's, or with none, anyone's.
@@ -96,6 +100,7 @@ spec fn Recital.changes(self, before: Recital, at: Int) -> Bool {
     and not @is_over
     and @offered_at is none
     and @ordered == before.ordered
+    and @star == before.star
     and @tale.plot == before.tale.plot
     and @tale.begins_with(before.tale.steps[..at])
     and @tale.steps[at].act() is some(act)
@@ -159,7 +164,8 @@ pub fn Recital.pick(edit self, position: Size, edit page: Page) {
   at = @offered_at else fail Confusion.not_on_offer
   choice = @tale.alternatives(at).get(position) else fail Confusion.not_on_offer
   tale = @tale.insisting(at, choice)
-  self = Recital { tale, ordered: @ordered, fable: admit(tale, @ordered, at), told: at }
+  fable = admit(tale, @ordered, at, @star)
+  self = Recital { tale, ordered: @ordered, star: @star, fable, told: at }
   page.say("Very well. It went like this instead.")
   @go_on(edit page)
 }

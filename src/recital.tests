@@ -1,4 +1,4 @@
-import ./samples { AnyTale }
+import ./samples { AnyTale, assorted_tales }
 
 fn run_together(page: Page) -> Text { page.lines.join(" ").words().list().join(" ") }
 
@@ -11,7 +11,8 @@ test "the animal does the deed that was printed beside the letter that I typed" 
   if tale.steps.is_empty() { return }
   at = Int(line) % tale.steps.size
   ordered = Moral { conduct: :lie, outcome: :disbelieved }
-  var recital = Recital { tale, ordered, fable: none, told: tale.steps.size }, page = Page()
+  var recital = Recital { tale, ordered, star: none, fable: none, told: tale.steps.size }
+  var page = Page()
   if tale.steps[at].event is :fortune(_) {
     expect recital.insist(:line(at + 1), edit page) fails :not_a_choice
     return
@@ -37,4 +38,29 @@ test "the animal does the deed that was printed beside the letter that I typed" 
   expect run_together(reply).starts_with("Very well. It went like this instead. {at + 1}. ")
   recital.explain(:line(at + 1), edit reason)
   expect run_together(reason).contains(" chose to {offer} because ")
+}
+
+test "he says whom a moral is about just when the replay is of someone other than the star" {
+  var own = 0, others = 0
+  ordered = Moral { conduct: :refuse_help, outcome: :make_enemy }
+  for tale in assorted_tales().first_items(40) {
+    star = tale.plot.roles[0].species
+    fable = admit(tale, ordered, 0, star) else continue
+    var recital = Recital { tale, ordered, star, fable, told: tale.steps.size }
+    var ending = Page(), replay = Page()
+    recital.go_on(edit ending)
+    recital.justify(edit replay)
+    ["Had", "the", hero, ..] = replay.lines[0].words().list() else panic("a replay names its hero")
+    moral = "MORAL: {fable.moral.sentence()}"
+    if hero == star.title {
+      expect run_together(ending).ends_with(moral)
+      own += 1
+    } else {
+      expect run_together(ending)
+        .ends_with("{moral} That's about the {hero}, and not the {star.title}.")
+      others += 1
+    }
+  }
+
+  expect own > 0 and others > 0
 }

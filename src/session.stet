@@ -191,7 +191,7 @@ fn Session.begin(edit self, position: Size, edit page: Page) {
   }
 
   mention_absent(repertoire.cast, fable, edit page)
-  @recital = Recital.begin(fable, edit page)
+  @recital = Recital.begin(fable, @star, edit page)
   @stories_begun = position + 1
   page.say("(Press Enter to go on, or type rest. Interrupt with why or insist.)")
 }

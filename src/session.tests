@@ -20,7 +20,7 @@ fn telling_of_protector(told: Size) -> Session {
     attempts: 0,
     repertoire: Repertoire([:sheep, :wolf, :lion], 0),
     moral,
-    recital: Recital.begin(fable, edit page),
+    recital: Recital.begin(fable, none, edit page),
   }
 
   for _ in 0..told { _ = session.reply("") }
