@@ -144,6 +144,10 @@ pub fn Repertoire.fables_about(self, moral: Moral, star: Species?) -> List<Fable
   @fables(moral).filter(fable => fable.is_about(star))
 }
 
+pub fn Repertoire.has_story(self, moral: Moral, star: Species?) -> Bool {
+  not @fables_about(moral, star).is_empty()
+}
+
 // What he could show to come of this conduct in the star, in the order of the list of outcomes.
 pub fn Repertoire.outcomes_of(self, conduct: Conduct, star: Species?) -> List<Outcome> {
   var found = Set<Outcome>()
@@ -156,8 +160,7 @@ pub fn Repertoire.outcomes_of(self, conduct: Conduct, star: Species?) -> List<Ou
   }
 
   Outcome.all.filter(outcome => {
-    found.has(outcome)
-      and (star is none or not @fables_about(Moral { conduct, outcome }, star).is_empty())
+    found.has(outcome) and (star is none or @has_story(Moral { conduct, outcome }, star))
   })
 }
 

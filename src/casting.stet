@@ -1,0 +1,80 @@
+// Finds casts with which the fabulist has a story for a moral.
+import parallel
+import ./animals { Species }
+import ./fabulist { Repertoire }
+import ./morals { Moral }
+
+pub type Cast = List<Species>
+
+const max_offers = 5
+
+// How many of the pairs on offer an animal may be in, unless it's the star.
+const max_pairings = 2
+
+// Those whom he calls on when no pair will do.
+const regulars: List<Species> = [:crow, :lion, :stork, :wolf]
+
+// How many casts he tries side by side, before he looks at whether he has enough.
+const batch_size = 12
+
+// The first few casts with which `tell` would give a story.
+pub fn find(moral: Moral, star: Species?, present: [Species], attempts: Size) -> List<Cast> {
+  choose(star, present, cast => Repertoire(cast, attempts).has_story(moral, star))
+}
+
+fn choose(star: Species?, present: [Species], works: pure fn(Cast) -> Bool) -> List<Cast> {
+  offers = first_working(pairs(star, present), star, works)
+  if offers.is_empty() { first_working(threes(star), star, works) } else { offers }
+}
+
+fn first_working(casts: [Cast], star: Species?, works: pure fn(Cast) -> Bool) -> List<Cast> {
+  var offers = List<Cast>()
+  for batch in casts.chunks(batch_size) {
+    verdicts = parallel.map(batch, cast => has_room(offers, cast, star) and works(cast))
+    for at, cast in batch {
+      // An earlier cast of this batch may have taken the room.
+      if verdicts[at] and has_room(offers, cast, star) { offers.push(cast) }
+    }
+  }
+
+  offers
+}
+
+// Whether he'd add this cast to those on offer, if it worked. Only pairs have to be varied.
+fn has_room(offers: [Cast], cast: Cast, star: Species?) -> Bool {
+  is_varied = cast.all(animal => {
+    star == animal or offers.count(offer => offer.has(animal)) < max_pairings
+  })
+
+  offers.size < max_offers and (is_varied or cast.size > 2)
+}
+
+// The pairs that have the star, if there is one, with those nearest to the present cast first.
+fn pairs(star: Species?, present: [Species]) -> List<Cast> {
+  var casts = List<Cast>()
+  for at, first in Species.all {
+    for second in Species.all[at + 1..] { casts.push([first, second]) }
+  }
+
+  starring(casts, star).sorted_by(cast => cast.count(animal => not present.has(animal)))
+}
+
+// The threes of regulars or, with a star, of the star and two other regulars.
+fn threes(star: Species?) -> List<Cast> {
+  troupe = Species.all.filter(animal => regulars.has(animal) or star == animal)
+  var casts = List<Cast>()
+  for first in 0..troupe.size {
+    for second in first + 1..troupe.size {
+      for third in troupe[second + 1..] { casts.push([troupe[first], troupe[second], third]) }
+    }
+  }
+
+  starring(casts, star)
+}
+
+fn starring(casts: [Cast], star: Species?) -> List<Cast> {
+  casts.filter(cast => star is none or cast.any(animal => star == animal))
+}
+
+// This is why pairs and threes come out in alphabetical order.
+expect Species.all.map(species => species.name).is_sorted()
