@@ -8,6 +8,7 @@ pub type Command =
   | help
   | list_animals
   | list_morals
+  | find_casts
   | choose_cast(List<Species>)
   | choose_moral(Moral)
   | choose_star(Species?)
@@ -19,7 +20,7 @@ pub type Command =
   | why_moral
   | insist(Reference)
   | insist_vaguely(Species?)  // In words that point to no one choice, with the first animal named.
-  | pick(Size)                // One of the choices that he has just offered, by its position.
+  | pick(Size)                // One of the choices or casts that he last offered, by its position.
   | quit
 
 // How a listener points to a moment in the story. With nothing, it's the latest choice.
@@ -75,6 +76,7 @@ pub fn parse(line: Str) -> Command {
     "help" => :help
     "animals" => :list_animals
     "morals" => :list_morals
+    "casts" => :find_casts
     "tell" | "tell it" | "begin" => :tell
     "another" => :another
     "next" | "go on" => :go_on

@@ -25,6 +25,7 @@ const help_lines: List<(Text, Text)> = [
   ("animals", "List the animals."),
   ("cast fox, crow", "Pick two or more of them."),
   ("star hare", "Say whom the moral is about. To clear it: star anyone"),
+  ("casts", "Find casts that suit the moral and the star."),
   ("tell", "Begin the story."),
   ("(an empty line)", "Hear what happens next."),
   ("rest", "Hear it to the end."),

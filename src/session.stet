@@ -1,5 +1,6 @@
 // The conversation: what has been ordered, and how the fabulist answers each line.
 import ./animals { Species }
+import ./casting { Cast }
 import ./commands { Command, Confusion, letter }
 import ./conduct { Conduct }
 import ./fabulist { Repertoire }
@@ -9,7 +10,7 @@ import ./morals { Fable, Moral }
 import ./recital { Recital }
 import ./wording { name_of, series }
 
-const recast_advice = "Try a different cast."
+const recast_advice = "Type casts to find a better cast."
 
 pub type Session {
   attempts: Size,  // How many plots he tries for a cast.
@@ -18,6 +19,7 @@ pub type Session {
   star: Species? = none,    // Whom the moral has to be about.
   stories_begun: Size = 0,  // For this moral, cast and star.
   recital: Recital? = none,
+  offered_casts: List<Cast> = [],  // While there are any, a letter picks one of these.
   pub readonly is_over: Bool = false,
 }
   // The story that's being told is never left over from an earlier moral or cast.
@@ -50,9 +52,23 @@ spec fn Session.has_order_of(self, other: Session) -> Bool {
   @moral == other.moral and @repertoire == other.repertoire and @star == other.star
 }
 
+spec fn Session.recasts(self, before: Session, cast: Cast) -> Bool {
+  @repertoire is some(repertoire)
+    and repertoire.cast == cast
+    and @moral == before.moral
+    and @star == before.star
+}
+
 // Whether a command has done just what was asked for, to the order and to an interrupted story.
 spec fn Session.answers(self, before: Session, command: Command) -> Bool {
   match command {
+    :find_casts => self == Session { ..before, offered_casts: @offered_casts }
+    :pick(position) if not before.offered_casts.is_empty() => if before.offered_casts.get(position)
+        is some(cast) {
+      @recasts(before, cast)
+    } else {
+      self == before
+    }
     :insist(_) | :pick(_) if before.recital is none => self == before
     :insist(reference) => @recital is some(now)
       and before.recital is some(was)
@@ -64,10 +80,7 @@ spec fn Session.answers(self, before: Session, command: Command) -> Bool {
       and @has_order_of(before)
     :insist_vaguely(_) | :why(_) | :why_moral | :help | :list_animals | :list_morals =>
       self == before
-    :choose_cast(cast) => @repertoire is some(repertoire)
-      and repertoire.cast == cast
-      and @moral == before.moral
-      and @star == before.star
+    :choose_cast(cast) => @recasts(before, cast)
     :choose_moral(moral) =>
       @moral == moral and @repertoire == before.repertoire and @star == before.star
     :choose_star(star) => @star == star
@@ -87,11 +100,8 @@ fn Session.obey(edit self, command: Command, edit page: Page) {
     :help => menus.help(edit page)
     :list_animals => menus.animals(edit page)
     :list_morals => menus.morals(edit page)
-    :choose_cast(cast) => {
-      @drop_story()
-      @repertoire = Repertoire(cast, @attempts)
-      @acknowledge("The cast is {names(cast)}.", edit page)
-    }
+    :find_casts => @offer_casts(edit page)
+    :choose_cast(cast) => @choose_cast(cast, edit page)
     :choose_moral(moral) => {
       @drop_story()
       @moral = moral
@@ -120,11 +130,14 @@ fn Session.obey(edit self, command: Command, edit page: Page) {
     :insist(reference) => {
       edit recital = @recital else fail Confusion.no_story
       recital.insist(reference, edit page)
+      @offered_casts = []
     }
     :insist_vaguely(animal) => {
       recital = @recital else fail Confusion.no_story
       recital.ask_which(animal else fail Confusion.no_line_or_animal, edit page)
     }
+    :pick(position) if not @offered_casts.is_empty() =>
+      @choose_cast(@offered_casts.get(position) else fail Confusion.not_on_offer, edit page)
     :pick(position) => {
       edit recital = @recital else fail Confusion.not_on_offer
       recital.pick(position, edit page)
@@ -138,10 +151,28 @@ fn Session.obey(edit self, command: Command, edit page: Page) {
 
 fn names(animals: [Species]) -> Text { series(animals.map(species => name_of(species).name)) }
 
-// A change to the order ends the story that was being told.
+fn Session.choose_cast(edit self, cast: Cast, edit page: Page) {
+  @drop_story()
+  @repertoire = Repertoire(cast, @attempts)
+  @acknowledge("The cast is {names(cast)}.", edit page)
+}
+
+fn Session.offer_casts(edit self, edit page: Page) {
+  moral = @moral else return page.say(@next_step())
+  @offered_casts = casting.find(moral, @star, @repertoire?.cast else [], @attempts)
+  if @offered_casts.is_empty() {
+    return page.say("I can find no cast for that moral{@star_clause()}.")
+  }
+
+  page.say("Any of these casts would do. Type a letter.")
+  for position, cast in @offered_casts { page.item("  {letter(position)}. ", names(cast)) }
+}
+
+// A change to the order ends the story that was being told, and any offer of casts.
 fn Session.drop_story(edit self) {
   @stories_begun = 0
   @recital = none
+  @offered_casts = []
 }
 
 fn Session.acknowledge(self, order: Str, edit page: Page) {
@@ -193,6 +224,7 @@ fn Session.begin(edit self, position: Size, edit page: Page) {
   mention_absent(repertoire.cast, fable, edit page)
   @recital = Recital.begin(fable, @star, edit page)
   @stories_begun = position + 1
+  @offered_casts = []
   page.say("(Press Enter to go on, or type rest. Interrupt with why or insist.)")
 }
 
@@ -221,5 +253,6 @@ fn Session.go_on(edit self, edit page: Page) {
     page.say("That's the end. Type another, or give me a new moral or cast.")
   } else {
     recital.go_on(edit page)
+    @offered_casts = []
   }
 }

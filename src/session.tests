@@ -198,7 +198,7 @@ test "when he finds no story, he says what he could prove" {
 
   _ = session.hear("moral 3 a")
   expect session.hear("tell")
-    .ends_with("I can prove nothing about that conduct. Try a different cast.")
+    .ends_with("I can prove nothing about that conduct. Type casts to find a better cast.")
 }
 
 type Interruption =
@@ -293,7 +293,7 @@ test "a star lasts through new morals and casts, and he won't begin without it" 
   expect session.hear("star hare")
     == "The star is the Hare. Give me a moral. Type morals to see how."
   expect session.hear("cast fox crow").ends_with("Give me a moral. Type morals to see how.")
-  missing = "The Hare isn't in the cast. Try a different cast."
+  missing = "The Hare isn't in the cast. Type casts to find a better cast."
   expect session.hear(flattery).ends_with(missing)
   for line in ["tell", "another", "", "rest"] { expect session.hear(line) == missing }
   expect session.hear("star anyone") == "Any animal may be the star. Type tell when you're ready."
@@ -350,4 +350,111 @@ test "he says so if he can prove nothing about that conduct in the star" {
   expect session.hear("tell").contains(
     "because of it, with the Fox as the star. With these animals I can prove nothing about that conduct in the Fox. "
   )
+}
+
+test "help lists star and casts, and casts needs a moral" {
+  var session = Session(0)
+  help = session.reply("help").lines
+  expect help.any(line => line.starts_with("  star "))
+    and help.any(line => line.starts_with("  casts "))
+  expect session.hear("casts") == "Give me a moral. Type morals to see how."
+}
+
+const not_offered = "I haven't offered a choice with that letter."
+
+// He has told two lines of the Fox and the Crow, heard these lines and then offered casts.
+fn offering_casts(lines: [Str]) -> Session {
+  var session = ordered([flattery, "star crow", "cast fox crow", "tell", "", ""])
+  for line in lines { _ = session.reply(line) }
+  session.attempts = 200
+  expect session.hear("casts").starts_with(
+    "Any of these casts would do. Type a letter. a. the Crow and the Fox b. the Cat and the Crow"
+  )
+  session
+}
+
+test "picking a cast does just what typing it would" {
+  var picked = offering_casts([])
+  var typed = copy picked
+  expect picked.hear("b") == typed.hear("cast cat, crow")
+  expect picked == typed
+}
+
+test "casts lapse with a new order, or when a story begins, goes on or is changed" {
+  offering = offering_casts([])
+  for line in [
+    flattery,
+    "cast fox crow",
+    "star crow",
+    "star anyone",
+    "a",
+    "tell",
+    "",
+    "rest",
+    "insist 2",
+  ] {
+    var session = copy offering
+    _ = session.hear(line)
+    expect session.hear("a") == not_offered
+  }
+}
+
+test "casts stay on offer through anything else" {
+  var session = offering_casts(["rest"])
+  session.stories_begun = 1000  // There's no other.
+  before = copy session
+  for line in [
+    "",
+    "rest",
+    "another",
+    "why",
+    "why moral",
+    "help",
+    "z",
+    "sing",
+    "star horse",
+    "cast fox",
+    "moral 99",
+    "insist 9",
+    "insist that the crow sing",
+  ] {
+    _ = session.hear(line)
+    expect session == before
+  }
+
+  expect session.hear("b").starts_with("The cast is the Cat and the Crow.")
+}
+
+test "a letter answers only the latest offer" {
+  var session = offering_casts(["insist 1"])
+  var other = copy session
+  expect session.hear("a").starts_with("The cast is the Crow and the Fox.")
+
+  expect other.offered_casts.size > 2
+  expect other.hear("insist 1").starts_with("What should the Fox do")
+  expect other.hear("c") == not_offered
+  expect other.hear("a").starts_with("Very well.")
+  expect other.hear("a") == not_offered
+}
+
+test "finding no cast leaves the story, and the choices that he offered" {
+  var session = telling_of_protector(5)
+  expect session.hear("insist 1").contains("Type a letter.")
+  before = copy session
+  expect session.hear("casts") == "I can find no cast for that moral."
+  expect session == before
+}
+
+test "every cast that he offers has a story for my moral and my star" {
+  moral = each("Those who help others win a friend.", "Those who refuse to help make an enemy.")
+  star = each("anyone", "Mouse", "Lion")
+  var offering = Session(60)
+  for line in [moral, "star {star}", "casts"] { _ = offering.reply(line) }
+  for position in 0..5 {
+    var session = copy offering
+    expect session.hear(letter(position)).ends_with("Type tell when you're ready.")
+    expect session.hear("tell").starts_with("In a wood")
+    expect session.hear("rest").ends_with("MORAL: {moral}")
+    expect star == "anyone" or session.hear("why moral").starts_with("Had the {star} not")
+  }
 }

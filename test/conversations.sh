@@ -380,8 +380,8 @@ Type tell when you're ready.
 > tell
 I can find no story with the Eagle, the Mouse and the Bear in which those who
 stand up to bullies find help in need because of it.
-Try a different cast. With this one, I could show that those who stand up to
-bullies...
+Type casts to find a better cast. With this one, I could show that those who
+stand up to bullies...
   moral 13 g: win their freedom
   moral 13 i: live in fear
   moral 13 k: keep what they have
@@ -482,8 +482,8 @@ Type tell when you're ready.
 > tell
 I can find no story with the Fox, the Owl and the Stork in which those who
 keep their word lose what they have because of it.
-Try a different cast. With this one, I could show that those who keep their
-word...
+Type casts to find a better cast. With this one, I could show that those who
+keep their word...
   moral 2 e: are left without help
   moral 2 f: find help in need
   moral 2 g: win their freedom
