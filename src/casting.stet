@@ -3,6 +3,7 @@ import parallel
 import ./animals { Species }
 import ./fabulist { Repertoire }
 import ./morals { Moral }
+import ./screening
 
 pub type Cast = List<Species>
 
@@ -19,11 +20,15 @@ const batch_size = 12
 
 // The first few casts with which `tell` would give a story.
 pub fn find(moral: Moral, star: Species?, present: [Species], attempts: Size) -> List<Cast> {
-  choose(star, present, cast => Repertoire(cast, attempts).has_story(moral, star))
+  // With a star there are few enough pairs to search them all.
+  all = pairs(star, present)
+  candidates = if star is none { screening.promising(all, moral) } else { all }
+  choose(candidates, star, cast => Repertoire(cast, attempts).has_story(moral, star))
 }
 
-fn choose(star: Species?, present: [Species], works: pure fn(Cast) -> Bool) -> List<Cast> {
-  offers = first_working(pairs(star, present), star, works)
+// The offers among these pairs or, if none of them works, among the threes.
+fn choose(candidates: [Cast], star: Species?, works: pure fn(Cast) -> Bool) -> List<Cast> {
+  offers = first_working(candidates, star, works)
   if offers.is_empty() { first_working(threes(star), star, works) } else { offers }
 }
 

@@ -4,25 +4,29 @@ fn spelled(casts: [Cast]) -> List<Text> {
   casts.map(cast => cast.map(animal => animal.name).join(" "))
 }
 
+fn offered(star: Species?, present: [Species], works: pure fn(Cast) -> Bool) -> List<Cast> {
+  choose(pairs(star, present), star, works)
+}
+
 test "he starts from the present cast, and puts nobody but the star in three pairs" {
-  expect spelled(choose(none, [], _ => true))
+  expect spelled(offered(none, [], _ => true))
     == ["ant bear", "ant cat", "bear cat", "crow dog", "crow donkey"]
-  expect spelled(choose(none, [:wolf, :fox], _ => true))
+  expect spelled(offered(none, [:wolf, :fox], _ => true))
     == ["fox wolf", "ant fox", "ant wolf", "bear cat", "bear crow"]
-  expect spelled(choose(:hare, [:wolf, :fox], _ => true))
+  expect spelled(offered(:hare, [:wolf, :fox], _ => true))
     == ["fox hare", "hare wolf", "ant hare", "bear hare", "cat hare"]
 }
 
 test "he turns to threes only if no pair works" {
-  expect spelled(choose(none, [], cast => cast.size == 3 or cast == [:stork, :wolf]))
+  expect spelled(offered(none, [], cast => cast.size == 3 or cast == [:stork, :wolf]))
     == ["stork wolf"]
-  expect spelled(choose(none, [:stork, :wolf], cast => cast.size == 3))
+  expect spelled(offered(none, [:stork, :wolf], cast => cast.size == 3))
     == ["crow lion stork", "crow lion wolf", "crow stork wolf", "lion stork wolf"]
-  expect spelled(choose(:stork, [], cast => cast.size == 3))
+  expect spelled(offered(:stork, [], cast => cast.size == 3))
     == ["crow lion stork", "crow stork wolf", "lion stork wolf"]
-  expect spelled(choose(:owl, [], cast => cast.size == 3))
+  expect spelled(offered(:owl, [], cast => cast.size == 3))
     == ["crow lion owl", "crow owl stork", "crow owl wolf", "lion owl stork", "lion owl wolf"]
-  expect choose(none, [], _ => false).is_empty()
+  expect offered(none, [], _ => false).is_empty()
 }
 
 type Rarity = Int where 1 <= it <= 12
@@ -55,7 +59,7 @@ test "he offers the pairs that trying them one at a time would" (
     }
   }
 
-  expect choose(star, present, cast => is_lucky(cast, seed, rarity)) == expected.first_items(5)
+  expect offered(star, present, cast => is_lucky(cast, seed, rarity)) == expected.first_items(5)
 }
 
 test "a pair works if it has a story about the star" {

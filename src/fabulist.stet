@@ -54,8 +54,11 @@ fn Repertoire.try_plot(edit self, plot: Plot, edit seen: Set<Plot>) {
   if seen.has(plot) { return }
   seen.add(plot)
   tale = Tale(plot)
-  if 1 <= dealing_count(tale) <= max_dealings { @tales.push(tale) }
+  if is_tellable(tale) { @tales.push(tale) }
 }
+
+// Whether a story has something in it, and is short enough to tell.
+pub fn is_tellable(tale: Tale) -> Bool { 1 <= dealing_count(tale) <= max_dealings }
 
 fn Repertoire.shortest_with(self, conduct: Conduct, count: Size) -> List<Plot> {
   claim every plot in result { plot.is_cast_from(@cast) }
@@ -124,6 +127,44 @@ fn can_oppress(oppressor: Role, victim: Role) -> Bool {
   oppressor.species.strength.exceeds(victim.species.strength)
     and oppressor.start is :settled | :well_stocked | :hungry | :homeless
     and not (victim.start is :menaced_by(_) and oppressor.nature.is_honest)
+}
+
+// Every plot that he could dream up for two animals, in these seats and with these natures.
+pub fn plots_for_two(first: Role, second: Role) -> List<Plot> {
+  var fortunes: List<Fortune?> = [none]
+  for mishap in Mishap.all {
+    for victim in 0..2 { fortunes.push(Fortune { mishap, victim }) }
+  }
+
+  var plots = List<Plot>()
+  for one in with_each_start(first, other: 1) {
+    for other in with_each_start(second, other: 0) {
+      if not can_start(one, beside: other) or not can_start(other, beside: one) { continue }
+      for has_basket in [false, true] {
+        for fortune in fortunes {
+          plots.push(Plot { roles: [one, other], has_basket, fortune })
+        }
+      }
+    }
+  }
+
+  plots
+}
+
+fn with_each_start(role: Role, other: Seat) -> List<Role> {
+  [
+    Start.settled,
+    :well_stocked,
+    :hungry,
+    :homeless,
+    :netted,
+    :held_by(other),
+    :menaced_by(other),
+  ].map(start => Role { ..role, start })
+}
+
+fn can_start(role: Role, beside: Role) -> Bool {
+  role.start is not :held_by(_) | :menaced_by(_) or can_oppress(beside, role)
 }
 
 // The stories that prove this moral, with the best first, and no two with the same events.

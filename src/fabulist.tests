@@ -46,3 +46,12 @@ test "he suggests just the outcomes that he has stories for" {
   expect repertoire.outcomes_of(conduct, none)
     == Outcome.all.filter(outcome => not repertoire.fables(Moral { conduct, outcome }).is_empty())
 }
+
+test "the plots for two take in every one that he tries" {
+  var rng = random.new(1)
+  troupe: List<Species> = each([:crow, :fox], [:lion, :mouse], [:bear, :wolf])
+  dreamed = List.filled_by(500, _ => dream_up(edit rng, troupe))
+  for plot in dreamed + Repertoire(troupe, 250).tales.map(tale => tale.plot) {
+    expect plots_for_two(plot.roles[0], plot.roles[1]).has(plot)
+  }
+}

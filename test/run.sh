@@ -67,3 +67,10 @@ expect_text 'Good night.'
 { printf 'moral 7 c\ncast fox crow\nrest\ninsist'; yes ' sing' | head -n 500000 | tr -d '\n'; echo ' crow'; } |
   "$PROGRAM" > out
 expect_text "Which of the Crow's choices should change?"
+
+# These are among the slowest searches for a cast, since they try everything and find nothing.
+for star in anyone hare; do
+  printf 'moral 17 h\nstar %s\ncasts\n' "$star" | timeout 10 "$PROGRAM" > out ||
+    { echo "casts failed or took ten seconds, with star $star"; exit 1; }
+  expect_text 'I can find no cast for that moral'
+done
