@@ -673,3 +673,440 @@ what they have. It has a moral of its own.
 MORAL: Those who think twice keep what they have.
 
 END
+
+# He finds a cast for the star, and says so when a changed story's moral is about another animal.
+converse <<'END'
+> star hare
+The star is the Hare.
+Give me a moral. Type morals to see how.
+
+> those who tell lies are not believed when they tell the truth
+The moral is to be: Those who tell lies are not believed when they tell the
+truth.
+Pick a cast, as in: cast fox, crow
+
+> casts
+Any of these casts would do. Type a letter.
+  a. the Cat and the Hare
+  b. the Crow and the Hare
+  c. the Donkey and the Hare
+  d. the Fox and the Hare
+  e. the Frog and the Hare
+
+> b
+The cast is the Crow and the Hare.
+Type tell when you're ready.
+
+> tell
+In a wood at the edge of a farm there lived a sly Hare and a vain Crow. The
+Hare had eaten nothing for days.
+(Press Enter to go on, or type rest. Interrupt with why or insist.)
+
+> rest
+ 1. The Hare came upon the Crow, who had a dumpling in her mouth. "How
+    splendid you look!" he said. "If your voice is half as fine, you have no
+    equal in the wood. Won't you sing?"
+ 2. The Crow drew herself up and sang, and down fell the dumpling.
+ 3. The Hare snapped it up. "A fine voice," he said. "A pity about the wits."
+ 4. Some days later, the Hare walked straight into a hunter's net.
+ 5. "Help!" cried the Hare from the net. "Crow, come and cut me loose!"
+ 6. "We've all heard your stories before," said the Crow. And she left the
+    Hare dangling.
+And so the Hare was left in the net. The Crow was left with nothing to eat.
+
+MORAL: Those who tell lies are not believed when they tell the truth.
+
+> insist 2
+Very well. It went like this instead.
+ 2. "No, thank you," said the Crow. And she kept a firm hold on the dumpling.
+
+> rest
+ 3. Some days later, the Hare walked straight into a hunter's net.
+ 4. "Help!" cried the Hare from the net. "Crow, come and cut me loose!"
+ 5. "What, and spoil my looks?" said the Crow. And she left the Hare dangling.
+And so the Hare was left in the net and with nothing to eat.
+
+I must admit that this no longer shows that those who tell lies are not
+believed when they tell the truth. It has a moral of its own.
+MORAL: Those who refuse to help make an enemy.
+That's about the Crow, and not the Hare.
+
+END
+
+# Pairs with an animal of the present cast come first, and an offer can be taken only once.
+converse <<'END'
+> those who show mercy find help in need
+The moral is to be: Those who show mercy find help in need.
+Pick a cast, as in: cast fox, crow
+
+> cast mouse, frog
+The cast is the Mouse and the Frog.
+Type tell when you're ready.
+
+> tell
+I can find no story with the Mouse and the Frog in which those who show mercy
+find help in need because of it.
+With these animals I can prove nothing about that conduct. Type casts to find
+a better cast.
+
+> casts
+Any of these casts would do. Type a letter.
+  a. the Bear and the Frog
+  b. the Bear and the Mouse
+  c. the Dog and the Frog
+  d. the Dog and the Mouse
+  e. the Ant and the Donkey
+
+> f
+I haven't offered a choice with that letter.
+
+> d
+The cast is the Dog and the Mouse.
+Type tell when you're ready.
+
+> a
+I haven't offered a choice with that letter.
+
+> tell
+In a wood at the edge of a farm there lived a kind Dog and a thrifty Mouse.
+The Mouse had been caught by the Dog, and was made to fetch and carry.
+(Press Enter to go on, or type rest. Interrupt with why or insist.)
+
+> rest
+ 1. "Let me go," the Mouse begged the Dog. "Some day I may do you a good
+    turn."
+ 2. The Dog looked at the Mouse a long while, and let her go.
+ 3. Some days later, the Dog walked straight into a hunter's net.
+ 4. "Help!" cried the Dog from the net. "Mouse, come and cut me loose!"
+ 5. The Mouse had not forgotten the Dog's kindness. She worked at the cords
+    until they parted, and the Dog tumbled out.
+And there the matter rested.
+
+MORAL: Those who show mercy find help in need.
+
+END
+
+# When no pair works, he offers the star and two of his regulars.
+converse <<'END'
+> those who demand a protector lose their freedom
+The moral is to be: Those who demand a protector lose their freedom.
+Pick a cast, as in: cast fox, crow
+
+> star the stork
+The star is the Stork.
+Pick a cast, as in: cast fox, crow
+
+> casts
+Any of these casts would do. Type a letter.
+  a. the Lion, the Stork and the Wolf
+
+> a
+The cast is the Lion, the Stork and the Wolf.
+Type tell when you're ready.
+
+> tell
+In a wood at the edge of a farm there lived a fierce Wolf, a proud Lion and a
+kind Stork. The Stork lived in fear of the Lion, who prowled about her door.
+(Press Enter to go on, or type rest. Interrupt with why or insist.)
+
+> rest
+ 1. The Stork ran to the Wolf. "The Lion gives me no peace," she said. "I must
+    have a protector, and it must be you!"
+ 2. The Wolf drove the Lion off. "I ask nothing for it," he said. "You have my
+    word."
+ 3. But then the Wolf turned to the Stork. "What I protect, I own," he said,
+    and made her his servant.
+ 4. "I was better off before," said the Stork to the Wolf. "Let me go!"
+ 5. "You're far too useful," said the Wolf. And he sent the Stork back to
+    work.
+And so the Stork was left in the Wolf's service.
+
+MORAL: Those who demand a protector lose their freedom.
+
+END
+
+# A star that he doesn't follow, one that isn't in the cast, and one that no cast suits.
+converse <<'END'
+> casts
+Give me a moral. Type morals to see how.
+
+> star
+Name one of my animals, as in: star hare
+
+> star horse
+Name one of my animals, as in: star hare
+
+> star fox, crow
+Name one of my animals, as in: star hare
+
+> Star the Lion!
+The star is the Lion.
+Give me a moral. Type morals to see how.
+
+> moral 3 a
+The moral is to be: Those who demand a protector lose their freedom.
+Pick a cast, as in: cast fox, crow
+
+> cast sheep, wolf
+The cast is the Sheep and the Wolf.
+The Lion isn't in the cast. Type casts to find a better cast.
+
+> tell
+The Lion isn't in the cast. Type casts to find a better cast.
+
+> casts
+I can find no cast for that moral, with the Lion as the star.
+
+> a
+I haven't offered a choice with that letter.
+
+> star anyone
+Any animal may be the star.
+Type tell when you're ready.
+
+END
+
+# With a star, he lists what he could show of that animal. Naming it again ends the story.
+converse <<'END'
+> those who listen to flattery lose what they have
+The moral is to be: Those who listen to flattery lose what they have.
+Pick a cast, as in: cast fox, crow
+
+> cast fox, crow
+The cast is the Fox and the Crow.
+Type tell when you're ready.
+
+> star fox
+The star is the Fox.
+Type tell when you're ready.
+
+> tell
+I can find no story with the Fox and the Crow in which those who listen to
+flattery lose what they have because of it, with the Fox as the star.
+With these animals I can prove nothing about that conduct in the Fox. Type
+casts to find a better cast.
+
+> star crow
+The star is the Crow.
+Type tell when you're ready.
+
+> tell
+In a wood at the edge of a farm there lived a vain Crow and a sly Fox. The Fox
+had eaten nothing for days.
+(Press Enter to go on, or type rest. Interrupt with why or insist.)
+
+>
+ 1. The Fox came upon the Crow, who had a cheese in her mouth. "How splendid
+    you look!" he said. "If your voice is half as fine, you have no equal in
+    the wood. Won't you sing?"
+
+> star crow
+The star is the Crow.
+Type tell when you're ready.
+
+> why
+I haven't begun a story yet.
+
+> moral 7 g
+The moral is to be: Those who listen to flattery win their freedom.
+Type tell when you're ready.
+
+> tell
+I can find no story with the Fox and the Crow in which those who listen to
+flattery win their freedom because of it, with the Crow as the star.
+Type casts to find a better cast. With this one, I could show that those who
+listen to flattery...
+  moral 7 a: lose their freedom
+  moral 7 c: lose what they have
+  moral 7 l: go hungry
+  moral 7 p: are cheated
+
+END
+
+# A star passes over the stories about another animal, until it's cleared.
+converse <<'END'
+> those who help others win a friend
+The moral is to be: Those who help others win a friend.
+Pick a cast, as in: cast fox, crow
+
+> cast lion, mouse
+The cast is the Lion and the Mouse.
+Type tell when you're ready.
+
+> tell
+In a wood at the edge of a farm there lived a kind Mouse and a proud Lion.
+(Press Enter to go on, or type rest. Interrupt with why or insist.)
+
+> star lion
+The star is the Lion.
+Type tell when you're ready.
+
+> tell
+In a wood at the edge of a farm there lived a kind Mouse and a kind Lion. The
+Mouse had no roof, and winter was coming.
+(Press Enter to go on, or type rest. Interrupt with why or insist.)
+
+> rest
+ 1. The Mouse knocked at the hollow oak, where the Lion lived. "Let me in out
+    of the cold," she said. "I promise I'll be no trouble."
+ 2. The Lion opened the door, and made room by the fire.
+ 3. The Mouse was as good as her word, and no trouble at all.
+And there the matter rested.
+
+MORAL: Those who help others win a friend.
+
+> why moral
+Had the Lion not helped, at line 2 or after, it would have gone like this:
+  - "What have you ever done for me?" said the Lion. And he shut the door.
+So he would have won no friend.
+
+> another
+In a wood at the edge of a farm there lived a kind Lion and a kind Mouse. The
+Mouse had been caught by the Lion, and was made to fetch and carry.
+(Press Enter to go on, or type rest. Interrupt with why or insist.)
+
+> star anyone
+Any animal may be the star.
+Type tell when you're ready.
+
+> tell
+In a wood at the edge of a farm there lived a kind Mouse and a proud Lion.
+(Press Enter to go on, or type rest. Interrupt with why or insist.)
+
+END
+
+# After a change, he prefers a moral about the star.
+converse <<'END'
+> those who demand a protector lose their freedom
+The moral is to be: Those who demand a protector lose their freedom.
+Pick a cast, as in: cast fox, crow
+
+> cast sheep, wolf, lion
+The cast is the Sheep, the Wolf and the Lion.
+Type tell when you're ready.
+
+> star sheep
+The star is the Sheep.
+Type tell when you're ready.
+
+> tell
+In a wood at the edge of a farm there lived a fierce Wolf, a proud Lion and a
+timid Sheep. The Sheep lived in fear of the Wolf, who prowled about her door.
+(Press Enter to go on, or type rest. Interrupt with why or insist.)
+
+> rest
+ 1. The Sheep ran to the Lion. "The Wolf gives me no peace," she said. "I must
+    have a protector, and it must be you!"
+ 2. The Lion drove the Wolf off. "I ask nothing for it," he said. "You have my
+    word."
+ 3. But then the Lion turned to the Sheep. "What I protect, I own," he said,
+    and made her his servant.
+ 4. "I was better off before," said the Sheep to the Lion. "Let me go!"
+ 5. "You're far too useful," said the Lion. And he sent the Sheep back to
+    work.
+And so the Sheep was left in the Lion's service.
+
+MORAL: Those who demand a protector lose their freedom.
+
+> insist 3
+Very well. It went like this instead.
+ 3. The Lion was as good as his word, and asked for nothing.
+
+> rest
+ 4. "Why make do with so little?" said the Lion to the Wolf. "A whole cartload
+    of dumplings has spilled beyond the hill. Drop everything and run!" There
+    was no such cart.
+ 5. Off went the Wolf, over the hill and straight into a hunter's net, while
+    the Lion helped himself to all the food that the Wolf had left behind.
+ 6. "Help!" cried the Wolf from the net. "Sheep, come and cut me loose!"
+ 7. "After the way you treated me?" said the Sheep. And she left the Wolf
+    dangling.
+ 8. "Help!" cried the Wolf from the net. "Lion, come and cut me loose!"
+ 9. "More fool you, to ask me," said the Lion. And he left the Wolf dangling.
+And so the Wolf was left in the net and with nothing to eat.
+
+I must admit that this no longer shows that those who demand a protector lose
+their freedom. It has a moral of its own.
+MORAL: Those who refuse to help make an enemy.
+
+> why moral
+Had the Sheep not refused to help, at line 7 or after, it would have gone like
+this:
+  - The Sheep let bygones be bygones. She worked at the cords until they
+    parted, and the Wolf tumbled out.
+  - The Wolf went to the Lion. "You have dumplings to spare, and I have none,"
+    he said. "Will you give me one?"
+  - "More fool you, to ask me," said the Lion. And he kept every crumb.
+  - The Lion showed the Wolf a collar and a dumpling. "Wear the one and serve
+    me," he said, "and you may have the other."
+  - "After the way you treated me?" said the Wolf. And he walked away with his
+    neck bare.
+So she would have made no enemy.
+
+END
+
+# Casts lapse when the story goes on, and a letter answers the latest offer.
+converse <<'END'
+> star crow
+The star is the Crow.
+Give me a moral. Type morals to see how.
+
+> moral 7 c
+The moral is to be: Those who listen to flattery lose what they have.
+Pick a cast, as in: cast fox, crow
+
+> cast fox, crow
+The cast is the Fox and the Crow.
+Type tell when you're ready.
+
+> tell
+In a wood at the edge of a farm there lived a vain Crow and a sly Fox. The Fox
+had eaten nothing for days.
+(Press Enter to go on, or type rest. Interrupt with why or insist.)
+
+>
+ 1. The Fox came upon the Crow, who had a cheese in her mouth. "How splendid
+    you look!" he said. "If your voice is half as fine, you have no equal in
+    the wood. Won't you sing?"
+
+> casts
+Any of these casts would do. Type a letter.
+  a. the Crow and the Fox
+  b. the Cat and the Crow
+  c. the Crow and the Hare
+  d. the Crow and the Wolf
+
+>
+ 2. The Crow drew herself up and sang, and down fell the cheese.
+
+> a
+I haven't offered a choice with that letter.
+
+> insist 1
+What should the Fox do at line 1 instead? Type a letter.
+  a. hold back rather than flatter the Crow
+  b. tell the Crow of a feast that wasn't there
+
+> casts
+Any of these casts would do. Type a letter.
+  a. the Crow and the Fox
+  b. the Cat and the Crow
+  c. the Crow and the Hare
+  d. the Crow and the Wolf
+
+> why 2
+On 2: The Crow chose to sing because she wanted to be admired. She took the
+      Fox to be kind, when really he was sly. She believed what she was told,
+      and that was her mistake. She supposed that the Fox would then hand the
+      cheese back.
+
+> a
+The cast is the Crow and the Fox.
+Type tell when you're ready.
+
+> tell
+In a wood at the edge of a farm there lived a vain Crow and a sly Fox. The Fox
+had eaten nothing for days.
+(Press Enter to go on, or type rest. Interrupt with why or insist.)
+
+END
