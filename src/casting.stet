@@ -1,5 +1,4 @@
 // Finds casts with which the fabulist has a story for a moral.
-import parallel
 import ./animals { Species }
 import ./fabulist { Repertoire }
 import ./morals { Moral }
@@ -15,9 +14,6 @@ const max_pairings = 2
 // Those whom he calls on when no pair will do.
 const regulars: List<Species> = [:crow, :lion, :stork, :wolf]
 
-// How many casts he tries side by side, before he looks at whether he has enough.
-const batch_size = 12
-
 // The first few casts with which `tell` would give a story.
 pub fn find(moral: Moral, star: Species?, present: [Species], attempts: Size) -> List<Cast> {
   // With a star there are few enough pairs to search them all.
@@ -27,19 +23,15 @@ pub fn find(moral: Moral, star: Species?, present: [Species], attempts: Size) ->
 }
 
 // The offers among these pairs or, if none of them works, among the threes.
-fn choose(candidates: [Cast], star: Species?, works: pure fn(Cast) -> Bool) -> List<Cast> {
+fn choose(candidates: [Cast], star: Species?, works: fn(Cast) -> Bool) -> List<Cast> {
   offers = first_working(candidates, star, works)
   if offers.is_empty() { first_working(threes(star), star, works) } else { offers }
 }
 
-fn first_working(casts: [Cast], star: Species?, works: pure fn(Cast) -> Bool) -> List<Cast> {
+fn first_working(casts: [Cast], star: Species?, works: fn(Cast) -> Bool) -> List<Cast> {
   var offers = List<Cast>()
-  for batch in casts.chunks(batch_size) {
-    verdicts = parallel.map(batch, cast => has_room(offers, cast, star) and works(cast))
-    for at, cast in batch {
-      // An earlier cast of this batch may have taken the room.
-      if verdicts[at] and has_room(offers, cast, star) { offers.push(cast) }
-    }
+  for cast in casts {
+    if has_room(offers, cast, star) and works(cast) { offers.push(cast) }
   }
 
   offers

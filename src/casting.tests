@@ -4,7 +4,7 @@ fn spelled(casts: [Cast]) -> List<Text> {
   casts.map(cast => cast.map(animal => animal.name).join(" "))
 }
 
-fn offered(star: Species?, present: [Species], works: pure fn(Cast) -> Bool) -> List<Cast> {
+fn offered(star: Species?, present: [Species], works: fn(Cast) -> Bool) -> List<Cast> {
   choose(pairs(star, present), star, works)
 }
 

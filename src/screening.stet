@@ -2,7 +2,6 @@
 //
 // What two animals do depends only on their natures and on which is the stronger. Many pairs share
 // such a matchup, so he plays out every plot for it once, and the answer serves them all.
-import parallel
 import ./animals { Nature, Species }
 import ./fabulist { is_tellable, plots_for_two }
 import ./morals { Moral, attach }
@@ -21,8 +20,7 @@ fn matchup(lineup: [Role; 2]) -> Matchup {
 // The pairs for which some plot proves the moral. His search may still fail to hit on that plot.
 pub fn promising(pairs: [List<Species>], moral: Moral) -> List<List<Species>> {
   samples = Map.of(pairs.flat_map(lineups), lineup => (matchup(lineup), lineup)).values()
-  verdicts =
-    Map.of_pairs(parallel.map(samples, lineup => (matchup(lineup), can_prove(lineup, moral))))
+  verdicts = Map.of(samples, lineup => (matchup(lineup), can_prove(lineup, moral)))
   pairs.filter(pair => lineups(pair).any(lineup => verdicts.get(matchup(lineup)) == true))
 }
 
