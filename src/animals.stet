@@ -36,7 +36,7 @@ pub table Nature | is_honest: Bool | is_shrewd: Bool {
 
 // How much an animal of this nature cares about a want. Everyone cares a little for conscience,
 // goodwill and ease, so that there's a want on each side of any choice.
-pub table weight(want: Want, nature: Nature) -> u8 {
+pub inline table weight(want: Want, nature: Nature) -> u8 {
   :food       | :idle                     => 14
   :food       | _                         => 8
   :plenty     | :greedy                   => 6

@@ -42,7 +42,7 @@ fn Mind.guess_at(self, scene: Scene, other: Seat) -> Mind {
 }
 
 // How well a want would be met in the scene `later`. Friends and foes are those of `now`.
-pub fn Mind.satisfaction(self, want: Want, now: Scene, later: Scene) -> Int {
+pub inline fn Mind.satisfaction(self, want: Want, now: Scene, later: Scene) -> Int {
   lot = later.lots[@seat]
   match want {
     :food => min(lot.food, 1)
@@ -63,7 +63,7 @@ pub fn Mind.satisfaction(self, want: Want, now: Scene, later: Scene) -> Int {
 }
 
 // Adds up the misery of those who have treated this animal in that way, or of all the others.
-fn Mind.misery_of_others(self, now: Scene, later: Scene, treatment: Standing?) -> Int {
+inline fn Mind.misery_of_others(self, now: Scene, later: Scene, treatment: Standing?) -> Int {
   var misery = 0
   for other in 0..now.player_count {
     if other != @seat and (treatment is none or treatment == now.lots[@seat].treated_by[other]) {
@@ -75,14 +75,33 @@ fn Mind.misery_of_others(self, now: Scene, later: Scene, treatment: Standing?) -
 }
 
 // How much better one ending is than another, for one want.
-fn Mind.gain(self, want: Want, now: Scene, ending: Scene, other_ending: Scene) -> Int {
+inline fn Mind.gain(self, want: Want, now: Scene, ending: Scene, other_ending: Scene) -> Int {
   care = Int(weight(want, @nature))
   if care == 0 { return 0 }
   care * (@satisfaction(want, now, ending) - @satisfaction(want, now, other_ending))
 }
 
-fn Mind.total_gain(self, now: Scene, ending: Scene, other_ending: Scene) -> Int {
-  Want.all.sum(want => @gain(want, now, ending, other_ending))
+// The gain for each want. Much of a search's time goes here. The wants are written out, and what
+// this calls is inline, so that none of it has to match on a want as it runs.
+fn Mind.gains(self, now: Scene, ending: Scene, other_ending: Scene) -> [Int; Want.all.size] {
+  claim every want: Want { result[Int(want)] == @gain(want, now, ending, other_ending) }
+
+  [
+    @gain(:food, now, ending, other_ending),
+    @gain(:plenty, now, ending, other_ending),
+    @gain(:roof, now, ending, other_ending),
+    @gain(:freedom, now, ending, other_ending),
+    @gain(:safety, now, ending, other_ending),
+    @gain(:praise, now, ending, other_ending),
+    @gain(:mastery, now, ending, other_ending),
+    @gain(:dread, now, ending, other_ending),
+    @gain(:gratitude, now, ending, other_ending),
+    @gain(:kindness, now, ending, other_ending),
+    @gain(:revenge, now, ending, other_ending),
+    @gain(:conscience, now, ending, other_ending),
+    @gain(:goodwill, now, ending, other_ending),
+    @gain(:ease, now, ending, other_ending),
+  ]
 }
 
 // How an animal imagines that a dealing will end, and the last move that it foresees in it.
@@ -90,24 +109,34 @@ pub data Outlook { scene: Scene, last_move: Move }
 
 // What this animal expects to come of an act.
 pub fn Mind.outlook(self, scene: Scene, act: Act) -> Outlook {
+  var outlook = Outlook { scene, last_move: act.move }
+  outlook.last_move = @imagine(edit outlook.scene, act)
+  outlook
+}
+
+// Plays a dealing out from this act, as this animal expects it to go, and returns its last move.
+fn Mind.imagine(self, edit scene: Scene, act: Act) -> Move {
   decreases (act.move.choices_left, 0)
 
   is_true = @believes(scene, act.deal)
-  after = scene.after(act, is_true)
+  scene.apply(act, is_true)
   is_sham = act.deal.kind.manner is :request and act.move is :agree and not is_true
   sequel = act.sequel()
   if sequel is some(next) and not is_sham {
-    is_taken = @guess_at(after, next.actor()).prefers(after, next)
-    return @outlook(after, if is_taken { next } else { next.opposite() })
+    is_taken = @guess_at(scene, next.actor()).prefers(scene, next)
+    return @imagine(edit scene, if is_taken { next } else { next.opposite() })
   }
 
-  Outlook { scene: after, last_move: act.move }
+  act.move
 }
 
 fn Mind.prefers(self, scene: Scene, act: Act) -> Bool {
   decreases (act.move.choices_left, 1)
 
-  @total_gain(scene, @outlook(scene, act).scene, @outlook(scene, act.opposite()).scene) > 0
+  var ending = copy scene, other_ending = copy scene
+  _ = @imagine(edit ending, act)
+  _ = @imagine(edit other_ending, act.opposite())
+  @gains(scene, ending, other_ending).sum() > 0
 }
 
 // Something that an animal might do, and why.
@@ -145,11 +174,21 @@ pub fn Mind.consider(self, scene: Scene, act: Act) -> Choice? {
     act.move is :propose and expected.last_move is :refuse and act.deal.kind.manner is not :threat
   ending = if is_long_shot { @aim(scene, act, true).scene } else { expected.scene }
   other_ending = @outlook(scene, act.opposite()).scene
-  served = Want.all.filter(each => @gain(each, scene, ending, other_ending) > 0)
-  want = try served.max_by(
-    each => (each is not :ease | :goodwill, @gain(each, scene, ending, other_ending))
-  )
-  Choice { act, want, gain: @total_gain(scene, ending, other_ending), is_long_shot }
+  gains = @gains(scene, ending, other_ending)
+  want = try chief_want(gains)
+  Choice { act, want, gain: gains.sum(), is_long_shot }
+}
+
+// The first of the wants that gain most, if any gains at all.
+fn chief_want(gains: [Int; Want.all.size]) -> Want? {
+  var chief: Want? = none, most = 0
+  for want in Want.all {
+    // These two come last, and count only if nothing else does.
+    if want is :goodwill | :ease and chief is not none | some(:goodwill) { break }
+    if gains[Int(want)] > most { (chief, most) = (want, gains[Int(want)]) }
+  }
+
+  chief
 }
 
 // Whether an animal would make this choice if left to itself. On a tie it takes the easier side.

@@ -68,3 +68,17 @@ test "nobody makes another's choice" {
   scene = pair(Lot { is_netted: true }, Lot {})
   expect Mind { seat: 0, nature: :kind }.consider(scene, act_of(:ask_rescue, :agree)) is none
 }
+
+type SmallGain = Int where -1 <= it <= 2
+
+test "the chief want gains most, and is goodwill or ease only if no other gains" (
+  changes: [(Want, SmallGain); 4],
+) {
+  var gains = [0; Want.all.size]
+  gains[Int(Want.goodwill)] = each(0..3)
+  gains[Int(Want.ease)] = each(0..3)
+  for (want, gain) in changes { gains[Int(want)] = gain }
+  served = Want.all.filter(want => gains[Int(want)] > 0)
+  expect chief_want(gains)
+    == served.max_by(want => (want is not :ease | :goodwill, gains[Int(want)]))
+}

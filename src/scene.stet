@@ -106,17 +106,21 @@ pub fn Scene.allows(self, deal: Deal) -> Bool {
 // that's false just for tricks, but an animal who is thinking ahead may believe otherwise.
 pub fn Scene.after(self, act: Act, is_true: Bool) -> Scene {
   var next = self
-  if act.move.is_active { next.lots[act.actor()].efforts += 1 }
+  next.apply(act, is_true)
+  next
+}
+
+// The same in place, since copying a scene is slow.
+pub fn Scene.apply(edit self, act: Act, is_true: Bool) {
+  if act.move.is_active { @lots[act.actor()].efforts += 1 }
   match act.move {
     :hold_back => {}
-    :propose => next.propose(act.deal)
-    :agree => next.agree(act.deal, is_true)
-    :refuse => next.refuse(act.deal, is_true)
-    :betray => next.betray(act)
-    :keep_faith => next.keep_faith(act)
+    :propose => @propose(act.deal)
+    :agree => @agree(act.deal, is_true)
+    :refuse => @refuse(act.deal, is_true)
+    :betray => @betray(act)
+    :keep_faith => @keep_faith(act)
   }
-
-  next
 }
 
 fn Scene.propose(edit self, deal: Deal) {
