@@ -16,6 +16,8 @@ const regulars: List<Species> = [:crow, :lion, :stork, :wolf]
 
 // The first few casts with which `tell` would give a story.
 pub fn find(moral: Moral, star: Species?, present: [Species], attempts: Size) -> List<Cast> {
+  claim every cast in result { Repertoire(cast, attempts).has_story(moral, star) }
+
   // With a star there are few enough pairs to search them all.
   all = pairs(star, present)
   candidates = if star is none { screening.promising(all, moral) } else { all }
@@ -29,6 +31,8 @@ fn choose(candidates: [Cast], star: Species?, works: fn(Cast) -> Bool) -> List<C
 }
 
 fn first_working(casts: [Cast], star: Species?, works: fn(Cast) -> Bool) -> List<Cast> {
+  claim every cast in result { works(cast) }
+
   var offers = List<Cast>()
   for cast in casts {
     if has_room(offers, cast, star) and works(cast) { offers.push(cast) }

@@ -176,11 +176,14 @@ pub fn Mind.consider(self, scene: Scene, act: Act) -> Choice? {
   other_ending = @outlook(scene, act.opposite()).scene
   gains = @gains(scene, ending, other_ending)
   want = try chief_want(gains)
+  prove @gain(want, scene, ending, other_ending) > 0
   Choice { act, want, gain: gains.sum(), is_long_shot }
 }
 
 // The first of the wants that gain most, if any gains at all.
 fn chief_want(gains: [Int; Want.all.size]) -> Want? {
+  claim if result is some(want) { gains[Int(want)] > 0 }
+
   var chief: Want? = none, most = 0
   for want in Want.all {
     // These two come last, and count only if nothing else does.

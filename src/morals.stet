@@ -226,9 +226,13 @@ fn most_telling(tale: Tale, changed: Size, star: Species?) -> Fable? {
 
   var fables = List<Fable>()
   for at in reverse 0..tale.steps.size {
+    invariant every each in fables { each.tale == tale }
+
     // As in `attach`, a moral hangs on the latest step that will bear it.
     found = fables_at(tale, at, moral => not fables.any(fable => fable.moral == moral))
-    fables.append(found.filter(fable => fable.is_about(star)))
+    for fable in found {
+      if fable.is_about(star) { fables.push(fable) }
+    }
   }
 
   fables.min_by(fable => (fable.at != changed, Int(fable.moral.outcome), Int(fable.moral.conduct)))

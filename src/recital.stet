@@ -24,14 +24,17 @@ pub type Recital {
   claim @told <= @tale.steps.size
   claim if @offered_at is some(at) { at < @told }
 
-// Whether this is a story that was begun for that moral, with animals from that cast.
-pub spec fn Recital.is_for(self, moral: Moral, cast: [Species]) -> Bool {
-  @ordered == moral and @tale.plot.is_cast_from(cast)
+// Whether this is a story that was begun for that moral and star, with animals from that cast.
+pub spec fn Recital.is_for(self, moral: Moral, cast: [Species], star: Species?) -> Bool {
+  @ordered == moral and @star == star and @tale.plot.is_cast_from(cast)
 }
 
-// Whether nothing has been told yet of a story that proves the moral which was ordered.
+// Whether nothing has been told yet of a story that proves the ordered moral, of the star.
 pub spec fn Recital.is_as_ordered(self) -> Bool {
-  @told == 0 and @fable is some(fable) and fable.moral == @ordered
+  @told == 0
+    and @fable is some(fable)
+    and fable.moral == @ordered
+    and (@star is none or @tale.plot.roles.get(fable.hero)?.species == @star)
 }
 
 pub fn Recital.begin(take fable: Fable, star: Species?, edit page: Page) -> Recital {
@@ -41,6 +44,12 @@ pub fn Recital.begin(take fable: Fable, star: Species?, edit page: Page) -> Reci
 
 // Tells the next line, or else the ending and its moral.
 pub fn Recital.go_on(edit self, edit page: Page) {
+  // He never gives a moral about another animal than the star without saying so.
+  claim if old @told == @tale.steps.size and @fable is some(fable) and @star is some(star) {
+    @tale.plot.roles.get(fable.hero)?.species is some(hero)
+      and (hero == star or page.lines.last() == disclaimer(hero, star))
+  }
+
   @offered_at = none
   if @tale.steps.get(@told) is some(step) {
     page.item("{"{@told + 1}".pad_start(2)}. ", telling.step_text(@tale.plot, step))
@@ -71,8 +80,12 @@ fn Recital.conclude(self, edit page: Page) {
 
   page.item("MORAL: ", fable.moral.sentence())
   if @star is some(star) and not fable.is_about(star) {
-    page.line("That's about the {fable.hero_species().title}, and not the {star.title}.")
+    page.line(disclaimer(fable.hero_species(), star))
   }
+}
+
+fn disclaimer(hero: Species, star: Species) -> Text {
+  "That's about the {hero.title}, and not the {star.title}."
 }
 
 // Whether the step at `at` has been told, and is a choice of this animal's, or with none, anyone's.

@@ -22,11 +22,15 @@ pub type Session {
   offered_casts: List<Cast> = [],  // While there are any, a letter picks one of these.
   pub readonly is_over: Bool = false,
 }
-  // The story that's being told is never left over from an earlier moral or cast.
+  // The story that's being told is never left over from an earlier moral, cast or star.
   claim if @recital is some(recital) {
     @moral is some(moral)
       and @repertoire is some(repertoire)
-      and recital.is_for(moral, repertoire.cast)
+      and recital.is_for(moral, repertoire.cast, @star)
+  }
+  // Each cast on offer has a story for the present moral and star.
+  claim every cast in @offered_casts {
+    @moral is some(moral) and Repertoire(cast, @attempts).has_story(moral, @star)
   }
 
 pub fn Session.new(attempts: Size) -> Session { Session { attempts } }
@@ -59,15 +63,21 @@ spec fn Session.recasts(self, before: Session, cast: Cast) -> Bool {
     and @star == before.star
 }
 
+// Whether he has a story for the present order, and has begun none yet.
+spec fn Session.has_first_story(self) -> Bool {
+  @stories_begun == 0
+    and @moral is some(moral)
+    and @repertoire is some(repertoire)
+    and repertoire.has_story(moral, @star)
+}
+
 // Whether a command has done just what was asked for, to the order and to an interrupted story.
 spec fn Session.answers(self, before: Session, command: Command) -> Bool {
   match command {
     :find_casts => self == Session { ..before, offered_casts: @offered_casts }
-    :pick(position) if not before.offered_casts.is_empty() => if before.offered_casts.get(position)
-        is some(cast) {
-      @recasts(before, cast)
-    } else {
-      self == before
+    :pick(position) if not before.offered_casts.is_empty() => {
+      cast = before.offered_casts.get(position) else return self == before
+      @recasts(before, cast) and @has_first_story()
     }
     :insist(_) | :pick(_) if before.recital is none => self == before
     :insist(reference) => @recital is some(now)
@@ -87,6 +97,8 @@ spec fn Session.answers(self, before: Session, command: Command) -> Bool {
       and @moral == before.moral
       and @repertoire == before.repertoire
       and @recital is none
+    :tell if before.has_first_story() =>
+      @has_order_of(before) and @recital is some(recital) and recital.is_as_ordered()
     :tell | :another | :go_on | :finish | :quit => @has_order_of(before)
   }
 }
@@ -202,6 +214,7 @@ fn Session.star_clause(self) -> Text {
 fn Session.begin(edit self, position: Size, edit page: Page) {
   claim @has_order_of(old self)
   claim self == old self or (@recital is some(recital) and recital.is_as_ordered())
+  claim if position == 0 and (old self).has_first_story() { self != old self }
 
   (some(repertoire), some(moral)) = (@repertoire, @moral) else {
     page.say(@next_step())
