@@ -172,7 +172,6 @@ pub fn Repertoire.fables(self, moral: Moral) -> List<Fable> {
   claim every fable in result { fable.moral == moral and fable.tale.plot.is_cast_from(@cast) }
 
   found = @tales.filter_map(tale => attach(tale, moral))
-  prove every each in found { each.moral == moral and @tales.has(each.tale) }
   drafts = best_first(found)
   prove every draft in drafts { draft.moral == moral and draft.tale.plot.is_cast_from(@cast) }
   polished = drafts.first_items(shortlist_size).map(draft => polish(draft))

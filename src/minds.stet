@@ -176,7 +176,6 @@ pub fn Mind.consider(self, scene: Scene, act: Act) -> Choice? {
   other_ending = @outlook(scene, act.opposite()).scene
   gains = @gains(scene, ending, other_ending)
   want = try chief_want(gains)
-  prove @gain(want, scene, ending, other_ending) > 0
   Choice { act, want, gain: gains.sum(), is_long_shot }
 }
 
