@@ -38,6 +38,8 @@ What you type is marked with `>` here, and his shorter replies are left out.
 | `morals`, `animals` | list the 19 kinds of conduct and 18 outcomes, or the 18 animals |
 | `those who show mercy find help in need`, or `moral 14 f` | order a moral |
 | `cast lion, mouse` | pick two or more animals |
+| `star hare`, `star anyone` | say whom the moral is to be about, or leave that to him again |
+| `casts`, and then a letter | hear up to five casts that suit the moral and the star, and pick one |
 | `tell`, an empty line, `rest` | begin the story, hear its next line, or hear it to the end |
 | `why`, `why 2`, `why mouse` | ask about the latest choice, a line, or an animal's latest choice |
 | `why moral` | hear how the story would have gone without the conduct |
@@ -56,6 +58,10 @@ mishap. Each animal then imagines how its choices would turn out, guessing at th
 it believes of them, and takes the one that suits its wants (src/minds.stet). He plays out thousands
 of such plots (src/fabulist.stet), and replays each promising one without the conduct, to see
 whether the outcome goes with it (src/morals.stet).
+
+For `casts` he runs that same search on one pair after another, or if no pair works, on a few threes
+(src/casting.stet). With no star, he first rules out the pairs that no plot could suit
+(src/screening.stet). It takes up to about five seconds.
 
 ## What's proved, and what's only tested
 These are proved of every story, whether he planned it, replayed it or a listener changed it.
@@ -93,12 +99,16 @@ These are proved of every moral. They also hold because the code checks each can
   leaves it in fear.
 
 These are proved of the conversation.
-- A story that he begins proves the moral that was ordered, with only animals of the cast. No story
-  is left over from an earlier order, and no moral from before the story was changed.
+- A story that he begins proves the moral that was ordered, of the star if there is one, with only
+  animals of the cast. No story is left over from an earlier order, and no moral from before the
+  story was changed.
+- If you pick a cast that he offers and then type `tell`, he begins such a story. This holds because
+  he checks each cast before he offers it.
+- If a story ends with a moral about another animal than the star, he adds a line that says so.
 - `insist` points to a choice only in the forms above. It then changes that choice or asks how to,
-  and a letter makes it the offer at that position. The earlier lines stay, and the same animal does
-  something else. If no told choice is pointed to, nothing changes. Nor does it for `why`, or for a
-  line that he doesn't follow.
+  and unless casts are on offer, a letter makes it the offer at that position. The earlier lines
+  stay, and the same animal does something else. If no told choice is pointed to, the story and the
+  order stay as they are. So they do for `why`, `casts`, or a line that he doesn't follow.
 
 The proofs don't rule out a crash, and they take these as given, so they're only tested:
 - What each act and mishap does, and which events count as an outcome or a doubt. So it isn't proved
@@ -115,6 +125,10 @@ These are only tested too:
   checks. Those can be too strict, as NOTES.md says.
 - That a moral about losing what one has stands, whatever flood comes in the replay, if the hero is
   robbed in the dealing of its conduct.
+- That `casts` misses no cast that it should offer, keeps to its order, and takes under ten seconds.
+  When an offer lapses is only tested too.
+- That a star keeps his stories in their usual order, that he lists just what he could show of it,
+  and that he prefers a moral about it after a change.
 - That `why moral` prints the whole replay, and closes with a sentence that's true of it.
 - Splitting a line into words, reading the other commands, and that the words he prints match the
   story and the choices on offer.
