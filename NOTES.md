@@ -1,10 +1,9 @@
 # Notes
 
 ## Open questions about the spec
-- Should `casts` rank threes by how many animals they share with the present cast? The ticket says
-  that only of pairs, so threes go alphabetically.
-- Should a `casts` that finds nothing withdraw the choices that `insist` has just offered? It makes
-  no offer, so a letter still answers `insist`.
+- Should `copy` keep "That's about the Crow, and not the Hare." under a moral that isn't about the
+  star? The ticket leaves out his asides, but it names neither this one nor rule 12, by which he
+  never gives such a moral without saying so. So the copy keeps that line.
 
 ## Rules that must always hold
 1. Every animal acts for a want of its own, even when a listener insists.
@@ -25,6 +24,9 @@
 11. If I pick a cast that he offers and type `tell`, I get a story for my moral and my star.
 12. While there's a star, every story that he begins is about it, and he never gives a moral about
     another animal without saying so.
+13. The copy is the story that I heard, word for word, with my changes in it and none of the lines
+    that they replaced.
+14. `copy` changes nothing: the story, its line numbers and any lettered offer stay as they were.
 
 ## Other rules
 ### Orders and stories
@@ -66,9 +68,11 @@
   a pair if one of its animals, other than the star, is already in two offers.
 - Only if no pair works does he try threes: any three of the Crow, Lion, Stork and Wolf, or the star
   and two others of those. An animal may be in any number of these offers.
-- Each offer names its animals alphabetically, and ties between casts go alphabetically too.
+- Each offer names its animals alphabetically, and ties between casts go alphabetically too. Threes
+  go alphabetically, whatever they share with the present cast.
 - `casts` leaves the story as it is. A letter answers only the latest offer, from `casts` or
-  `insist`. Picking a cast does just what typing it would.
+  `insist`. Picking a cast does just what typing it would. A `casts` that finds nothing leaves the
+  choices from `insist` on offer.
 - Casts stay on offer until a moral, cast or star is given, or a story begins, goes on or is
   changed. So they outlast a `tell` or `another` that finds nothing, and Enter after the end.
 
@@ -89,6 +93,16 @@
 - After a change he keeps the ordered moral if it still holds: of the star if he can, or else of
   anyone. Otherwise he gives one other moral, or says that the ending proves none. He prefers one
   about the star, and after that, one about the changed choice.
+
+### The copy
+- `copy` prints a title, the opening, each line without its number, the ending and any MORAL, with
+  an empty line between them. It leaves out his prompts and asides, except the line under a MORAL
+  that says it isn't about the star.
+- The title is in capitals, and names the animals of the opening, in that order. That includes one
+  that a change has left with nothing to do.
+- He gives no copy until he has told the ending, or told it again after a change. An `insist` that
+  has only offered choices isn't yet a change.
+- With other words after it, `copy` is a line that he doesn't follow.
 
 ### What proves a moral
 - Conduct "really leads to" an outcome if the animal behaves that way, the outcome comes to that
