@@ -21,6 +21,7 @@ pub type Command =
   | insist(Reference)
   | insist_vaguely(Species?)  // In words that point to no one choice, with the first animal named.
   | pick(Size)                // One of the choices or casts that he last offered, by its position.
+  | print_copy
   | quit
 
 // How a listener points to a moment in the story. With nothing, it's the latest choice.
@@ -42,6 +43,7 @@ pub type Confusion =
   | no_such_line
   | no_choice_yet(Species?)
   | no_story
+  | unfinished_story
   | no_moral
   | not_a_choice
   | not_on_offer
@@ -78,6 +80,7 @@ pub fn parse(line: Str) -> Command {
     "morals" => :list_morals
     "casts" => :find_casts
     "tell" | "tell it" | "begin" => :tell
+    "copy" => :print_copy
     "another" => :another
     "next" | "go on" => :go_on
     "rest" | "finish" => :finish

@@ -62,6 +62,11 @@ test "a star is one animal, or anyone" {
 expect parse("") == :go_on and parse("  Go on!") == :go_on
 expect parse("sing") fails :unknown_command
 
+test "copy takes no other words" {
+  expect parse(each("copy", " Copy!")) == :print_copy
+  expect parse(each("copy that", "copy 2", "copy moral")) fails :unknown_command
+}
+
 test "every synonym is understood" {
   for (phrase, conduct) in conduct_synonyms {
     expect parse("those who {phrase} eat well")

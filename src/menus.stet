@@ -32,6 +32,7 @@ const help_lines: List<(Text, Text)> = [
   ("why", "Ask why an animal acted. Or: why 2, why did the crow sing?"),
   ("why moral", "Hear how it would have gone without the conduct."),
   ("insist", "Make it choose differently. Or: insist 2, insist crow"),
+  ("copy", "Print the finished fable, to keep or read aloud."),
   ("another", "Hear a different story with the same moral and cast."),
   ("quit", "Say goodbye."),
 ]
@@ -73,6 +74,7 @@ pub fn confusion(edit page: Page, reason: Confusion) {
     :too_few_animals => "A fable needs at least two different animals, as in: cast fox, crow"
     :unknown_star => "Name one of my animals, as in: star hare"
     :no_story => "I haven't begun a story yet."
+    :unfinished_story => "Let me finish the story first. Type rest."
     :not_a_choice => "Nobody chose that, so there's nobody to choose differently."
     :not_on_offer => "I haven't offered a choice with that letter."
     :no_moral => "I haven't drawn a moral from this story."

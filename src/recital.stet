@@ -78,6 +78,10 @@ fn Recital.conclude(self, edit page: Page) {
     page.say("For all your changes, it comes to the same thing.")
   }
 
+  @give_moral(fable, edit page)
+}
+
+fn Recital.give_moral(self, fable: Fable, edit page: Page) {
   page.item("MORAL: ", fable.moral.sentence())
   if @star is some(star) and not fable.is_about(star) {
     page.line(disclaimer(fable.hero_species(), star))
@@ -86,6 +90,24 @@ fn Recital.conclude(self, edit page: Page) {
 
 fn disclaimer(hero: Species, star: Species) -> Text {
   "That's about the {hero.title}, and not the {star.title}."
+}
+
+// The finished fable as it now stands, without the conversation.
+pub fn Recital.print_copy(self, edit page: Page) {
+  if not @is_over { fail Confusion.unfinished_story }
+
+  plot = @tale.plot
+  lines = @tale.steps.map(step => telling.step_text(plot, step))
+  page.say(telling.title(plot))
+  for paragraph in [telling.opening(plot)] + lines + [telling.ending(@tale)] {
+    page.gap()
+    page.say(paragraph)
+  }
+
+  if @fable is some(fable) {
+    page.gap()
+    @give_moral(fable, edit page)
+  }
 }
 
 // Whether the step at `at` has been told, and is a choice of this animal's, or with none, anyone's.

@@ -88,8 +88,13 @@ spec fn Session.answers(self, before: Session, command: Command) -> Bool {
       and before.recital is some(was)
       and now.grants(was, position)
       and @has_order_of(before)
-    :insist_vaguely(_) | :why(_) | :why_moral | :help | :list_animals | :list_morals =>
-      self == before
+    :insist_vaguely(_)
+      | :why(_)
+      | :why_moral
+      | :print_copy
+      | :help
+      | :list_animals
+      | :list_morals => self == before
     :choose_cast(cast) => @recasts(before, cast)
     :choose_moral(moral) =>
       @moral == moral and @repertoire == before.repertoire and @star == before.star
@@ -139,6 +144,7 @@ fn Session.obey(edit self, command: Command, edit page: Page) {
     }
     :why(reference) => (@recital else fail Confusion.no_story).explain(reference, edit page)
     :why_moral => (@recital else fail Confusion.no_story).justify(edit page)
+    :print_copy => (@recital else fail Confusion.no_story).print_copy(edit page)
     :insist(reference) => {
       edit recital = @recital else fail Confusion.no_story
       recital.insist(reference, edit page)

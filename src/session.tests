@@ -458,3 +458,62 @@ test "every cast that he offers has a story for my moral and my star" {
     expect star == "anyone" or session.hear("why moral").starts_with("Had the {star} not")
   }
 }
+
+const unfinished = "Let me finish the story first. Type rest."
+
+test "he gives a copy only once he has told the ending, or told it again" {
+  var session = ordered([flattery, "cast fox crow"])
+  expect session.hear("copy") == "I haven't begun a story yet."
+  for line in ["tell", "", "", ""] {
+    _ = session.hear(line)
+    expect session.hear("copy") == unfinished
+  }
+
+  _ = session.hear("")
+  expect session.hear("copy").contains("The Fox snapped it up.")
+  _ = session.hear(each("insist 3", "tell"))
+  expect session.hear("copy") == unfinished
+  _ = session.hear("rest")
+  expect session.hear("copy").starts_with("THE ")
+}
+
+test "a copy has the changed line and the new moral, and none of the conversation" {
+  var session = ordered([flattery, "cast fox crow", "rest", "why 2", "insist 2", "rest"])
+  expect session.reply("copy").lines == [
+    "THE CROW AND THE FOX",
+    "",
+    "In a wood at the edge of a farm there lived a vain Crow and a sly Fox. The Fox",
+    "had eaten nothing for days.",
+    "",
+    `The Fox came upon the Crow, who had a cheese in her mouth. "How splendid you`,
+    `look!" he said. "If your voice is half as fine, you have no equal in the wood.`,
+    `Won't you sing?"`,
+    "",
+    `"No, thank you," said the Crow. And she kept a firm hold on the cheese.`,
+    "",
+    "And so the Fox was left with nothing to eat.",
+    "",
+    "MORAL: Those who think twice keep what they have.",
+  ]
+}
+
+test "a copy with no moral stops at the ending" {
+  var session = ordered([flattery, "cast fox crow", "rest", "insist 3", "rest"])
+  expect session.reply("copy").lines.last() == "And so the Fox was left with nothing to eat."
+}
+
+test "a copy still says so if its moral is about another animal than the star" {
+  var session = ordered([flattery, "cast fox crow", "star crow", "rest"])
+  expect session.hear("copy").ends_with("MORAL: Those who listen to flattery lose what they have.")
+  for line in ["insist 1", "a", "rest"] { _ = session.hear(line) }
+  expect session.reply("copy").lines.last_items(2)
+    == ["MORAL: Those who think twice go hungry.", "That's about the Fox, and not the Crow."]
+}
+
+test "a copy leaves the story and any offer as they were, even if he won't give it" {
+  var session = offering_casts([each("why", "rest")])
+  if each(false, true) { expect session.hear("insist 1").contains("Type a letter.") }
+  before = copy session
+  _ = session.hear("copy")
+  expect session == before
+}

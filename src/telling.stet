@@ -6,7 +6,11 @@ import ./minds { Choice }
 import ./plots { Fortune, Plot }
 import ./scene { Lot, Scene }
 import ./tales { Step, Tale, World }
-import ./wording { Name, food_of, home_name, name_at, sentences, series, with_article }
+import ./wording { Name, food_of, home_name, name_at, name_of, sentences, series, with_article }
+
+pub fn title(plot: Plot) -> Text {
+  series(plot.roles.map(role => name_of(role.species).name)).upper_ascii()
+}
 
 pub fn opening(plot: Plot) -> Text {
   food = food_of(plot)

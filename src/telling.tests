@@ -1,6 +1,6 @@
 import ./ledgers { histories }
 import ./plots { Role }
-import ./samples { AnyTale, assorted_tales, fox_and_crow, lion_and_mouse }
+import ./samples { AnyTale, assorted_tales, fox_and_crow, lion_and_mouse, sheep_and_protector }
 
 fn paragraphs(tale: Tale) -> List<Text> {
   [opening(tale.plot)] + tale.steps.map(step => step_text(tale.plot, step)) + [ending(tale)]
@@ -14,6 +14,11 @@ test "the fox and the crow, in words" {
     `The Fox snapped it up. "A fine voice," he said. "A pity about the wits."`,
     "And so the Crow was left with nothing to eat.",
   ]
+}
+
+test "a title names the animals in the order of the opening" {
+  expect title(fox_and_crow()) == "THE FOX AND THE CROW"
+  expect title(sheep_and_protector()) == "THE SHEEP, THE WOLF AND THE LION"
 }
 
 test "a kindness is remembered" {
