@@ -1110,3 +1110,423 @@ had eaten nothing for days.
 (Press Enter to go on, or type rest. Interrupt with why or insist.)
 
 END
+
+# A copy of a story that nobody changed.
+converse <<'END'
+> those who listen to flattery lose what they have
+The moral is to be: Those who listen to flattery lose what they have.
+Pick a cast, as in: cast fox, crow
+
+> cast fox, crow
+The cast is the Fox and the Crow.
+Type tell when you're ready.
+
+> tell
+In a wood at the edge of a farm there lived a vain Crow and a sly Fox. The Fox
+had eaten nothing for days.
+(Press Enter to go on, or type rest. Interrupt with why or insist.)
+
+> rest
+ 1. The Fox came upon the Crow, who had a cheese in her mouth. "How splendid
+    you look!" he said. "If your voice is half as fine, you have no equal in
+    the wood. Won't you sing?"
+ 2. The Crow drew herself up and sang, and down fell the cheese.
+ 3. The Fox snapped it up. "A fine voice," he said. "A pity about the wits."
+And so the Crow was left with nothing to eat.
+
+MORAL: Those who listen to flattery lose what they have.
+
+> copy
+THE CROW AND THE FOX
+
+In a wood at the edge of a farm there lived a vain Crow and a sly Fox. The Fox
+had eaten nothing for days.
+
+The Fox came upon the Crow, who had a cheese in her mouth. "How splendid you
+look!" he said. "If your voice is half as fine, you have no equal in the wood.
+Won't you sing?"
+
+The Crow drew herself up and sang, and down fell the cheese.
+
+The Fox snapped it up. "A fine voice," he said. "A pity about the wits."
+
+And so the Crow was left with nothing to eat.
+
+MORAL: Those who listen to flattery lose what they have.
+
+END
+
+# There's no copy before the ending, or after a new order, and copy takes no other words.
+converse <<'END'
+> copy
+I haven't begun a story yet.
+
+> those who listen to flattery lose what they have
+The moral is to be: Those who listen to flattery lose what they have.
+Pick a cast, as in: cast fox, crow
+
+> cast fox, crow
+The cast is the Fox and the Crow.
+Type tell when you're ready.
+
+> tell
+In a wood at the edge of a farm there lived a vain Crow and a sly Fox. The Fox
+had eaten nothing for days.
+(Press Enter to go on, or type rest. Interrupt with why or insist.)
+
+> copy
+Let me finish the story first. Type rest.
+
+>
+ 1. The Fox came upon the Crow, who had a cheese in her mouth. "How splendid
+    you look!" he said. "If your voice is half as fine, you have no equal in
+    the wood. Won't you sing?"
+
+>
+ 2. The Crow drew herself up and sang, and down fell the cheese.
+
+>
+ 3. The Fox snapped it up. "A fine voice," he said. "A pity about the wits."
+
+> copy
+Let me finish the story first. Type rest.
+
+>
+And so the Crow was left with nothing to eat.
+
+MORAL: Those who listen to flattery lose what they have.
+
+> Copy!
+THE CROW AND THE FOX
+
+In a wood at the edge of a farm there lived a vain Crow and a sly Fox. The Fox
+had eaten nothing for days.
+
+The Fox came upon the Crow, who had a cheese in her mouth. "How splendid you
+look!" he said. "If your voice is half as fine, you have no equal in the wood.
+Won't you sing?"
+
+The Crow drew herself up and sang, and down fell the cheese.
+
+The Fox snapped it up. "A fine voice," he said. "A pity about the wits."
+
+And so the Crow was left with nothing to eat.
+
+MORAL: Those who listen to flattery lose what they have.
+
+> copy that
+I didn't follow that. Type help to see what you can say.
+
+> cast lion, mouse
+The cast is the Lion and the Mouse.
+Type tell when you're ready.
+
+> copy
+I haven't begun a story yet.
+
+END
+
+# After a change, the copy waits for the new ending, and has the new lines and moral.
+converse <<'END'
+> those who demand a protector lose their freedom
+The moral is to be: Those who demand a protector lose their freedom.
+Pick a cast, as in: cast fox, crow
+
+> cast sheep, wolf, lion
+The cast is the Sheep, the Wolf and the Lion.
+Type tell when you're ready.
+
+> tell
+In a wood at the edge of a farm there lived a fierce Wolf, a proud Lion and a
+timid Sheep. The Sheep lived in fear of the Wolf, who prowled about her door.
+(Press Enter to go on, or type rest. Interrupt with why or insist.)
+
+> rest
+ 1. The Sheep ran to the Lion. "The Wolf gives me no peace," she said. "I must
+    have a protector, and it must be you!"
+ 2. The Lion drove the Wolf off. "I ask nothing for it," he said. "You have my
+    word."
+ 3. But then the Lion turned to the Sheep. "What I protect, I own," he said,
+    and made her his servant.
+ 4. "I was better off before," said the Sheep to the Lion. "Let me go!"
+ 5. "You're far too useful," said the Lion. And he sent the Sheep back to
+    work.
+And so the Sheep was left in the Lion's service.
+
+MORAL: Those who demand a protector lose their freedom.
+
+> insist 3
+Very well. It went like this instead.
+ 3. The Lion was as good as his word, and asked for nothing.
+
+> copy
+Let me finish the story first. Type rest.
+
+> rest
+ 4. "Why make do with so little?" said the Lion to the Wolf. "A whole cartload
+    of dumplings has spilled beyond the hill. Drop everything and run!" There
+    was no such cart.
+ 5. Off went the Wolf, over the hill and straight into a hunter's net, while
+    the Lion helped himself to all the food that the Wolf had left behind.
+ 6. "Help!" cried the Wolf from the net. "Sheep, come and cut me loose!"
+ 7. "After the way you treated me?" said the Sheep. And she left the Wolf
+    dangling.
+ 8. "Help!" cried the Wolf from the net. "Lion, come and cut me loose!"
+ 9. "More fool you, to ask me," said the Lion. And he left the Wolf dangling.
+And so the Wolf was left in the net and with nothing to eat.
+
+I must admit that this no longer shows that those who demand a protector lose
+their freedom. It has a moral of its own.
+MORAL: Those who grasp at more lose their freedom.
+
+> copy
+THE WOLF, THE LION AND THE SHEEP
+
+In a wood at the edge of a farm there lived a fierce Wolf, a proud Lion and a
+timid Sheep. The Sheep lived in fear of the Wolf, who prowled about her door.
+
+The Sheep ran to the Lion. "The Wolf gives me no peace," she said. "I must
+have a protector, and it must be you!"
+
+The Lion drove the Wolf off. "I ask nothing for it," he said. "You have my
+word."
+
+The Lion was as good as his word, and asked for nothing.
+
+"Why make do with so little?" said the Lion to the Wolf. "A whole cartload of
+dumplings has spilled beyond the hill. Drop everything and run!" There was no
+such cart.
+
+Off went the Wolf, over the hill and straight into a hunter's net, while the
+Lion helped himself to all the food that the Wolf had left behind.
+
+"Help!" cried the Wolf from the net. "Sheep, come and cut me loose!"
+
+"After the way you treated me?" said the Sheep. And she left the Wolf
+dangling.
+
+"Help!" cried the Wolf from the net. "Lion, come and cut me loose!"
+
+"More fool you, to ask me," said the Lion. And he left the Wolf dangling.
+
+And so the Wolf was left in the net and with nothing to eat.
+
+MORAL: Those who grasp at more lose their freedom.
+
+> why 3
+On 3: The Lion chose to ask nothing in return because he wanted a clear
+      conscience. You insisted, so I let that want win. Left to himself, he
+      would have chosen to make the Sheep his servant, for he wanted to have a
+      servant.
+
+END
+
+# If he drew no moral, the copy stops at the ending.
+converse <<'END'
+> those who ask for help win their freedom
+The moral is to be: Those who ask for help win their freedom.
+Pick a cast, as in: cast fox, crow
+
+> cast fox, lion
+The cast is the Fox and the Lion.
+Type tell when you're ready.
+
+> tell
+In a wood at the edge of a farm there lived a kind Lion and a sly Fox. The Fox
+had been caught by the Lion, and was made to fetch and carry.
+(Press Enter to go on, or type rest. Interrupt with why or insist.)
+
+> rest
+ 1. "Let me go," the Fox begged the Lion. "Some day I may do you a good turn."
+ 2. The Lion looked at the Fox a long while, and let him go.
+And there the matter rested.
+
+MORAL: Those who ask for help win their freedom.
+
+> insist 1
+Very well. It went like this instead.
+ 1. The Fox had half a mind to beg the Lion for his freedom, but thought
+    better of it.
+
+> rest
+And so the Fox was left in the Lion's service.
+
+I must admit that this ending proves no moral that I know.
+
+> copy
+THE LION AND THE FOX
+
+In a wood at the edge of a farm there lived a kind Lion and a sly Fox. The Fox
+had been caught by the Lion, and was made to fetch and carry.
+
+The Fox had half a mind to beg the Lion for his freedom, but thought better of
+it.
+
+And so the Fox was left in the Lion's service.
+
+END
+
+# The title names the animals of the opening, and the copy leaves out his asides.
+converse <<'END'
+> those who bully the weak eat well
+The moral is to be: Those who bully the weak eat well.
+Pick a cast, as in: cast fox, crow
+
+> cast wolf, eagle, owl, frog
+The cast is the Wolf, the Eagle, the Owl and the Frog.
+Type tell when you're ready.
+
+> tell
+(This one has no part for the Wolf.)
+In a wood at the edge of a farm there lived a proud Eagle, a wise Owl and a
+timid Frog. The Eagle had eaten nothing for days.
+(Press Enter to go on, or type rest. Interrupt with why or insist.)
+
+> rest
+ 1. The Eagle stood over the Owl. "Give me a honey cake," she said, "or you'll
+    never sleep easy again."
+ 2. "Do your worst," said the Owl. So the Eagle took to prowling about her
+    door, night after night.
+ 3. The Eagle stood over the Frog. "Give me a honey cake," she said, "or
+    you'll never sleep easy again."
+ 4. Trembling, the Frog handed one over.
+And so the Owl was left in fear of the Eagle. The Frog was left with nothing
+to eat.
+
+MORAL: Those who bully the weak eat well.
+
+> insist 2
+Very well. It went like this instead.
+ 2. Trembling, the Owl handed one over.
+
+> rest
+And so the Owl was left with nothing to eat.
+
+For all your changes, it comes to the same thing.
+MORAL: Those who bully the weak eat well.
+
+> copy
+THE EAGLE, THE OWL AND THE FROG
+
+In a wood at the edge of a farm there lived a proud Eagle, a wise Owl and a
+timid Frog. The Eagle had eaten nothing for days.
+
+The Eagle stood over the Owl. "Give me a honey cake," she said, "or you'll
+never sleep easy again."
+
+Trembling, the Owl handed one over.
+
+And so the Owl was left with nothing to eat.
+
+MORAL: Those who bully the weak eat well.
+
+END
+
+# A copy leaves choices and casts on offer.
+converse <<'END'
+> those who listen to flattery lose what they have
+The moral is to be: Those who listen to flattery lose what they have.
+Pick a cast, as in: cast fox, crow
+
+> cast fox, crow
+The cast is the Fox and the Crow.
+Type tell when you're ready.
+
+> tell
+In a wood at the edge of a farm there lived a vain Crow and a sly Fox. The Fox
+had eaten nothing for days.
+(Press Enter to go on, or type rest. Interrupt with why or insist.)
+
+> rest
+ 1. The Fox came upon the Crow, who had a cheese in her mouth. "How splendid
+    you look!" he said. "If your voice is half as fine, you have no equal in
+    the wood. Won't you sing?"
+ 2. The Crow drew herself up and sang, and down fell the cheese.
+ 3. The Fox snapped it up. "A fine voice," he said. "A pity about the wits."
+And so the Crow was left with nothing to eat.
+
+MORAL: Those who listen to flattery lose what they have.
+
+> insist 1
+What should the Fox do at line 1 instead? Type a letter.
+  a. hold back rather than flatter the Crow
+  b. tell the Crow of a feast that wasn't there
+
+> copy
+THE CROW AND THE FOX
+
+In a wood at the edge of a farm there lived a vain Crow and a sly Fox. The Fox
+had eaten nothing for days.
+
+The Fox came upon the Crow, who had a cheese in her mouth. "How splendid you
+look!" he said. "If your voice is half as fine, you have no equal in the wood.
+Won't you sing?"
+
+The Crow drew herself up and sang, and down fell the cheese.
+
+The Fox snapped it up. "A fine voice," he said. "A pity about the wits."
+
+And so the Crow was left with nothing to eat.
+
+MORAL: Those who listen to flattery lose what they have.
+
+> a
+Very well. It went like this instead.
+ 1. The Fox had half a mind to flatter the Crow, but thought better of it.
+
+> rest
+And so the Fox was left with nothing to eat.
+
+I must admit that this no longer shows that those who listen to flattery lose
+what they have. It has a moral of its own.
+MORAL: Those who think twice go hungry.
+
+> casts
+Any of these casts would do. Type a letter.
+  a. the Crow and the Fox
+  b. the Ant and the Crow
+  c. the Bear and the Fox
+  d. the Ant and the Hare
+  e. the Bear and the Cat
+
+> copy
+THE CROW AND THE FOX
+
+In a wood at the edge of a farm there lived a vain Crow and a sly Fox. The Fox
+had eaten nothing for days.
+
+The Fox had half a mind to flatter the Crow, but thought better of it.
+
+And so the Fox was left with nothing to eat.
+
+MORAL: Those who think twice go hungry.
+
+> b
+The cast is the Ant and the Crow.
+Type tell when you're ready.
+
+> copy
+I haven't begun a story yet.
+
+END
+
+# Help lists copy just before another.
+converse <<'END'
+> help
+  morals           List the two halves that a moral is made of.
+  those who ...    Order a moral. Or pick its halves, as in: moral 3 a
+  animals          List the animals.
+  cast fox, crow   Pick two or more of them.
+  star hare        Say whom the moral is about. To clear it: star anyone
+  casts            Find casts that suit the moral and the star.
+  tell             Begin the story.
+  (an empty line)  Hear what happens next.
+  rest             Hear it to the end.
+  why              Ask why an animal acted. Or: why 2, why did the crow sing?
+  why moral        Hear how it would have gone without the conduct.
+  insist           Make it choose differently. Or: insist 2, insist crow
+  copy             Print the finished fable, to keep or read aloud.
+  another          Hear a different story with the same moral and cast.
+  quit             Say goodbye.
+
+END
