@@ -213,6 +213,18 @@ type Interruption =
 type LineNumber = Int where 0 <= it <= 8
 type Interruptions = List<Interruption> where it.size <= 12
 
+fn Interruption.lines(self) -> List<Text> {
+  match self {
+    :enter => [""]
+    :rest => ["rest"]
+    :another => ["another"]
+    :why_moral => ["why moral"]
+    :why(number) => ["why {number}"]
+    :insist(number, pick) => ["insist {number}", letter(pick)]
+    :anything(text) => [text]
+  }
+}
+
 test "whatever the listeners say, he answers, and a story that he began can be finished" (
   interruptions: Interruptions,
 ) {
@@ -224,17 +236,7 @@ test "whatever the listeners say, he answers, and a story that he began can be f
   expect session.recital is not none
 
   for interruption in interruptions {
-    lines: List<Text> = match interruption {
-      :enter => [""]
-      :rest => ["rest"]
-      :another => ["another"]
-      :why_moral => ["why moral"]
-      :why(number) => ["why {number}"]
-      :insist(number, pick) => ["insist {number}", letter(pick)]
-      :anything(text) => [text]
-    }
-
-    for line in lines { expect not session.reply(line).lines.is_empty() }
+    for line in interruption.lines() { expect not session.reply(line).lines.is_empty() }
   }
 
   _ = session.reply("rest")
@@ -516,4 +518,79 @@ test "a copy leaves the story and any offer as they were, even if he won't give 
   before = copy session
   _ = session.hear("copy")
   expect session == before
+}
+
+// What a teacher would cut and paste, going only by what he has printed.
+type Clippings {
+  paragraphs: List<Text> = [],  // The opening, and then each line at its number.
+  ending: Text? = none,
+  moral: List<Text> = [],  // Its rows, as they were laid out.
+}
+
+const new_orders: List<Text> = [
+  "The moral is to be", "The cast is", "The star is", "Any animal may",
+]
+
+fn Clippings.clip(edit self, rows: [Text]) {
+  if rows[0].starts_with("THE ") { return }  // A copy isn't part of the telling.
+  for at, row in rows {
+    if new_orders.any(order => row.starts_with(order)) {
+      self = Clippings {}
+    } else if row.starts_with("In a wood") {
+      end = rows.find_where(next => next.starts_with("(Press")) else panic("he prompts after it")
+      self = Clippings { paragraphs: [rows[at..end].join(" ")] }
+    } else if row.get(2) == '.' and row[..2].trim().to_int() is some(number) {
+      count =
+        rows[at + 1..].find_where(next => not next.starts_with("    ")) else (rows.size - at - 1)
+      line = rows[at..=at + count].map(piece => "{piece[4..]}").join(" ")
+      self = Clippings { paragraphs: @paragraphs[..number] + [line] }
+    } else if row.starts_with("And so ") or row == "And there the matter rested." {
+      count = rows[at..].find("") else panic("an empty line follows the ending")
+      @ending = rows[at..at + count].join(" ")
+    } else if row.starts_with("MORAL: ") {
+      @moral = copy rows[at..]
+    }
+  }
+}
+
+fn Clippings.pasted(self) -> List<Text> {
+  if @paragraphs.is_empty() { return ["I haven't begun a story yet."] }
+  ending = @ending else return [unfinished]
+  first_sentence = @paragraphs[0].cut('.').0
+  animals = first_sentence.words().list()[1..].filter(word => word[0] is 'A'..='Z')
+  title = animals.map(animal => "THE {animal.upper_ascii()}")
+  var page = Page()
+  page.say("{title[..title.size - 1].join(" ")} AND {title[title.size - 1]}")
+  for paragraph in @paragraphs + [ending] {
+    page.gap()
+    page.say(paragraph)
+  }
+
+  if @moral.is_empty() { page.lines } else { page.lines + [""] + @moral }
+}
+
+test "the copy is the story that I heard, with my changes and none of the lines they replaced" (
+  interruptions: Interruptions,
+  has_star: Bool,
+) {
+  var session = Session(60), clippings = Clippings {}
+  for line in ["those who ask for help find help", "cast fox crow lion mouse"] {
+    _ = session.reply(line)
+  }
+
+  if has_star { _ = session.reply("star mouse") }
+  clippings.clip(session.reply("rest").lines)
+  expect clippings.ending is not none
+
+  // Each change is tried with the first letter too, since most letters aren't on offer.
+  var lines = List<Text>()
+  for interruption in interruptions {
+    lines += interruption.lines()
+    if interruption is :insist(_, _) { lines += ["a", "rest"] }
+  }
+
+  for line in lines + ["rest"] {
+    clippings.clip(session.reply(line).lines)
+    expect session.reply("copy").lines == clippings.pasted()
+  }
 }
