@@ -23,6 +23,8 @@ pub type Recital {
   claim if @fable is some(fable) { fable.tale == @tale }
   claim @told <= @tale.steps.size
   claim if @offered_at is some(at) { at < @told }
+  // Once it's over, there's no line of the story as it now stands that he hasn't told.
+  claim if @is_over { @told == @tale.steps.size }
 
 // Whether this is a story that was begun for that moral and star, with animals from that cast.
 pub spec fn Recital.is_for(self, moral: Moral, cast: [Species], star: Species?) -> Bool {
@@ -42,12 +44,25 @@ pub fn Recital.begin(take fable: Fable, star: Species?, edit page: Page) -> Reci
   Recital { tale: fable.tale, ordered: fable.moral, star, fable }
 }
 
+// Whether the page ends by saying so, if the moral is about another animal than the star.
+spec fn Recital.owns_up(self, page: Page) -> Bool {
+  (some(fable), some(star)) = (@fable, @star) else return true
+  @tale.plot.roles.get(fable.hero)?.species is some(hero)
+    and (hero == star or page.lines.last() == disclaimer(hero, star))
+}
+
 // Tells the next line, or else the ending and its moral.
 pub fn Recital.go_on(edit self, edit page: Page) {
-  // He never gives a moral about another animal than the star without saying so.
-  claim if old @told == @tale.steps.size and @fable is some(fable) and @star is some(star) {
-    @tale.plot.roles.get(fable.hero)?.species is some(hero)
-      and (hero == star or page.lines.last() == disclaimer(hero, star))
+  claim if old @told == @tale.steps.size { @owns_up(page) }
+
+  // He tells the story's own lines, in order, and then its ending.
+  claim @tale == old @tale and @fable == old @fable
+  claim if @tale.steps.get(old @told) is some(step) {
+    @told == old @told + 1
+      and not @is_over
+      and Page.item(text: telling.step_text(@tale.plot, step)) called
+  } else {
+    @is_over and Page.say(text: telling.ending(@tale)) called
   }
 
   @offered_at = none
@@ -94,12 +109,13 @@ fn disclaimer(hero: Species, star: Species) -> Text {
 
 // The finished fable as it now stands, without the conversation.
 pub fn Recital.print_copy(self, edit page: Page) {
+  claim fails == not @is_over
+  claim if succeeds { @owns_up(page) }
+
   if not @is_over { fail Confusion.unfinished_story }
 
-  plot = @tale.plot
-  lines = @tale.steps.map(step => telling.step_text(plot, step))
-  page.say(telling.title(plot))
-  for paragraph in [telling.opening(plot)] + lines + [telling.ending(@tale)] {
+  page.say(telling.title(@tale.plot))
+  for paragraph in @paragraphs() {
     page.gap()
     page.say(paragraph)
   }
@@ -108,6 +124,20 @@ pub fn Recital.print_copy(self, edit page: Page) {
     page.gap()
     @give_moral(fable, edit page)
   }
+}
+
+fn Recital.paragraphs(self) -> List<Text> {
+  proved require @is_over
+
+  // Between the opening and the ending are just the lines that stand told, each at its number.
+  claim result.size == @told + 2
+  claim result[0] == telling.opening(@tale.plot) and result[@told + 1] == telling.ending(@tale)
+  claim every at in 0..@told {
+    result[at + 1] == telling.step_text(@tale.plot, @tale.steps[at])
+  }
+
+  lines = @tale.steps.map(step => telling.step_text(@tale.plot, step))
+  [telling.opening(@tale.plot)] + lines + [telling.ending(@tale)]
 }
 
 // Whether the step at `at` has been told, and is a choice of this animal's, or with none, anyone's.
