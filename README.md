@@ -46,6 +46,7 @@ What you type is marked with `>` here, and his shorter replies are left out.
 | `insist` | change the latest choice |
 | `insist 2`, `insist line 2` | change the choice at that line |
 | `insist mouse`, `insist the mouse` | change that animal's latest choice |
+| `copy` | print the finished fable with your changes in it, to keep or read aloud |
 | `another`, `help`, `quit` | hear a different story, list the commands, or leave |
 
 `no` means the same as `insist`. He never guesses what to change, so with any other words, as in
@@ -105,6 +106,11 @@ These are proved of the conversation.
 - If you pick a cast that he offers and then type `tell`, he begins such a story. This holds because
   he checks each cast before he offers it.
 - If a story ends with a moral about another animal than the star, he adds a line that says so.
+  So does its copy.
+- `copy` changes nothing: the story, its line numbers and any lettered offer stay as they were.
+- He gives a copy just when he has told every line and the ending of the story as it now stands.
+  The paragraphs that he gathers for it are that story's opening, its lines in order and its ending,
+  with no line that a change replaced. Putting them on the page is only tested.
 - `insist` points to a choice only in the forms above. It then changes that choice or asks how to,
   and unless casts are on offer, a letter makes it the offer at that position. The earlier lines
   stay, and the same animal does something else. If no told choice is pointed to, the story and the
@@ -130,5 +136,7 @@ These are only tested too:
 - That a star keeps his stories in their usual order, that he lists just what he could show of it,
   and that he prefers a moral about it after a change.
 - That `why moral` prints the whole replay, and closes with a sentence that's true of it.
+- That the printed copy, with its title and MORAL, is word for word what was heard. It's compared
+  with what a listener would cut and paste, in generated conversations.
 - Splitting a line into words, reading the other commands, and that the words he prints match the
   story and the choices on offer.
