@@ -97,6 +97,8 @@ fn Recital.conclude(self, edit page: Page) {
 }
 
 fn Recital.give_moral(self, fable: Fable, edit page: Page) {
+  claim if @fable == fable { @owns_up(page) }
+
   page.item("MORAL: ", fable.moral.sentence())
   if @star is some(star) and not fable.is_about(star) {
     page.line(disclaimer(fable.hero_species(), star))
