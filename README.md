@@ -65,36 +65,44 @@ For `casts` he runs that same search on one pair after another, or if no pair wo
 (src/screening.stet). It takes up to about five seconds.
 
 ## What's proved, and what's only tested
+A moral's *hero* is the animal that it's about. Its *replay* is the story played again with the hero
+barred from the conduct, as `why moral` tells it. A *dealing* is one request, bargain, trick or
+threat, with its answer and any promise that's then kept or broken.
+
 These are proved of every story, whether he planned it, replayed it or a listener changed it.
 - It never jumps. It starts from its plot, each line starts from what the line before it left, and
   the ending is what the last one left.
 - It runs its course. Each line is the most pressing choice that anyone is ready to make, one that
   a listener's insistence put in its place, or the mishap once nobody has anything more to do. It
   stops only when nobody is ready to act, and the mishap has struck or would change nothing.
-- A replay respects the listeners. Where an animal would make a choice that they overruled on the
-  same side of the mishap, it does what they said or holds back, if it may and has a want for that.
+- In a replay, an animal doesn't go back to a choice that's marked as overruled by a listener. It
+  does what they said, or holds back. The exceptions are when a mishap has come between, or holding
+  back is barred or serves no want. That `insist` leaves this mark is only tested.
 - It ends. So does his work on any line that's typed, though how long that takes isn't proved.
 - What an animal doesn't know never changes the choice that it makes for itself. That's the mishap
   to come, the others' minds and, unless it's sly or wise, their natures. Their natures can change
   whose turn it is.
 - Every choice, even one that a listener insisted on, serves a want of that animal's better than the
-  opposite choice would, in the ending that the animal itself expects or hopes for. This holds
-  because the code checks each choice as it runs, and drops those that fail.
+  opposite choice would, as the animal expects or hopes things to go. The want may be as slight as
+  being spared the bother. The code checks each choice as it runs, and drops those that fail.
 
-These are proved of every moral. They also hold because the code checks each candidate.
-- Its hero behaves that way, the outcome follows, and it doesn't follow in a replay with the conduct
-  barred. That replay begins the same way, and the hero never does what's barred in it.
+These are proved of every moral, again because the code checks each one. A moral rests on one line,
+which `why moral` names. Except for the rule on safety, these say nothing of the lines before it, in
+which the hero may already have behaved that way, or been doubted or helped.
+- Its hero behaves that way, the outcome follows, and it doesn't follow in the replay. The replay
+  keeps the earlier lines, and from there on the hero never does what's barred.
 - The outcome doesn't turn on different conduct of the hero's in a later dealing, other than asking
   for help.
 - What it says of the hero's freedom, home, food, fear or trouble agrees with how the story ends.
+  That covers only the ending, so a hero who "keeps what it has" may have been robbed on the way.
 - If it says that its hero trusts a promise or believes a rumor, the hero doesn't see through it or
   expect to be cheated.
-- If it says that its hero isn't believed, nobody in that replay, from the conduct on, refuses the
-  hero while disbelieving it or expecting it to cheat.
-- If it says that its hero finds help in need, nobody in that replay, from the conduct on, grants
-  the hero's request for food, shelter, rescue, mercy or protection, or frees it for a reward.
+- If it says that its hero isn't believed, nobody in the replay refuses the hero while disbelieving
+  it or expecting it to cheat.
+- If it says that its hero finds help in need, nobody in the replay grants the hero's request for
+  food, shelter, rescue, mercy or protection, or frees it for a reward.
 - If it says that its hero loses what it has, either the hero loses food in the dealing of its
-  conduct, or no mishap takes any of its food in that replay, from the conduct on.
+  conduct, or no mishap takes any of its food in the replay.
 - An animal that's said to live in safety ends out of fear, out of the net and out of service, and
   no line of its story makes it a servant. Nobody threatens it once its fear is over. The replay
   leaves it in fear.
@@ -111,22 +119,26 @@ These are proved of the conversation.
 - He gives a copy just when he has told every line and the ending of the story as it now stands.
   The paragraphs that he gathers for it are that story's opening, its lines in order and its ending,
   with no line that a change replaced. Putting them on the page is only tested.
-- `insist` points to a choice only in the forms above. It then changes that choice or asks how to,
-  and unless casts are on offer, a letter makes it the offer at that position. The earlier lines
-  stay, and the same animal does something else. If no told choice is pointed to, the story and the
-  order stay as they are. So they do for `why`, `casts`, or a line that he doesn't follow.
+- `insist` can change a story only in the forms above. That he understands each of them is only
+  tested.
+- When he takes `insist` to mean a told choice, he changes that choice or offers lettered ways to.
+  A letter then picks that way, unless casts are on offer. The earlier lines stay, and the same
+  animal does something else.
+- Any other `insist` leaves the story, moral, cast and star as they are. So do `why`, `casts` and a
+  line that he doesn't follow.
 
 The proofs don't rule out a crash, and they take these as given, so they're only tested:
 - What each act and mishap does, and which events count as an outcome or a doubt. So it isn't proved
   that a "friend" is friendly, that an "enemy" hasn't forgiven, or that "help" was honest. These are
   compared with a listener's own account of the story (src/ledgers.tests), on drawn stories and on a
   fixed set in which every outcome both comes and fails to.
-- What an animal foresees, how it weighs that, which deals are possible, which acts count as a
-  conduct or are barred, and whether an outcome turns on a later act. These are tested mostly by
-  examples.
+- What an animal believes and foresees, how it weighs that, which deals are possible, which acts
+  count as a conduct or are barred, and whether an outcome turns on a later act. These are tested
+  mostly by examples.
 
 These are only tested too:
-- That every question in a story or a replay gets an answer.
+- That every request, bargain, trick or threat in a story or a replay gets an answer.
+- Which choice a question in words is about, as in `why did the crow sing?`.
 - That he finds stories, says so when he finds none, and admits a moral whenever one passes his
   checks. Those can be too strict, as NOTES.md says.
 - That a moral about losing what one has stands, whatever flood comes in the replay, if the hero is
