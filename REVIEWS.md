@@ -57,3 +57,60 @@ I saw each of these. NOTES.md allows them or README.md names the gap, but they c
 - **Should a planned story name an animal that does nothing?**
   `moral 11 g / cast grasshopper, eagle, crow, dog / rest / copy` has the Dog in its title and opening,
   and in no line. The ticket's cases allow that after a change, but nothing was changed here.
+
+## 2027-01-08, a second look at the same code
+As above, `/` separates typed lines. The first review's bugs and questions still stand.
+
+### What I tried
+- Every story that any pair has for any moral, by typing `another` until he ran out: 77,533 in all.
+  Also 73,450 tellings with two to six animals, up to eight stories deep and with up to two changes.
+  Nothing crashed, and no pair repeated a story for a moral.
+- Keeping my own account of each story and replay from its printed words, and comparing that with
+  the moral and with the last sentence of `why moral`. Reading each pairing of deed and want in `why`.
+- Checking his suggestions against that full list of the pairs' stories: all 40,631 answers about
+  what he could show instead, the pairs offered by 1,026 `casts`, and the order of stories under 684
+  stars. All agreed. The slowest `casts` took 4.4 s, with four running at once.
+- CRLF, a byte order mark, NUL, bad UTF-8, arrow keys, a 50 MB line, no last newline, a folder as
+  input, and piping him into himself.
+
+### Bugs
+1. **A moral blames a harmless act for what the hero's own later cheating brought about.** Each of
+   these is the first story that he tells, with no change by a listener.
+   - Input: `moral 16 r / cast cat, eagle / rest`
+   - Right answer: another story, or that he finds none. SPEC.md attaches a moral only if the conduct
+     really leads to the outcome in that story. NOTES.md says that it doesn't count if the outcome
+     turns on different conduct of the hero's in a later dealing.
+   - What it did: the Eagle gives her friend the Cat a honey cake at line 7. In a new dealing she
+     promises halves of the basket, and at line 10, the last, she takes both. Only that makes the Cat
+     her enemy, yet the moral is "Those who help others make an enemy."
+   - `moral 2 r / cast ant, eagle, goat / rest` gives "Those who keep their word make an enemy." The
+     Eagle's one new enemy is the Ant, to whom she *breaks* her word at line 8.
+   - `moral 11 d / cast cat, dog / rest / why 12` gives "Those who trust a promise are not believed
+     when they tell the truth." The promise is kept. As `why 12` says, the Cat is disbelieved because
+     she was caught cheating, which was her false alarm at line 8. After `insist 8 / a / rest`, in
+     which she holds back from it, he admits that the moral no longer holds.
+2. **`why moral` can close by denying what its replay has just shown.** Both cases are rare.
+   - Input: `moral 1 c / cast donkey, owl, wolf / tell`, `another` six times, and `rest / why moral`
+   - Right answer: a last sentence that's true of the replay, or no such moral. NOTES.md says that if
+     the replay shows something that doesn't last or doesn't count, he "doesn't deny it".
+   - What it did: the replay ends with the Wolf demanding a loaf, and "Trembling, the Owl handed one
+     over." The next line is "So she would not have been left the poorer by anyone."
+   - `moral 1 n / cast crow, goat, lion / rest / why moral` begins its replay with "The Goat shared
+     fairly, one dumpling each", and closes with "So she would have gained nothing to eat."
+
+### For the owner to decide
+- **Does one who takes both shares "keep what she has"?** `moral 1 k / cast ant, crow / rest / why moral`.
+  The Crow starts with one honey cake. Sharing fairly would leave her with two, and he says that she
+  "would have been left the poorer".
+- **Should a moral rest on a stroke of luck that only the replay shows?**
+  `moral 16 i / cast fox, frog, hare / rest`. The Hare already fears the Fox, frees the Frog, and that's
+  all. The moral is "Those who help others live in fear", because if he'd refused, the Frog would have
+  gone on to lure the Fox into a net. Nobody who reads the copy could tell.
+- **Should `casts` say how few larger casts it tried?** `moral 13 f / casts` gives "I can find no cast
+  for that moral", though `cast eagle, grasshopper, lion / rest` has a story. NOTES.md allows that. I
+  came across stories for 17 of the 165 morals for which he finds no cast.
+- **Should `why` guess when it doesn't follow?** After `moral 7 c / cast fox, crow / rest`, each of
+  `why corw`, `why line two` and `why did the fox ask the crow to sing?` explains the Fox's snatching
+  the cheese at line 3. `insist` asks what was meant.
+- **Should the up arrow count as the letter a?** A terminal sends it as `ESC [ A`. Pressing it and
+  Enter, as if to repeat `casts`, picks the first cast and drops the story with the listeners' changes.
