@@ -501,3 +501,56 @@ test "one who is robbed on the spot loses what it has, whatever flood would have
   expect fable.hero == 1
   expect fable.counterfactual().steps.any(step => step.event == :fortune(flood))
 }
+
+test "an eagle who feeds a cat, and then takes both shares, doesn't make an enemy by helping" {
+  plot = Plot {
+    roles: [
+      Role { species: :eagle, nature: :proud },
+      Role { species: :cat, nature: :idle, start: :netted },
+    ],
+    has_basket: true,
+  }
+
+  expect Outcome.make_enemy.judge(Tale(plot), 0, 6) == :yes
+  expect hero_of(plot, :help, :make_enemy) is none
+}
+
+test "a cat who trusts a promise, and then raises a false alarm, isn't doubted for her trust" {
+  plot = Plot {
+    roles: [
+      Role { species: :cat, nature: :sly, start: :homeless },
+      Role { species: :dog, nature: :idle, start: :netted },
+    ],
+    fortune: Fortune { mishap: :net, victim: 0 },
+  }
+
+  expect Outcome.disbelieved.judge(Tale(plot), 0, 3) == :yes
+  expect hero_of(plot, :trust_promise, :disbelieved) is none
+}
+
+test "a good guest who then takes both shares doesn't make an enemy by keeping her word" {
+  plot = Plot {
+    roles: [
+      Role { species: :eagle, nature: :proud, start: :homeless },
+      Role { species: :goat, nature: :kind, start: :held_by(0) },
+      Role { species: :ant, nature: :kind },
+    ],
+    has_basket: true,
+  }
+
+  expect Outcome.make_enemy.judge(Tale(plot), 0, 4) == :yes
+  expect hero_of(plot, :keep_word, :make_enemy) is none
+}
+
+test "nor does such a guest eat well by keeping his word" {
+  plot = Plot {
+    roles: [
+      Role { species: :wolf, nature: :proud, start: :homeless },
+      Role { species: :bear, nature: :kind },
+    ],
+    has_basket: true,
+  }
+
+  expect Outcome.eat_well.judge(Tale(plot), 0, 2) == :yes
+  expect hero_of(plot, :keep_word, :eat_well) is none
+}
