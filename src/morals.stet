@@ -3,7 +3,7 @@ import ./animals { Species }
 import ./conduct { Conduct }
 import ./dealings { Act, Seat }
 import ./outcomes { Outcome, was_stripped }
-import ./tales { Bar, Tale }
+import ./tales { Bar, Step, Tale }
 
 pub data Moral { conduct: Conduct, outcome: Outcome }
 
@@ -32,6 +32,17 @@ pub type Fable {
   // Nor does the outcome turn on different conduct of the hero's in a later dealing.
   claim every later in @at..@tale.steps.size {
     if is_later_dealing(@tale, @at, later) { not turns_on(@tale, later, @moral, @hero, @at) }
+  }
+  // What cheating can bring about has come before the dealing in which the hero goes on to cheat.
+  claim if @moral.outcome is :disbelieved | :forsaken | :eat_well | :find_home | :make_enemy {
+    every later in @at..@tale.steps.size {
+      if is_first_other_wrong(@tale, later, @moral.conduct, @hero, @at) {
+        any start in @at + 1..=later {
+          opens_dealing_of(@tale, start, later)
+            and @moral.outcome.judge(@tale.cut_off(start), @hero, @at) == :yes
+        }
+      }
+    }
   }
   // Conduct isn't blamed for disbelief if anyone would have doubted the hero without it.
   claim if @moral.outcome is :disbelieved {
@@ -74,6 +85,28 @@ pub type Fable {
 // Whether the dealing that's under way at the step `at` is over before the step `later`.
 spec fn is_later_dealing(tale: Tale, at: Int, later: Int) -> Bool {
   any between, step in tale.steps { at < between <= later and step.before.question is none }
+}
+
+// Whether the dealing that the step `later` belongs to begins at the step `start`.
+spec fn opens_dealing_of(tale: Tale, start: Int, later: Int) -> Bool {
+  tale.steps[start].before.question is none and not is_later_dealing(tale, start, later)
+}
+
+// Whether the hero breaks its word, lies or bullies in this step, other than by that conduct.
+spec fn is_other_wrong(step: Step, conduct: Conduct, hero: Seat) -> Bool {
+  act = step.act() else return false
+  is_wrong = match act.move {
+    :betray => act.deal.kind is not :flatter
+    :propose => act.deal.kind is :flatter | :lure | :false_alarm | :threaten
+    else => false
+  }
+
+  is_wrong and act.actor() == hero and not conduct.includes(act)
+}
+
+spec fn is_first_other_wrong(tale: Tale, later: Int, conduct: Conduct, hero: Seat, at: Int) -> Bool {
+  is_other_wrong(tale.steps[later], conduct, hero)
+    and every between in at..later { not is_other_wrong(tale.steps[between], conduct, hero) }
 }
 
 pub fn Fable.hero_species(self) -> Species { @tale.plot.roles[@hero].species }

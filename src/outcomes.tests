@@ -1,6 +1,9 @@
+import ./conduct { Conduct }
 import ./ledgers { Account, histories }
+import ./morals { Fable, fables_at }
 import ./plots { Plot, Role }
 import ./samples { AnyTale, assorted_tales, fox_and_crow, lion_and_mouse, sheep_and_protector }
+import ./telling
 
 fn befell(tale: Tale, hero: Seat) -> List<Outcome> {
   Outcome.all.filter(outcome => outcome.judge(tale, hero, 0) is :yes)
@@ -144,4 +147,65 @@ test "a listener agrees with him over stories in which every outcome comes, and 
   for outcome in Outcome.all {
     expect seen.has((outcome, :yes)) and seen.has((outcome, :no))
   }
+}
+
+// The words by which a listener knows that an animal does wrong, and what the wrong is called.
+const wrongs: List<(Text, List<Conduct>)> = [
+  ("How splendid you look!", [:flatter, :lie]),
+  ("There was no such cart.", [:lie]),
+  ("There were no hunters.", [:lie]),
+  ("you'll never sleep easy again", [:bully]),
+  ("But no sooner was", [:break_word]),
+  ("What I protect, I own", [:break_word]),
+  ("Your reward?", [:break_word]),
+  ("because I say so", [:break_word]),
+]
+
+// How many lines come before the dealing in which the hero goes on to do some other wrong, if any.
+fn lines_before_other_wrong(fable: Fable) -> Size? {
+  var dealing_start = 0
+  for at, step in fable.tale.steps {
+    act = step.act() else continue
+    if act.move is :propose { dealing_start = at }
+    line = telling.step_text(fable.tale.plot, step)
+    is_other_wrong =
+      wrongs.any(((words, names)) => line.contains(words) and not names.has(fable.moral.conduct))
+    if at > fable.at and act.actor() == fable.hero and is_other_wrong { return dealing_start }
+  }
+
+  none
+}
+
+const fruits_of_cheating: List<Outcome> = [
+  :disbelieved,
+  :forsaken,
+  :eat_well,
+  :find_home,
+  :make_enemy,
+]
+
+// Expects a listener who leaves before the hero's other wrongs to have heard each moral's conduct
+// and outcome. Returns the outcomes of the morals for which that listener has to leave early.
+fn check_before_other_wrongs(tale: Tale) -> List<Outcome> {
+  var outcomes = List<Outcome>()
+  for at in 0..tale.steps.size {
+    for fable in fables_at(tale, at, moral => fruits_of_cheating.has(moral.outcome)) {
+      heard = lines_before_other_wrong(fable) else continue
+      expect at < heard
+      (came, _) = listeners_view(fable.moral.outcome, histories(tale)[fable.hero][..=heard], at)
+      expect came
+      outcomes.push(fable.moral.outcome)
+    }
+  }
+
+  outcomes
+}
+
+test "a drawn story shows its moral before the hero goes on to cheat" (any_tale: AnyTale) {
+  _ = check_before_other_wrongs(any_tale.tale())
+}
+
+test "each outcome that cheating can bring comes before the cheating, and its moral then stands" {
+  outcomes = assorted_tales().flat_map(tale => check_before_other_wrongs(tale))
+  expect Set.of(outcomes) == Set.of(fruits_of_cheating)
 }

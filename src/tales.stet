@@ -353,6 +353,15 @@ pub fn Tale.replayed(self, at: Size, bar: Bar?) -> Tale {
   carry_on(@plot, copy @steps[..at], @steps[at].before, bar, @steps[at..])
 }
 
+// The story as far as it goes before the step at `at`.
+pub fn Tale.cut_off(self, at: Size) -> Tale {
+  require at < @steps.size
+
+  claim result.plot == @plot and result.steps == @steps[..at]
+
+  Tale { plot: @plot, steps: copy @steps[..at], end: @steps[at].before.scene }
+}
+
 // What a listener could insist on in place of the step at `at`.
 pub fn Tale.alternatives(self, at: Size) -> List<Choice> {
   require at < @steps.size
