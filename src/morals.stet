@@ -104,7 +104,13 @@ spec fn is_other_wrong(step: Step, conduct: Conduct, hero: Seat) -> Bool {
   is_wrong and act.actor() == hero and not conduct.includes(act)
 }
 
-spec fn is_first_other_wrong(tale: Tale, later: Int, conduct: Conduct, hero: Seat, at: Int) -> Bool {
+spec fn is_first_other_wrong(
+  tale: Tale,
+  later: Int,
+  conduct: Conduct,
+  hero: Seat,
+  at: Int,
+) -> Bool {
   is_other_wrong(tale.steps[later], conduct, hero)
     and every between in at..later { not is_other_wrong(tale.steps[between], conduct, hero) }
 }
@@ -140,7 +146,10 @@ pub fn fables_at(tale: Tale, at: Size, is_wanted: fn(Moral) -> Bool) -> List<Fab
   for conduct in Conduct.all {
     if not conduct.includes(act) or lacks_belief(tale, at, hero, conduct) { continue }
     outcomes = Outcome.all.filter(outcome => {
-      is_wanted(Moral { conduct, outcome }) and outcome.judge(tale, hero, at) is :yes
+      moral = Moral { conduct, outcome }
+      is_wanted(moral)
+        and outcome.judge(tale, hero, at) is :yes
+        and not is_owed_to_cheating(tale, at, hero, moral)
     })
 
     if outcomes.is_empty() { continue }  // Replaying is the slow part.
@@ -179,6 +188,30 @@ fn lacks_belief(tale: Tale, at: Size, hero: Seat, conduct: Conduct) -> Bool {
   conduct is :trust_promise | :heed_rumor and tale.steps[at..].any(step => {
     step.act() is some(act) and act.actor() == hero and conduct.includes(act) and step.is_wary()
   })
+}
+
+// Whether the outcome is one that cheating can bring, and hasn't come by the time of the dealing in
+// which the hero goes on to cheat.
+fn is_owed_to_cheating(tale: Tale, at: Size, hero: Seat, moral: Moral) -> Bool {
+  if moral.outcome is not :disbelieved | :forsaken | :eat_well | :find_home | :make_enemy {
+    return false
+  }
+
+  var start = at
+  for later in at..tale.steps.size {
+    if tale.steps[later].before.question is none { start = later }
+    act = tale.steps[later].act() else continue
+    if act.actor() == hero and is_wrongdoing(act) and not moral.conduct.includes(act) {
+      return start == at or moral.outcome.judge(tale.cut_off(start), hero, at) is not :yes
+    }
+  }
+
+  false
+}
+
+// Flattery is one way to lie.
+fn is_wrongdoing(act: Act) -> Bool {
+  Conduct.break_word.includes(act) or Conduct.lie.includes(act) or Conduct.bully.includes(act)
 }
 
 // Whether the outcome turns on some other conduct of the hero's, in a later dealing. If a bully's

@@ -1,7 +1,7 @@
 import ./conduct { Conduct }
 import ./ledgers { Account, histories }
 import ./morals { Fable, fables_at }
-import ./plots { Plot, Role }
+import ./plots { Fortune, Plot, Role }
 import ./samples { AnyTale, assorted_tales, fox_and_crow, lion_and_mouse, sheep_and_protector }
 import ./telling
 
@@ -205,7 +205,26 @@ test "a drawn story shows its moral before the hero goes on to cheat" (any_tale:
   _ = check_before_other_wrongs(any_tale.tale())
 }
 
+// A Crow takes both shares, and a flood takes them from her. She's made to beg before she tries
+// flattery. Left to itself, an animal goes last to those who would doubt it.
+fn doubted_and_then_lying() -> Tale {
+  tale = Tale(Plot {
+    roles: [
+      Role { species: :crow, nature: :greedy },
+      Role { species: :ant, nature: :thrifty, start: :well_stocked },
+      Role { species: :sheep, nature: :idle, start: :well_stocked },
+    ],
+    has_basket: true,
+    fortune: Fortune { mishap: :flood, victim: 0 },
+  })
+
+  plea = tale.alternatives(4).first_where(choice => choice.act.deal.kind is :ask_food)
+    else panic("she could ask for food")
+  tale.insisting(4, plea)
+}
+
 test "each outcome that cheating can bring comes before the cheating, and its moral then stands" {
-  outcomes = assorted_tales().flat_map(tale => check_before_other_wrongs(tale))
+  tales = assorted_tales() + [doubted_and_then_lying()]
+  outcomes = tales.flat_map(tale => check_before_other_wrongs(tale))
   expect Set.of(outcomes) == Set.of(fruits_of_cheating)
 }

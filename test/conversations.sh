@@ -490,7 +490,6 @@ keep their word...
   moral 2 j: live in safety
   moral 2 k: keep what they have
   moral 2 l: go hungry
-  moral 2 n: eat well
   moral 2 o: find a home
   moral 2 q: win a friend
 
