@@ -554,3 +554,19 @@ test "nor does such a guest eat well by keeping his word" {
   expect Outcome.eat_well.judge(Tale(plot), 0, 2) == :yes
   expect hero_of(plot, :keep_word, :eat_well) is none
 }
+
+test "a goat who is robbed of a cheese doesn't keep what she has, though she has gained another" {
+  plot = Plot {
+    roles: [
+      Role { species: :stork, nature: :spiteful, start: :homeless },
+      Role { species: :goat, nature: :kind, start: :well_stocked },
+      Role { species: :lion, nature: :proud },
+      Role { species: :crow, nature: :wise, start: :hungry },
+    ],
+    has_basket: true,
+  }
+
+  tale = Tale(plot)
+  expect tale.costs_food(1, 7) and tale.end.lots[1].food == 2
+  expect hero_of(plot, :help, :keep_goods) is none
+}
