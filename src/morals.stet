@@ -67,6 +67,14 @@ pub type Fable {
         @tale.costs_food(@hero, later) and not is_later_dealing(@tale, @at, later)
       }
   }
+  // One who keeps what it has loses no roof from then on, and only food that it chooses to part
+  // with.
+  claim if @moral.outcome is :keep_goods {
+    every later in @at..@tale.steps.size {
+      not @tale.costs_home(@hero, later)
+        and (not @tale.costs_food(@hero, later) or gives_food(@tale.steps[later], @hero))
+    }
+  }
   // One who is said to trust or believe really does, each time that it behaves that way.
   claim if @moral.conduct is :trust_promise | :heed_rumor {
     every step in @tale.steps[@at..] {
@@ -113,6 +121,16 @@ spec fn is_first_other_wrong(
 ) -> Bool {
   is_other_wrong(tale.steps[later], conduct, hero)
     and every between in at..later { not is_other_wrong(tale.steps[between], conduct, hero) }
+}
+
+// Whether the hero gives food to one who asks, shares the basket, or pays for a rescue or a servant.
+spec fn gives_food(step: Step, hero: Seat) -> Bool {
+  Act { deal, move } = step.act() else return false
+  match (move, deal.kind) {
+    (:agree, :ask_food) => deal.answerer == hero
+    (:keep_faith, :offer_shares | :offer_reward) | (:agree, :offer_collar) => deal.proposer == hero
+    else => false
+  }
 }
 
 pub fn Fable.hero_species(self) -> Species { @tale.plot.roles[@hero].species }

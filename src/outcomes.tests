@@ -2,7 +2,9 @@ import ./conduct { Conduct }
 import ./ledgers { Account, histories }
 import ./morals { Fable, fables_at }
 import ./plots { Fortune, Plot, Role }
-import ./samples { AnyTale, assorted_tales, fox_and_crow, lion_and_mouse, sheep_and_protector }
+import ./samples {
+  AnyTale, assorted_tales, flood_tales, fox_and_crow, lion_and_mouse, sheep_and_protector,
+}
 import ./telling
 
 fn befell(tale: Tale, hero: Seat) -> List<Outcome> {
@@ -227,4 +229,32 @@ test "each outcome that cheating can bring comes before the cheating, and its mo
   tales = assorted_tales() + [doubted_and_then_lying()]
   outcomes = tales.flat_map(tale => check_before_other_wrongs(tale))
   expect Set.of(outcomes) == Set.of(fruits_of_cheating)
+}
+
+// Expects a listener to hear of no loss to a hero who is said to keep what it has. Returns the
+// histories of those heroes, from the conduct on.
+fn check_keepers(tale: Tale) -> List<List<Account>> {
+  var kept = List<List<Account>>()
+  for at in 0..tale.steps.size {
+    for fable in fables_at(tale, at, moral => moral.outcome is :keep_goods) {
+      history = copy histories(tale)[fable.hero][at..]
+      for line in 1..history.size {
+        expect not history[line].news.any(news => news is :robbed | :flooded | :evicted)
+        expect history[line].house is not none or history[line - 1].house is none
+      }
+
+      kept.push(history)
+    }
+  }
+
+  kept
+}
+
+test "in a drawn story, nothing is taken from one who keeps what it has" (any_tale: AnyTale) {
+  _ = check_keepers(any_tale.tale())
+}
+
+test "one who keeps what it has may part with food, but never has it or a roof taken" {
+  kept = (assorted_tales() + flood_tales()).flat_map(tale => check_keepers(tale))
+  expect kept.any(history => history.any(each => each.food > history[history.size - 1].food))
 }

@@ -522,6 +522,12 @@ pub fn Tale.costs_food(self, seat: Seat, at: Size) -> Bool {
   @scene_after(at).lots[seat].food < @steps[at].before.scene.lots[seat].food
 }
 
+// Whether the step at `at` puts an animal out of the home that it lives in, even as a guest.
+pub fn Tale.costs_home(self, seat: Seat, at: Size) -> Bool {
+  home = @steps[at].before.scene.lots[seat].home
+  home is not none and @scene_after(at).lots[seat].home != home
+}
+
 // Whether no mishap takes any of an animal's food, from the step at `from` on.
 pub spec fn Tale.spares_food(self, seat: Seat, from: Size) -> Bool {
   every at in from..@steps.size {
