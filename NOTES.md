@@ -31,6 +31,8 @@
     makes an enemy, unless the story shows both the conduct and that outcome before the first
     dealing in which the hero goes on to break its word, lie or bully. Flattery is lying. An act
     that's the moral's own conduct doesn't count.
+16. From its conduct on, a hero that keeps what it has never loses its home, or loses food except by
+    giving, sharing or paying.
 
 ## Other rules
 ### Orders and stories
@@ -117,12 +119,14 @@
 - He may withhold a sound moral, to be safe. He also drops one if, in the replay, the outcome comes
   once some other conduct of the hero's is barred, though in that second replay the hero is free to
   take up the first conduct again.
-- Rules 9, 10 and 15 hold for the stories that he plans, the morals that he admits after a change,
-  `casts` and the list of what he could prove. A story that fails them is passed over, even if none
-  is left.
+- Rules 9, 10, 15 and 16 hold for the stories that he plans, the morals that he admits after a
+  change, `casts` and the list of what he could prove. A story that fails them is passed over, even
+  if none is left.
 - Under rule 15, a wrong in the conduct's own dealing leaves no conduct to show. So a guest who asks
   for shelter and turns its host out doesn't "find a home" by asking. Snatching what a dupe drops
   breaks no promise.
+- Under rule 16, a guest loses its home too, if a storm takes its host's. Giving in to a bully isn't
+  giving, and the food that goes with a collar is pay.
 - Any other outcome goes by the ending, except as this page says. A replay in which the hero is
   freed and then caught again still shows that it wouldn't have won its freedom, and `why moral`
   says that it "would not have stayed free".

@@ -123,7 +123,8 @@ spec fn is_first_other_wrong(
     and every between in at..later { not is_other_wrong(tale.steps[between], conduct, hero) }
 }
 
-// Whether the hero gives food to one who asks, shares the basket, or pays for a rescue or a servant.
+// Whether the hero gives food to one who asks, shares the basket, or pays for a rescue or a
+// servant.
 spec fn gives_food(step: Step, hero: Seat) -> Bool {
   Act { deal, move } = step.act() else return false
   match (move, deal.kind) {
@@ -168,6 +169,7 @@ pub fn fables_at(tale: Tale, at: Size, is_wanted: fn(Moral) -> Bool) -> List<Fab
       is_wanted(moral)
         and outcome.judge(tale, hero, at) is :yes
         and not is_owed_to_cheating(tale, at, hero, moral)
+        and not (outcome is :keep_goods and suffers_loss(tale, at, hero))
     })
 
     if outcomes.is_empty() { continue }  // Replaying is the slow part.
@@ -230,6 +232,18 @@ fn is_owed_to_cheating(tale: Tale, at: Size, hero: Seat, moral: Moral) -> Bool {
 // Flattery is one way to lie.
 fn is_wrongdoing(act: Act) -> Bool {
   Conduct.break_word.includes(act) or Conduct.lie.includes(act) or Conduct.bully.includes(act)
+}
+
+// Whether the hero loses its home, or loses food to a trick, a threat or a mishap, from `at` on.
+fn suffers_loss(tale: Tale, at: Size, hero: Seat) -> Bool {
+  for later in at..tale.steps.size {
+    is_by_consent = tale.steps[later].act()?.deal.kind.manner is some(:request | :bargain)
+    if tale.costs_home(hero, later) or (tale.costs_food(hero, later) and not is_by_consent) {
+      return true
+    }
+  }
+
+  false
 }
 
 // Whether the outcome turns on some other conduct of the hero's, in a later dealing. If a bully's

@@ -1,7 +1,8 @@
+import ./animals { Nature }
 import ./conduct { Conduct }
 import ./ledgers { Account, histories }
 import ./morals { Fable, fables_at }
-import ./plots { Fortune, Plot, Role }
+import ./plots { Fortune, Plot, Role, Start }
 import ./samples {
   AnyTale, assorted_tales, flood_tales, fox_and_crow, lion_and_mouse, sheep_and_protector,
 }
@@ -255,6 +256,23 @@ test "in a drawn story, nothing is taken from one who keeps what it has" (any_ta
 }
 
 test "one who keeps what it has may part with food, but never has it or a roof taken" {
-  kept = (assorted_tales() + flood_tales()).flat_map(tale => check_keepers(tale))
-  expect kept.any(history => history.any(each => each.food > history[history.size - 1].food))
+  expect not (assorted_tales() + flood_tales()).flat_map(tale => check_keepers(tale)).is_empty()
+
+  // In these the Wolf shares the basket, pays for a servant, and gives the Sheep a pie.
+  for (wolf_nature, wolf_start, sheep_nature, sheep_start) in [
+    (Nature.wise, Start.hungry, Nature.fierce, Start.homeless),
+    (:proud, :settled, :idle, :well_stocked),
+    (:proud, :settled, :idle, :menaced_by(0)),
+  ] {
+    kept = check_keepers(Tale(Plot {
+      roles: [
+        Role { species: :wolf, nature: wolf_nature, start: wolf_start },
+        Role { species: :sheep, nature: sheep_nature, start: sheep_start },
+      ],
+      has_basket: true,
+      fortune: Fortune { mishap: :flood, victim: 1 },
+    }))
+
+    expect kept.any(history => history.any(each => each.food > history[history.size - 1].food))
+  }
 }
