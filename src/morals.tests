@@ -570,3 +570,42 @@ test "a goat who is robbed of a cheese doesn't keep what she has, though she has
   expect tale.costs_food(1, 7) and tale.end.lots[1].food == 2
   expect hero_of(plot, :help, :keep_goods) is none
 }
+
+test "a goat who would have had a dumpling by sharing doesn't eat well by taking both" {
+  plot = Plot {
+    roles: [
+      Role { species: :lion, nature: :kind, start: :well_stocked },
+      Role { species: :goat, nature: :greedy },
+      Role { species: :crow, nature: :vain },
+    ],
+    has_basket: true,
+    fortune: Fortune { mishap: :net, victim: 0 },
+  }
+
+  expect Outcome.eat_well.judge(Tale(plot), 1, 2) == :yes
+  expect hero_of(plot, :break_word, :eat_well) is none
+}
+
+test "a crow who would have gained by sharing doesn't keep what she has by taking both" {
+  plot = Plot {
+    roles: [Role { species: :ant, nature: :thrifty }, Role { species: :crow, nature: :greedy }],
+    has_basket: true,
+  }
+
+  expect Outcome.keep_goods.judge(Tale(plot), 1, 2) == :yes
+  expect hero_of(plot, :break_word, :keep_goods) is none
+}
+
+test "an owl who is robbed in both tellings doesn't lose what she has by breaking her word" {
+  plot = Plot {
+    roles: [
+      Role { species: :donkey, nature: :kind, start: :well_stocked },
+      Role { species: :owl, nature: :proud, start: :hungry },
+      Role { species: :wolf, nature: :proud },
+    ],
+    has_basket: true,
+  }
+
+  expect Outcome.lose_food.judge(Tale(plot), 1, 2) == :yes
+  expect hero_of(plot, :break_word, :lose_food) is none
+}
