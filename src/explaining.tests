@@ -3,7 +3,7 @@ import ./morals { Moral, attach, fables_at }
 import ./outcomes { Outcome }
 import ./plots { Fortune, Role, Start }
 import ./samples {
-  AnyTale, assorted_tales, flood_tales, fox_and_crow, sheep_and_protector, tales_of,
+  AnyTale, assorted_tales, basket_tales, flood_tales, fox_and_crow, sheep_and_protector, tales_of,
 }
 import ./tales { Bar, Tale }
 
@@ -122,14 +122,13 @@ test "a flood takes the hero's food in the replay behind a loss only if it was r
 fn is_borne_out(words: Str, history: [Account]) -> Bool {
   (first, last) = (history[0], history[history.size - 1])
   news = history[1..].flat_map(account => account.news)
-  is_poorer = last.food < first.food
+  is_poorer = last.food < first.own_food()
   is_turned_out = first.own_house() is not none and last.own_house() != first.own_house()
   match words {
     "still have been free" => first.is_free() and last.is_free()
     "still have had a home" => first.house is not none and last.house is not none
-    "not have been left the poorer by anyone" =>
-      not (is_poorer and news.has(:robbed)) and not (is_turned_out and news.has(:evicted))
-    "not have been left with less to eat by anyone" => not (is_poorer and news.has(:robbed))
+    "not have been left the poorer by anyone" => not news.has(:robbed) and not news.has(:evicted)
+    "not have been left with less to eat by anyone" => not news.has(:robbed)
     "have kept a good name" => not last.is_known_cheat and not news.has(:doubted)
     "not have been left in trouble" => last.troubles().is_empty()
     "have been left in trouble, with no help" => not last.troubles().is_empty()
@@ -145,7 +144,7 @@ fn is_borne_out(words: Str, history: [Account]) -> Bool {
     "have had something to eat" => last.food > 0
     "have had a roof" => last.house is not none
     "have gained nothing to eat" => not news.has(:fed)
-    "have been no better fed in the end" => last.food <= first.food
+    "have been no better fed in the end" => last.food <= first.own_food()
     "have been left out in the cold" => last.house is none
     "not have been cheated" => not news.has(:cheated)
     "have won no friend" => history.all(each => first.friends.has_all(each.friends))
@@ -209,6 +208,12 @@ test "why moral tells the replay of a drawn story, and closes with what's true o
 test "every outcome's closing sentence is borne out by the replays that it follows" {
   closings = Set.of(assorted_tales().flat_map(tale => check_justifications(tale)))
   for outcome in Outcome.all { expect closings.has(outcome.otherwise) }
+}
+
+test "the replay behind a loss never shows the hero robbed, even of food that it has gained since" {
+  fables = fables_about(:lose_food, basket_tales())
+  expect not fables.is_empty()
+  for fable in fables { expect not news_in_replay(fable).has(:robbed) }
 }
 
 test "he doesn't deny the freedom or the help that a replay shows, though neither lasts" {

@@ -26,6 +26,7 @@ pub type News =
 // How one animal stands after a line.
 pub data Account {
   food: Int = 1,
+  undivided: Int = 0,  // How much of that is still in the basket, and isn't yet its own.
   house: Seat?,
   is_guest: Bool = false,
   is_netted: Bool = false,
@@ -38,6 +39,8 @@ pub data Account {
 }
 
 pub fn Account.is_free(self) -> Bool { not @is_netted and @master is none }
+
+pub fn Account.own_food(self) -> Int { @food - @undivided }
 
 pub fn Account.own_house(self) -> Seat? {
   if @is_guest { none } else { @house }
@@ -133,7 +136,7 @@ fn Ledger.enter(edit self, act: Act, line: Str) {
     }
     (:agree, :offer_shares) => {
       @accounts[first].food += 2
-      @tell(first, :fed)
+      @accounts[first].undivided = 2
     }
     (:agree, :lure) => {
       @rob(first, second, @accounts[second].food)
@@ -154,6 +157,11 @@ fn Ledger.enter(edit self, act: Act, line: Str) {
       }
     }
     else => {}
+  }
+
+  if line.contains("shared fairly") or line.contains("took both") {
+    @accounts[first].undivided = 0
+    @tell(first, :fed)
   }
 
   match (act.move, act.deal.kind) {

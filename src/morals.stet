@@ -67,6 +67,19 @@ pub type Fable {
         @tale.costs_food(@hero, later) and not is_later_dealing(@tale, @at, later)
       }
   }
+  // And without the conduct, nobody would have taken the hero's food either.
+  claim if @moral.outcome is :lose_food {
+    replay = @tale.replayed(@at, Bar { seat: @hero, conduct: @moral.conduct })
+    every later in @at..replay.steps.size {
+      if replay.steps[later].event is :choice(_) and replay.costs_food(@hero, later) {
+        gives_food(replay.steps[later], @hero)
+      }
+    }
+  }
+  // What the hero gains or keeps is never measured from a basket that it has yet to divide.
+  claim if @moral.outcome is :eat_well | :keep_goods and @tale.steps[@at].act() is some(act) {
+    act.deal.kind is not :offer_shares or act.move is :propose | :hold_back | :agree | :refuse
+  }
   // One who keeps what it has loses no roof from then on, and only food that it chooses to part
   // with.
   claim if @moral.outcome is :keep_goods {

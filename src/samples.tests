@@ -120,6 +120,24 @@ pub fn flood_tales() -> List<Tale> {
   tales
 }
 
+// For food that changes hands many times. A hungry Owl and a Wolf of each nature meet a Donkey who
+// has food to spare, and find a basket.
+pub fn basket_tales() -> List<Tale> {
+  var tales = List<Tale>()
+  for owl_nature in Nature.all {
+    for wolf_nature in Nature.all {
+      roles: List<Role> = [
+        Role { species: :donkey, nature: :kind, start: :well_stocked },
+        Role { species: :owl, nature: owl_nature, start: :hungry },
+        Role { species: :wolf, nature: wolf_nature },
+      ]
+      tales.push(Tale(Plot { roles, has_basket: true }))
+    }
+  }
+
+  tales
+}
+
 // Generated tales are mostly quiet ones. These are the same each time, and more eventful: everyone
 // has its own species, a mishap always comes, and a listener changes two lines.
 pub fn assorted_tales() -> List<Tale> {
