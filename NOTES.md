@@ -33,6 +33,10 @@
     that's the moral's own conduct doesn't count.
 16. From its conduct on, a hero that keeps what it has never loses its home, or loses food except by
     giving, sharing or paying.
+17. No moral about eating well, or keeping what one has, rests on the line where the basket's food
+    is shared or taken.
+18. When a moral says that its hero loses what it has, no trick or threat takes that hero's food in
+    the replay that `why moral` tells.
 
 ## Other rules
 ### Orders and stories
@@ -119,7 +123,7 @@
 - He may withhold a sound moral, to be safe. He also drops one if, in the replay, the outcome comes
   once some other conduct of the hero's is barred, though in that second replay the hero is free to
   take up the first conduct again.
-- Rules 9, 10, 15 and 16 hold for the stories that he plans, the morals that he admits after a
+- Rules 9, 10 and 15 to 18 hold for the stories that he plans, the morals that he admits after a
   change, `casts` and the list of what he could prove. A story that fails them is passed over, even
   if none is left.
 - Under rule 15, a wrong in the conduct's own dealing leaves no conduct to show. So a guest who asks

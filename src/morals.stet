@@ -183,6 +183,7 @@ pub fn fables_at(tale: Tale, at: Size, is_wanted: fn(Moral) -> Bool) -> List<Fab
         and outcome.judge(tale, hero, at) is :yes
         and not is_owed_to_cheating(tale, at, hero, moral)
         and not (outcome is :keep_goods and suffers_loss(tale, at, hero))
+        and not (outcome is :eat_well | :keep_goods and divides_basket(act))
     })
 
     if outcomes.is_empty() { continue }  // Replaying is the slow part.
@@ -191,6 +192,7 @@ pub fn fables_at(tale: Tale, at: Size, is_wanted: fn(Moral) -> Bool) -> List<Fab
     for outcome in outcomes {
       moral = Moral { conduct, outcome }
       if outcome.judge(replay, hero, at) is not :no { continue }
+      if outcome is :lose_food and was_stripped(replay, hero, at, replay.steps.size) { continue }
 
       // What's lost in the conduct's own dealing is lost by it, whatever flood would have come
       // later.
@@ -257,6 +259,11 @@ fn suffers_loss(tale: Tale, at: Size, hero: Seat) -> Bool {
   }
 
   false
+}
+
+// Whether the act shares the basket's food or takes it all. Its actor gains either way.
+fn divides_basket(act: Act) -> Bool {
+  act.deal.kind is :offer_shares and act.move is :keep_faith | :betray
 }
 
 // Whether the outcome turns on some other conduct of the hero's, in a later dealing. If a bully's
