@@ -1,4 +1,5 @@
 import ./morals { attach }
+import ./plots { Fortune, Plot, Role }
 import ./samples { sheep_and_protector }
 import ./tales { Tale }
 
@@ -15,11 +16,15 @@ fn ordered(lines: [Str]) -> Session {
 fn telling_of_protector(told: Size) -> Session {
   moral = Moral { conduct: :demand_protector, outcome: :lose_freedom }
   fable = attach(Tale(sheep_and_protector()), moral) else panic("the sample proves its moral")
+  telling_of(fable, told)
+}
+
+fn telling_of(fable: Fable, told: Size) -> Session {
   var page = Page()
   var session = Session {
     attempts: 0,
-    repertoire: Repertoire([:sheep, :wolf, :lion], 0),
-    moral,
+    repertoire: Repertoire(fable.tale.plot.roles.map(role => role.species), 0),
+    moral: fable.moral,
     recital: Recital.begin(fable, none, edit page),
   }
 
@@ -96,6 +101,37 @@ test "a listener can ask about any choice that has been told" {
   expect session.hear("why 2").starts_with("On 2: The Crow chose to sing")
   expect session.hear("why the fox").starts_with("On 3: ")
   expect session.hear("Why did the Fox flatter the Crow?").starts_with("On 1: ")
+}
+
+test "asked about the first of two calls for help, he explains that one" {
+  tale = Tale(Plot {
+    roles: [
+      Role { species: :fox, nature: :vain },
+      Role { species: :sheep, nature: :idle },
+      Role { species: :wolf, nature: :sly, start: :hungry },
+    ],
+    fortune: Fortune { mishap: :net, victim: 2 },
+  })
+
+  fable =
+    attach(tale, Moral { conduct: :lie, outcome: :disbelieved }) else panic("it proves the moral")
+  var session = telling_of(fable, tale.steps.size)
+  expect session.hear("why did the wolf call to the fox for help?").starts_with("On 5: ")
+  expect session.hear("why did wolf call to sheep for help").starts_with("On 7: ")
+  expect session.reply("why did the wolf call for help?").lines == [
+    "Which of the Wolf's choices do you mean? Type why and its line number.",
+    "  1. flatter the Fox",
+    "  3. snatch the dumpling",
+    "  5. call to the Fox for help",
+    "  7. call to the Sheep for help",
+  ]
+}
+
+test "a question that names no line and none of his animals isn't taken for the latest choice" {
+  line = each("why horse", "why line two", "why did the horse sing", "why the", "why did")
+  var unbegun = Session(0), session = telling_of_protector(each(0, 5))
+  expect unbegun.hear(line) == "I haven't begun a story yet."
+  expect session.hear(line) == "Tell me which line or animal you mean, as in: why 2"
 }
 
 test "he carries on from a changed choice, and admits the new moral" {
