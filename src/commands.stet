@@ -59,6 +59,11 @@ pub fn parse(line: Str) -> Command {
     reference.is_plain() and spells(words_of(line)[1..], reference)
   }
 
+  // A question points to a choice only by a number, or in one of the same plain forms.
+  claim if succeeds and result is :why(reference) {
+    reference is :line(_) or spells(words_of(line)[1..], reference)
+  }
+
   words = words_of(line)
   verb = words.first() else return :go_on
   rest = words[1..]

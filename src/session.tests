@@ -1,6 +1,6 @@
-import ./morals { attach }
+import ./morals { admit, attach }
 import ./plots { Fortune, Plot, Role }
-import ./samples { sheep_and_protector }
+import ./samples { assorted_tales, sheep_and_protector }
 import ./tales { Tale }
 
 // Enough for the common stories of a small cast.
@@ -324,6 +324,83 @@ test "when I insist, either the choice that I pointed to changes, or nothing doe
   if reply.contains("Type a letter.") { reply = session.hear("a") }
   expect reply.starts_with("Very well. It went like this instead. {line}. ")
   expect session.hear("why {line}").contains("You insisted")
+}
+
+// Letters and spaces only, in lower case and without "the".
+fn bare(text: Str) -> Text {
+  var kept = ""
+  for char in text.lower_ascii().chars {
+    if char is 'a'..='z' | ' ' { kept.push_char(char) }
+  }
+
+  kept.words().filter(word => word != "the").join(" ")
+}
+
+// The animal and the deed that an answer to `why` is about.
+fn choice_in(answer: Str) -> (Text, Text)? {
+  (opening, rest) = answer.cut_text(" chose to ")
+  (bare(try opening.cut(':').1), "{(try rest).cut_text(" because ").0}")
+}
+
+// His own words for a deed, other ways to write them, and words that are only like them.
+fn wordings(deed: Str) -> List<Text> {
+  ["{deed}?", bare(deed).upper_ascii(), deed.cut_last(' ').0, "not {deed}", "{deed} again", ""]
+}
+
+test "why explains the choice that I pointed to, or asks which I mean" {
+  var has_met_a_repeat = false
+  for tale in assorted_tales().first_items(30) {
+    fable = admit(tale, Moral { conduct: :lie, outcome: :cheated }, 0, none) else continue
+
+    // He hasn't told the last line, though I ask about its deed too.
+    var session = telling_of(fable, tale.steps.size - 1)
+    var answers = List<Text>(), whole = telling_of(fable, tale.steps.size)
+    for line in 1..=tale.steps.size { answers.push(whole.hear("why {line}")) }
+    told = answers[..answers.size - 1]
+    before = copy session
+    deeds = Set.of(answers.filter_map(answer => choice_in(answer)?.1)).keys()
+    for role in tale.plot.roles {
+      (name, title) = (role.species.name, role.species.title)
+      own = told.filter(answer => choice_in(answer)?.0 == name)
+      for words in deeds.flat_map(deed => wordings(deed)) {
+        reply = session.hear("Why did the {title} {words}")
+        meant =
+          own.filter(answer => choice_in(answer) is some((_, deed)) and bare(deed) == bare(words))
+        if meant.size > 1 { has_met_a_repeat = true }
+        if meant.last() is some(latest) {
+          expect reply == latest
+        } else if own.is_empty() {
+          expect reply == "The {title} has made no choice in what I've told."
+        } else {
+          expect reply.starts_with("Which of the {title}'s choices do you mean? ")
+        }
+      }
+    }
+
+    expect session == before
+  }
+
+  expect has_met_a_repeat
+}
+
+test "with no deed of his in my question, why guesses no more than insist does" (
+  words: Words,
+  told: LinesTold,
+) {
+  var session = telling_of_protector(told)
+  question = words.map(word => word.text()).join(" ")
+  reply = session.hear("why {question}")
+  number = words.first_where(word => word is :number(_))
+  if line_pointed_to(if number is some(word) { [word] } else { words }, told) is some(line) {
+    expect reply.starts_with("On {line}: ")
+  } else if number is not none {
+    expect reply == "I haven't told a line with that number."
+  } else {
+    expect reply
+      == session.hear("insist {question}")
+        .replace("should change", "do you mean")
+        .replace("insist", "why")
+  }
 }
 
 test "a star lasts through new morals and casts, and he won't begin without it" {
