@@ -37,6 +37,7 @@
     is shared or taken.
 18. When a moral says that its hero loses what it has, no trick or threat takes that hero's food in
     the replay that `why moral` tells.
+19. `why` explains the choice that I pointed to, or asks which I mean.
 
 ## Other rules
 ### Orders and stories
@@ -89,6 +90,8 @@
 ### Asking and insisting
 - Only lines that have been told can be asked about or insisted on, even after the ending. A mishap
   is nobody's choice.
+- A `why` with "moral" in it is `why moral`. Any other with digits in it is about the line with the
+  first number, whatever else it says. In a deed, "wasnt" does for "wasn't".
 - When a listener insists, he lets a lesser want of the animal's win. He offers no choice that
   serves none.
 - Insisting drops all that came after that line, including later insistence. The animal doesn't go

@@ -42,6 +42,7 @@ What you type is marked with `>` here, and his shorter replies are left out.
 | `casts`, and then a letter | hear up to five casts that suit the moral and the star, and pick one |
 | `tell`, an empty line, `rest` | begin the story, hear its next line, or hear it to the end |
 | `why`, `why 2`, `why mouse` | ask about the latest choice, a line, or an animal's latest choice |
+| `why did the crow sing?` | ask about the latest time that an animal chose that deed |
 | `why moral` | hear how the story would have gone without the conduct |
 | `insist` | change the latest choice |
 | `insist 2`, `insist line 2` | change the choice at that line |
@@ -52,6 +53,12 @@ What you type is marked with `>` here, and his shorter replies are left out.
 `no` means the same as `insist`. He never guesses what to change, so with any other words, as in
 `insist that the lion keep his word`, he changes nothing. He lists the told choices of the first
 animal named, with their line numbers, or asks which line or animal you mean.
+
+He doesn't guess for `why` either, so he follows few questions in plain words. After `why did` and
+an animal, the deed has to be in just the words that he uses after "chose to", apart from case,
+punctuation and "the". `why did the fox flatter the crow?` works, and `why did the fox flatter her?`
+doesn't. With any other words, unless they have digits or "moral" in them, he lists the first-named
+animal's told choices in the same way, or asks which line or animal you mean.
 
 ## How he does it
 He has no stock of stories. He chooses only the animals' natures, how they start out and one

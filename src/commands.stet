@@ -17,19 +17,22 @@ pub type Command =
   | go_on
   | finish
   | why(Reference)
+  | why_did(Species, deed: List<Text>)
+  | why_vaguely(Species?)  // In words that point to no one choice, with the first animal named.
   | why_moral
   | insist(Reference)
-  | insist_vaguely(Species?)  // In words that point to no one choice, with the first animal named.
-  | pick(Size)                // One of the choices or casts that he last offered, by its position.
+  | insist_vaguely(Species?)
+  | pick(Size)  // One of the choices or casts that he last offered, by its position.
   | print_copy
   | quit
 
 // How a listener points to a moment in the story. With nothing, it's the latest choice.
-pub type Reference = line(Int) | latest(Species?, words: List<Text>)
+pub type Reference = line(Int) | latest(Species?)
 
-// Whether it's just a line, just an animal or nothing, with no words for him to guess by.
-pub spec fn Reference.is_plain(self) -> Bool {
-  if self is :latest(_, words) { words.is_empty() } else { true }
+// What a listener can say of a choice. `question` follows "which of her choices".
+pub table Verb | question: Str {
+  why          | "do you mean"
+  insist       | "should change"
 }
 
 pub type Confusion =
@@ -39,7 +42,7 @@ pub type Confusion =
   | unknown_star
   | unknown_conduct
   | unknown_outcome(Conduct)
-  | no_line_or_animal
+  | no_line_or_animal(Verb)
   | no_such_line
   | no_choice_yet(Species?)
   | no_story
@@ -55,9 +58,7 @@ pub fn parse(line: Str) -> Command {
     (words_of(line) is ["insist" | "no", ..]) == (result is :insist(_) | :insist_vaguely(_))
   }
 
-  claim if succeeds and result is :insist(reference) {
-    reference.is_plain() and spells(words_of(line)[1..], reference)
-  }
+  claim if succeeds and result is :insist(reference) { spells(words_of(line)[1..], reference) }
 
   // A question points to a choice only by a number, or in one of the same plain forms.
   claim if succeeds and result is :why(reference) {
@@ -72,8 +73,7 @@ pub fn parse(line: Str) -> Command {
     "moral" => return :choose_moral(parse_moral(rest))
     "those" => return :choose_moral(parse_moral(words))
     "star" => return :choose_star(parse_star(rest))
-    "why" if rest.has("moral") => return :why_moral
-    "why" => return :why(parse_reference(rest))
+    "why" => return parse_question(rest)
     "insist" | "no" => return parse_insistence(rest)
     else => {}
   }
@@ -128,34 +128,51 @@ fn parse_star(words: [Text]) -> Species? {
   }
 }
 
-fn parse_reference(words: [Text]) -> Reference {
-  if words.first_where(word => is_number(word)) is some(digits) {
-    return :line(digits.to_int() else fail Confusion.no_such_line)
-  }
-
-  :latest(first_animal(words), words: copy words)
-}
-
-// Whether these words, after insist or no, are one of the ways to write this reference.
+// Whether these words, after the verb, are one of the plain ways to write this reference.
 spec fn spells(words: [Text], reference: Reference) -> Bool {
   match reference {
     :line(number) => words is [digits] | ["line", digits] and digits.to_int() == number
-    :latest(some(species), _) =>
-      words is [name] | ["the", name] and Species.from_name(name) == species
-    :latest(none, _) => words.is_empty()
+    :latest(some(species)) => words is [name] | ["the", name] and Species.from_name(name) == species
+    :latest(none) => words.is_empty()
   }
 }
 
-// Insisting changes the story, so he takes only the forms that leave him nothing to guess.
-fn parse_insistence(words: [Text]) -> Command {
-  animal = first_animal(words)
+// Reads the forms that leave him nothing to guess.
+fn parse_reference(words: [Text]) -> Reference? {
   match words {
-    [word] | ["line", word] if is_number(word) => :insist(parse_reference(words))
-    [_] | ["the", _] if animal is not none => :insist(:latest(animal, words: []))
-    [] => :insist(:latest(none, words: []))
-    else => :insist_vaguely(animal)
+    [word] | ["line", word] if is_number(word) => parse_line(word)
+    [name] | ["the", name] => :latest(try Species.from_name(name))
+    [] => :latest(none)
+    else => none
   }
 }
+
+fn parse_line(digits: Str) -> Reference { :line(digits.to_int() else fail Confusion.no_such_line) }
+
+fn parse_insistence(words: [Text]) -> Command {
+  :insist(parse_reference(words) else return :insist_vaguely(first_animal(words)))
+}
+
+// A question may also have a line's number among other words, or name a deed.
+fn parse_question(words: [Text]) -> Command {
+  if words.has("moral") { return :why_moral }
+  if words.first_where(word => is_number(word)) is some(digits) { return :why(parse_line(digits)) }
+  if parse_reference(words) is some(reference) { return :why(reference) }
+
+  bare = without_the(words)
+  if bare is ["did", name, ..] and Species.from_name(name) is some(species) {
+    return :why_did(species, deed: copy bare[2..])
+  }
+
+  :why_vaguely(first_animal(words))
+}
+
+// Whether a question's words are just this deed. An apostrophe may be typed or left out.
+pub fn names_deed(words: [Text], deed: Str) -> Bool {
+  words == without_the(words_of(deed)) or words == without_the(words_of(deed.replace("'", "")))
+}
+
+fn without_the(words: [Text]) -> List<Text> { words.filter(word => word != "the") }
 
 fn is_number(word: Str) -> Bool { word.bytes.all(byte => byte.is_digit()) }
 

@@ -78,7 +78,7 @@ pub fn confusion(edit page: Page, reason: Confusion) {
     :not_a_choice => "Nobody chose that, so there's nobody to choose differently."
     :not_on_offer => "I haven't offered a choice with that letter."
     :no_moral => "I haven't drawn a moral from this story."
-    :no_line_or_animal => "Tell me which line or animal you mean, as in: insist 2"
+    :no_line_or_animal(verb) => "Tell me which line or animal you mean, as in: {verb.name} 2"
     :no_such_line => "I haven't told a line with that number."
     :no_choice_yet(none) => "Nobody has made a choice yet."
     :no_choice_yet(some(species)) => "The {species.title} has made no choice in what I've told."

@@ -1,6 +1,6 @@
 // One story as it's being told, a line at a time, with the listeners' interruptions.
 import ./animals { Species }
-import ./commands { Confusion, Reference, letter }
+import ./commands { Confusion, Reference, Verb, letter, names_deed }
 import ./dealings { Act }
 import ./deeds { deed }
 import ./explaining
@@ -153,8 +153,7 @@ spec fn Recital.is_told_choice(self, at: Int, species: Species?) -> Bool {
 spec fn Recital.is_meant(self, reference: Reference, at: Int) -> Bool {
   match reference {
     :line(number) => at == number - 1 and 0 <= at < @told
-    :latest(species, words) => words.is_empty()
-      and @is_told_choice(at, species)
+    :latest(species) => @is_told_choice(at, species)
       and every later in at + 1..@told { not @is_told_choice(later, species) }
   }
 }
@@ -196,8 +195,6 @@ pub spec fn Recital.grants(self, before: Recital, position: Size) -> Bool {
 
 // Makes an animal choose differently, or asks how if there's more than one other way.
 pub fn Recital.insist(edit self, reference: Reference, edit page: Page) {
-  proved require reference.is_plain()
-
   claim @heeds(old self, reference)
 
   at = @find(reference)
@@ -215,13 +212,14 @@ pub fn Recital.insist(edit self, reference: Reference, edit page: Page) {
 }
 
 // Lists an animal's told choices, so that the listener can point to one.
-pub fn Recital.ask_which(self, species: Species, edit page: Page) {
+pub fn Recital.ask_which(self, animal: Species?, verb: Verb, edit page: Page) {
+  species = animal else fail Confusion.no_line_or_animal(verb)
   choices = @told_choices(species)
   if choices.is_empty() { fail Confusion.no_choice_yet(species) }
 
-  page.say(
-    "Which of {name_of(species).name}'s choices should change? Type insist and its line number."
-  )
+  page.say("""
+    Which of {name_of(species).name}'s choices {verb.question}? Type {verb.name} and its line number.
+    """)
   for (at, act) in choices { page.item("  {at + 1}. ", deed(@tale.plot, act)) }
 }
 
@@ -242,36 +240,29 @@ pub fn Recital.explain(self, reference: Reference, edit page: Page) {
   page.item("On {at + 1}: ", explaining.why_step(@tale.plot, @tale.steps[at]))
 }
 
+// Explains the latest told choice in which the animal did just this deed, or asks which is meant.
+pub fn Recital.explain_deed(self, species: Species, words: [Text], edit page: Page) {
+  (at, _) = @told_choices(species)
+      .last_where(((_, act)) => names_deed(words, deed(@tale.plot, act)))
+    else return @ask_which(species, :why, edit page)
+  @explain(:line(at + 1), edit page)
+}
+
 pub fn Recital.justify(self, edit page: Page) {
   if @is_over and @fable is some(fable) { return explaining.why_moral(fable, edit page) }
   fail Confusion.no_moral
 }
 
-// The step that a listener means, among those that have been told. Of an animal's choices, it's the
-// one that the listener's words fit best, and then the latest.
+// The step that a listener means, among those that have been told.
 fn Recital.find(self, reference: Reference) -> Size {
-  claim if succeeds { result < @told }
-  claim if succeeds and reference.is_plain() { @is_meant(reference, result) }
+  claim if succeeds { result < @told and @is_meant(reference, result) }
   claim if fails {
     every at in 0..@told { not @is_meant(reference, at) }
   }
 
-  plot = @tale.plot
   match reference {
     :line(number) => if 1 <= number <= @told { number - 1 } else { fail Confusion.no_such_line }
-    :latest(species, words) => {
-      var best: Size? = none, best_fit = 0
-      choices = @told_choices(species)
-      for done, (at, act) in choices {
-        invariant (best is none) == (done == 0)
-        invariant if words.is_empty() and done > 0 { best_fit == 0 and best == choices[done - 1].0 }
-
-        fit = deed(plot, act).words().list().count(word => word != "the" and words.has(word))
-        if fit >= best_fit { (best, best_fit) = (at, fit) }
-      }
-
-      best else fail Confusion.no_choice_yet(species)
-    }
+    :latest(species) => @told_choices(species).last()?.0 else fail Confusion.no_choice_yet(species)
   }
 }
 

@@ -90,6 +90,8 @@ spec fn Session.answers(self, before: Session, command: Command) -> Bool {
       and @has_order_of(before)
     :insist_vaguely(_)
       | :why(_)
+      | :why_did(_, _)
+      | :why_vaguely(_)
       | :why_moral
       | :print_copy
       | :help
@@ -109,8 +111,6 @@ spec fn Session.answers(self, before: Session, command: Command) -> Bool {
 }
 
 fn Session.obey(edit self, command: Command, edit page: Page) {
-  proved require if command is :insist(reference) { reference.is_plain() }
-
   claim @answers(old self, command)
 
   match command {
@@ -143,6 +143,10 @@ fn Session.obey(edit self, command: Command, edit page: Page) {
       while edit @recital is some(recital) and not recital.is_over { recital.go_on(edit page) }
     }
     :why(reference) => (@recital else fail Confusion.no_story).explain(reference, edit page)
+    :why_did(species, deed) =>
+      (@recital else fail Confusion.no_story).explain_deed(species, deed, edit page)
+    :why_vaguely(animal) =>
+      (@recital else fail Confusion.no_story).ask_which(animal, :why, edit page)
     :why_moral => (@recital else fail Confusion.no_story).justify(edit page)
     :print_copy => (@recital else fail Confusion.no_story).print_copy(edit page)
     :insist(reference) => {
@@ -150,10 +154,8 @@ fn Session.obey(edit self, command: Command, edit page: Page) {
       recital.insist(reference, edit page)
       @offered_casts = []
     }
-    :insist_vaguely(animal) => {
-      recital = @recital else fail Confusion.no_story
-      recital.ask_which(animal else fail Confusion.no_line_or_animal, edit page)
-    }
+    :insist_vaguely(animal) =>
+      (@recital else fail Confusion.no_story).ask_which(animal, :insist, edit page)
     :pick(position) if not @offered_casts.is_empty() =>
       @choose_cast(@offered_casts.get(position) else fail Confusion.not_on_offer, edit page)
     :pick(position) => {
