@@ -540,6 +540,15 @@ test "casts stay on offer through anything else" {
   expect session.hear("b").starts_with("The cast is the Cat and the Crow.")
 }
 
+const not_followed = "I didn't follow that. Type help to see what you can say."
+
+test "the up arrow doesn't pick cast a, and throw our story away" {
+  var session = offering_casts(["insist 2", "rest"])
+  before = copy session
+  expect session.hear("\u{1b}[A") == not_followed
+  expect session == before
+}
+
 test "a letter answers only the latest offer" {
   var session = offering_casts(["insist 1"])
   var other = copy session
