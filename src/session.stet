@@ -47,6 +47,9 @@ pub fn Session.reply(edit self, line: Str) -> Page {
     self == old self
   }
 
+  // Nor does a line with an arrow key in it, or anything else that a terminal sends with an escape.
+  claim if line.has(0x1b) { self == old self }
+
   var page = Page()
   @obey(commands.parse(line), edit page) catch confusion { menus.confusion(edit page, confusion) }
   page

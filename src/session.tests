@@ -549,6 +549,19 @@ test "the up arrow doesn't pick cast a, and throw our story away" {
   expect session == before
 }
 
+test "an arrow or any other escaped key, anywhere in any command, changes nothing" {
+  before = offering_casts(["insist 1"])
+  var session = copy before
+  for line in ["", "a", "rest", "insist 2", "no", "cast fox owl", "star fox", "why moral", "quit"] {
+    for key in ["", "[A", "[B", "[C", "[D", "OA", "[1;5A", "[3~", "a"] {
+      for at in 0..=line.size {
+        expect session.hear("{line[..at]}\u{1b}{key}{line[at..]}") == not_followed
+        expect session == before
+      }
+    }
+  }
+}
+
 test "a letter answers only the latest offer" {
   var session = offering_casts(["insist 1"])
   var other = copy session
