@@ -38,6 +38,7 @@
 18. When a moral says that its hero loses what it has, no trick or threat takes that hero's food in
     the replay that `why moral` tells.
 19. `why` explains the choice that I pointed to, or asks which I mean.
+20. A line with an arrow key in it changes nothing, not even a lettered offer.
 
 ## Other rules
 ### Orders and stories
@@ -54,6 +55,7 @@
   in a stranger" orders it too.
 - Case and plain punctuation are ignored, so `insist -1` means line 1, and `?` is an empty line.
   In every command, ‘ ’ “ ” … – and — are read as a comma is.
+- A line with an escape character anywhere in it is one that he doesn't follow, even with `quit`.
 - He proves unedifying morals too, such as "those who flatter eat well".
 - When he finds no story, he points to `casts`, and lists the outcomes of that conduct for which
   `tell` would give a story, with that cast and star.

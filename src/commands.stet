@@ -51,6 +51,8 @@ pub type Confusion =
   | not_a_choice
   | not_on_offer
 
+const escape: u8 = 0x1b
+
 pub fn parse(line: Str) -> Command {
   // A line that begins with insist or no is never taken for another command, and it points to a
   // choice only in one of the plain forms.
@@ -64,6 +66,9 @@ pub fn parse(line: Str) -> Command {
   claim if succeeds and result is :why(reference) {
     reference is :line(_) or spells(words_of(line)[1..], reference)
   }
+
+  // An arrow key comes as an escape and a letter, which mustn't pass for one that was typed.
+  if line.has(escape) { fail Confusion.unknown_command }
 
   words = words_of(line)
   verb = words.first() else return :go_on
