@@ -87,6 +87,17 @@ pub fn Act.is_ill_turn(self) -> Bool {
   }
 }
 
+// Whether it has the animal at `seat` give food to one who asks, share the basket, or pay for a
+// rescue or a servant.
+pub spec fn Act.is_gift_of(self, seat: Seat) -> Bool {
+  match (@move, @deal.kind) {
+    (:agree, :ask_food) => @deal.answerer == seat
+    (:agree, :offer_collar) | (:keep_faith, _) =>
+      @deal.kind.manner is :bargain and @deal.proposer == seat
+    else => false
+  }
+}
+
 // The other side of the same choice.
 pub fn Act.opposite(self) -> Act { Act { deal: @deal, move: opposite(@move) } }
 

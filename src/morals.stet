@@ -3,7 +3,7 @@ import ./animals { Species }
 import ./conduct { Conduct }
 import ./dealings { Act, Seat }
 import ./outcomes { Outcome, was_stripped }
-import ./tales { Bar, Step, Tale }
+import ./tales { Bar, Step, Tale, is_given_or_taken }
 
 pub data Moral { conduct: Conduct, outcome: Outcome }
 
@@ -35,14 +35,7 @@ pub type Fable {
   }
   // What cheating can bring about has come before the dealing in which the hero goes on to cheat.
   claim if @moral.outcome is :disbelieved | :forsaken | :eat_well | :find_home | :make_enemy {
-    every later in @at..@tale.steps.size {
-      if is_first_other_wrong(@tale, later, @moral.conduct, @hero, @at) {
-        any start in @at + 1..=later {
-          opens_dealing_of(@tale, start, later)
-            and @moral.outcome.judge(@tale.cut_off(start), @hero, @at) == :yes
-        }
-      }
-    }
+    is_shown_before_cheating(@tale, @at, @hero, @moral)
   }
   // Conduct isn't blamed for disbelief if anyone would have doubted the hero without it.
   claim if @moral.outcome is :disbelieved {
@@ -70,11 +63,7 @@ pub type Fable {
   // And without the conduct, nobody would have taken the hero's food either.
   claim if @moral.outcome is :lose_food {
     replay = @tale.replayed(@at, Bar { seat: @hero, conduct: @moral.conduct })
-    every later in @at..replay.steps.size {
-      if replay.steps[later].event is :choice(_) and replay.costs_food(@hero, later) {
-        gives_food(replay.steps[later], @hero)
-      }
-    }
+    replay.is_unrobbed(@hero, @at, replay.steps.size)
   }
   // What the hero gains or keeps is never measured from a basket that it has yet to divide.
   claim if @moral.outcome is :eat_well | :keep_goods and @tale.steps[@at].act() is some(act) {
@@ -82,12 +71,7 @@ pub type Fable {
   }
   // One who keeps what it has loses no roof from then on, and only food that it chooses to part
   // with.
-  claim if @moral.outcome is :keep_goods {
-    every later in @at..@tale.steps.size {
-      not @tale.costs_home(@hero, later)
-        and (not @tale.costs_food(@hero, later) or gives_food(@tale.steps[later], @hero))
-    }
-  }
+  claim if @moral.outcome is :keep_goods { loses_nothing(@tale, @at, @hero) }
   // One who is said to trust or believe really does, each time that it behaves that way.
   claim if @moral.conduct is :trust_promise | :heed_rumor {
     every step in @tale.steps[@at..] {
@@ -136,14 +120,26 @@ spec fn is_first_other_wrong(
     and every between in at..later { not is_other_wrong(tale.steps[between], conduct, hero) }
 }
 
-// Whether the hero gives food to one who asks, shares the basket, or pays for a rescue or a
-// servant.
-spec fn gives_food(step: Step, hero: Seat) -> Bool {
-  Act { deal, move } = step.act() else return false
-  match (move, deal.kind) {
-    (:agree, :ask_food) => deal.answerer == hero
-    (:keep_faith, :offer_shares | :offer_reward) | (:agree, :offer_collar) => deal.proposer == hero
-    else => false
+// Whether the conduct and the outcome are both there, if the story is cut off before the dealing of
+// the hero's first other wrong.
+spec fn is_shown_before_cheating(tale: Tale, at: Size, hero: Seat, moral: Moral) -> Bool {
+  every later in at..tale.steps.size {
+    if is_first_other_wrong(tale, later, moral.conduct, hero, at) {
+      any start in at + 1..=later {
+        opens_dealing_of(tale, start, later)
+          and moral.outcome.judge(tale.cut_off(start), hero, at) == :yes
+      }
+    }
+  }
+}
+
+// Whether the hero keeps its roof from the step `at` on, and all the food that it doesn't give.
+spec fn loses_nothing(tale: Tale, at: Size, hero: Seat) -> Bool {
+  every later in at..tale.steps.size {
+    not tale.costs_home(hero, later)
+      and if tale.costs_food(hero, later) {
+        tale.steps[later].act() is some(act) and act.is_gift_of(hero)
+      }
   }
 }
 
@@ -181,7 +177,7 @@ pub fn fables_at(tale: Tale, at: Size, is_wanted: fn(Moral) -> Bool) -> List<Fab
       moral = Moral { conduct, outcome }
       is_wanted(moral)
         and outcome.judge(tale, hero, at) is :yes
-        and not is_owed_to_cheating(tale, at, hero, moral)
+        and not (can_come_of_cheating(outcome) and cheats_first(tale, at, hero, moral))
         and not (outcome is :keep_goods and suffers_loss(tale, at, hero))
         and not (outcome is :eat_well | :keep_goods and divides_basket(act))
     })
@@ -225,18 +221,26 @@ fn lacks_belief(tale: Tale, at: Size, hero: Seat, conduct: Conduct) -> Bool {
   })
 }
 
-// Whether the outcome is one that cheating can bring, and hasn't come by the time of the dealing in
-// which the hero goes on to cheat.
-fn is_owed_to_cheating(tale: Tale, at: Size, hero: Seat, moral: Moral) -> Bool {
-  if moral.outcome is not :disbelieved | :forsaken | :eat_well | :find_home | :make_enemy {
-    return false
-  }
+fn can_come_of_cheating(outcome: Outcome) -> Bool {
+  outcome is :disbelieved | :forsaken | :eat_well | :find_home | :make_enemy
+}
+
+// Whether the hero goes on to cheat, in a dealing that begins before the moral has been shown.
+fn cheats_first(tale: Tale, at: Size, hero: Seat, moral: Moral) -> Bool {
+  claim if not result { is_shown_before_cheating(tale, at, hero, moral) }
 
   var start = at
   for later in at..tale.steps.size {
+    invariant at <= start <= later
+    invariant every each in at..later { not is_other_wrong(tale.steps[each], moral.conduct, hero) }
+    invariant start == at or (start < later and tale.steps[start].before.question is none)
+    invariant every each in start + 1..later { tale.steps[each].before.question is not none }
+
     if tale.steps[later].before.question is none { start = later }
     act = tale.steps[later].act() else continue
     if act.actor() == hero and is_wrongdoing(act) and not moral.conduct.includes(act) {
+      prove is_other_wrong(tale.steps[later], moral.conduct, hero)
+      prove start == at or opens_dealing_of(tale, start, later)
       return start == at or moral.outcome.judge(tale.cut_off(start), hero, at) is not :yes
     }
   }
@@ -251,7 +255,10 @@ fn is_wrongdoing(act: Act) -> Bool {
 
 // Whether the hero loses its home, or loses food to a trick, a threat or a mishap, from `at` on.
 fn suffers_loss(tale: Tale, at: Size, hero: Seat) -> Bool {
+  claim result == not loses_nothing(tale, at, hero)
+
   for later in at..tale.steps.size {
+    proof is_given_or_taken(tale, hero, later)
     is_by_consent = tale.steps[later].act()?.deal.kind.manner is some(:request | :bargain)
     if tale.costs_home(hero, later) or (tale.costs_food(hero, later) and not is_by_consent) {
       return true

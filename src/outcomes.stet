@@ -2,7 +2,7 @@
 import ./dealings { Act, Kind, Move, Seat }
 import ./plots { Fortune }
 import ./scene { Lot, Scene, Standing, Trouble }
-import ./tales { Step, Tale }
+import ./tales { Step, Tale, is_given_or_taken }
 
 // `phrase` ends a moral, and `otherwise` follows "she would". The more telling rows come first.
 pub table Outcome | phrase: Str                                 | otherwise: Str {
@@ -278,10 +278,13 @@ fn is_threatened_again(tale: Tale, hero: Seat) -> Bool {
 pub fn was_stripped(tale: Tale, hero: Seat, from: Size, until: Size) -> Bool {
   claim if result {
     any at in from..until { tale.costs_food(hero, at) }
+  } else {
+    tale.is_unrobbed(hero, from, until)
   }
 
   for at in from..until {
     act = tale.steps[at].act() else continue
+    proof is_given_or_taken(tale, hero, at)
     if tale.costs_food(hero, at) and act.deal.kind.manner is :trick | :threat { return true }
   }
 

@@ -105,6 +105,13 @@ pub fn Scene.allows(self, deal: Deal) -> Bool {
 // The scene after an act. `is_true` says whether what the proposer said is so. In the story itself
 // that's false just for tricks, but an animal who is thinking ahead may believe otherwise.
 pub fn Scene.after(self, act: Act, is_true: Bool) -> Scene {
+  // Only a trick or a threat takes food that an animal doesn't give.
+  claim every seat: Seat {
+    if result.lots[seat].food < @lots[seat].food {
+      act.is_gift_of(seat) or act.deal.kind.manner is :trick | :threat
+    }
+  }
+
   var next = self
   next.apply(act, is_true)
   next

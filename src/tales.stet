@@ -522,6 +522,23 @@ pub fn Tale.costs_food(self, seat: Seat, at: Size) -> Bool {
   @scene_after(at).lots[seat].food < @steps[at].before.scene.lots[seat].food
 }
 
+// Whether nobody gets any of an animal's food in the steps `from..until`, except as it chooses.
+pub spec fn Tale.is_unrobbed(self, seat: Seat, from: Size, until: Size) -> Bool {
+  every at in from..until {
+    if @steps[at].act() is some(act) and @costs_food(seat, at) { act.is_gift_of(seat) }
+  }
+}
+
+pub proof fn is_given_or_taken(tale: Tale, seat: Seat, at: Size) {
+  require at < tale.steps.size
+
+  claim if tale.steps[at].act() is some(act) and tale.costs_food(seat, at) {
+    act.is_gift_of(seat) or act.deal.kind.manner is :trick | :threat
+  }
+
+  prove tale.scene_after(at) == tale.steps[at].after().scene
+}
+
 // Whether the step at `at` puts an animal out of the home that it lives in, even as a guest.
 pub fn Tale.costs_home(self, seat: Seat, at: Size) -> Bool {
   home = @steps[at].before.scene.lots[seat].home
