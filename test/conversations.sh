@@ -3,10 +3,11 @@
 set -eu
 
 # Types the lines that are marked with >, and expects the others in reply, after the greeting.
+# <ESC> stands for an escape character.
 converse() {
   cat > conversation
   { "$PROGRAM" < /dev/null; grep -v '^>' conversation; } > expected
-  sed -n 's/^> *//p' conversation | "$PROGRAM" | diff expected -
+  sed -n 's/^> *//p' conversation | sed "s/<ESC>/$(printf '\033')/g" | "$PROGRAM" | diff expected -
 }
 
 # Insisting in words lists the animal's choices, and a line number then changes one.
@@ -1527,5 +1528,491 @@ converse <<'END'
   copy             Print the finished fable, to keep or read aloud.
   another          Hear a different story with the same moral and cast.
   quit             Say goodbye.
+
+END
+
+# Kindness isn't blamed for the cheating that follows it, nor trust for a false alarm.
+converse <<'END'
+> moral 16 r
+The moral is to be: Those who help others make an enemy.
+Pick a cast, as in: cast fox, crow
+
+> cast cat, eagle
+The cast is the Cat and the Eagle.
+Type tell when you're ready.
+
+> tell
+I can find no story with the Cat and the Eagle in which those who help others
+make an enemy because of it.
+Type casts to find a better cast. With this one, I could show that those who
+help others...
+  moral 16 a: lose their freedom
+  moral 16 b: lose their home
+  moral 16 e: are left without help
+  moral 16 f: find help in need
+  moral 16 g: win their freedom
+  moral 16 m: are left out in the cold
+  moral 16 n: eat well
+  moral 16 o: find a home
+  moral 16 p: are cheated
+  moral 16 q: win a friend
+
+> moral 11 d
+The moral is to be: Those who trust a promise are not believed when they tell
+the truth.
+Type tell when you're ready.
+
+> cast cat, dog
+The cast is the Cat and the Dog.
+Type tell when you're ready.
+
+> tell
+I can find no story with the Cat and the Dog in which those who trust a
+promise are not believed when they tell the truth because of it.
+Type casts to find a better cast. With this one, I could show that those who
+trust a promise...
+  moral 11 e: are left without help
+  moral 11 f: find help in need
+  moral 11 g: win their freedom
+  moral 11 l: go hungry
+  moral 11 n: eat well
+  moral 11 o: find a home
+  moral 11 p: are cheated
+  moral 11 q: win a friend
+
+END
+
+# Keeping one's word gets neither the blame nor the credit for then taking both shares.
+converse <<'END'
+> moral 2 r
+The moral is to be: Those who keep their word make an enemy.
+Pick a cast, as in: cast fox, crow
+
+> cast ant, eagle, goat
+The cast is the Ant, the Eagle and the Goat.
+Type tell when you're ready.
+
+> tell
+I can find no story with the Ant, the Eagle and the Goat in which those who
+keep their word make an enemy because of it.
+Type casts to find a better cast. With this one, I could show that those who
+keep their word...
+  moral 2 e: are left without help
+  moral 2 f: find help in need
+  moral 2 g: win their freedom
+  moral 2 j: live in safety
+  moral 2 k: keep what they have
+  moral 2 l: go hungry
+  moral 2 n: eat well
+  moral 2 o: find a home
+  moral 2 q: win a friend
+
+> moral 2 n
+The moral is to be: Those who keep their word eat well.
+Type tell when you're ready.
+
+> cast bear, grasshopper, wolf
+The cast is the Bear, the Grasshopper and the Wolf.
+Type tell when you're ready.
+
+> tell
+I can find no story with the Bear, the Grasshopper and the Wolf in which those
+who keep their word eat well because of it.
+Type casts to find a better cast. With this one, I could show that those who
+keep their word...
+  moral 2 e: are left without help
+  moral 2 f: find help in need
+  moral 2 g: win their freedom
+  moral 2 j: live in safety
+  moral 2 k: keep what they have
+  moral 2 l: go hungry
+  moral 2 o: find a home
+  moral 2 q: win a friend
+
+END
+
+# The Goat who is robbed is passed over, for a Lion who keeps what he has.
+converse <<'END'
+> moral 16 k
+The moral is to be: Those who help others keep what they have.
+Pick a cast, as in: cast fox, crow
+
+> cast stork, lion, crow, goat
+The cast is the Stork, the Lion, the Crow and the Goat.
+Type tell when you're ready.
+
+> rest
+In a wood at the edge of a farm there lived a kind Lion, a greedy Crow, a wise
+Stork and a greedy Goat. The Lion had blundered into a hunter's net. The Stork
+had two fine cheeses put by.
+(Press Enter to go on, or type rest. Interrupt with why or insist.)
+ 1. "Help!" cried the Lion from the net. "Crow, come and cut me loose!"
+ 2. "And what's in it for me?" said the Crow. And she left the Lion dangling.
+ 3. "Help!" cried the Lion from the net. "Stork, come and cut me loose!"
+ 4. The Stork worked at the cords until they parted, and the Lion tumbled out.
+ 5. One night a storm brought down the ruined mill, and left the Goat without
+    a roof.
+ 6. The Goat knocked at the old barn, where the Lion lived. "Let me in out of
+    the cold," she said. "I promise I'll be no trouble."
+ 7. The Lion opened the door, and made room by the fire.
+ 8. The Goat was as good as her word, and no trouble at all.
+And there the matter rested.
+
+MORAL: Those who help others keep what they have.
+
+END
+
+# Eating well and keeping what one has don't rest on dividing the basket.
+converse <<'END'
+> moral 1 n
+The moral is to be: Those who break their word eat well.
+Pick a cast, as in: cast fox, crow
+
+> cast crow, goat, lion
+The cast is the Crow, the Goat and the Lion.
+Type tell when you're ready.
+
+> tell
+I can find no story with the Crow, the Goat and the Lion in which those who
+break their word eat well because of it.
+Type casts to find a better cast. With this one, I could show that those who
+break their word...
+  moral 1 a: lose their freedom
+  moral 1 d: are not believed when they tell the truth
+  moral 1 e: are left without help
+  moral 1 k: keep what they have
+  moral 1 l: go hungry
+  moral 1 m: are left out in the cold
+  moral 1 p: are cheated
+  moral 1 r: make an enemy
+
+> moral 1 k
+The moral is to be: Those who break their word keep what they have.
+Type tell when you're ready.
+
+> cast ant, crow
+The cast is the Ant and the Crow.
+Type tell when you're ready.
+
+> rest
+In a wood at the edge of a farm there lived a greedy Crow and a kind Ant. A
+basket with two honey cakes in it lay in the ditch, too heavy for one to lift.
+(Press Enter to go on, or type rest. Interrupt with why or insist.)
+ 1. "Help me haul that basket out of the ditch," said the Crow to the Ant,
+    "and we'll go halves."
+ 2. The Ant took one handle and the Crow the other, and up it came.
+ 3. "One is mine because I found it," said the Crow, "and the other because I
+    say so." And she took both.
+ 4. Some days later, the Crow walked straight into a hunter's net.
+ 5. "Cut me out of this net," the Crow called to the Ant, "and you shall have
+    a honey cake for your trouble."
+ 6. The Ant set to work on the cords, and soon had the Crow out.
+ 7. "Your reward?" laughed the Crow. "You've had the honor of helping me." And
+    she kept the honey cake.
+And there the matter rested.
+
+MORAL: Those who break their word keep what they have.
+
+> why moral
+Had the Crow not gone back on a promise, at line 7 or after, it would have
+gone like this:
+  - The Crow paid the honey cake, as promised, and they parted friends.
+So she would have been left the poorer.
+
+END
+
+# The story whose replay robs the Owl is passed over, though no other is left.
+converse <<'END'
+> moral 1 c
+The moral is to be: Those who break their word lose what they have.
+Pick a cast, as in: cast fox, crow
+
+> cast donkey, owl, wolf
+The cast is the Donkey, the Owl and the Wolf.
+Type tell when you're ready.
+
+> tell
+In a wood at the edge of a farm there lived a proud Wolf, a vain Donkey and a
+proud Owl. The Owl had eaten nothing for days. A basket with two loaves in it
+lay in the ditch, too heavy for one to lift.
+(Press Enter to go on, or type rest. Interrupt with why or insist.)
+
+> another
+In a wood at the edge of a farm there lived a kind Donkey, a proud Owl and a
+sly Wolf. The Owl had eaten nothing for days. A basket with two loaves in it
+lay in the ditch, too heavy for one to lift.
+(Press Enter to go on, or type rest. Interrupt with why or insist.)
+
+> another
+(This one has no part for the Donkey.)
+In a wood at the edge of a farm there lived a fierce Wolf and a proud Owl. The
+Owl had eaten nothing for days. A basket with two loaves in it lay in the
+ditch, too heavy for one to lift.
+(Press Enter to go on, or type rest. Interrupt with why or insist.)
+
+> another
+In a wood at the edge of a farm there lived an idle Donkey, a proud Owl and a
+fierce Wolf. The Owl had eaten nothing for days. A basket with two loaves in
+it lay in the ditch, too heavy for one to lift.
+(Press Enter to go on, or type rest. Interrupt with why or insist.)
+
+> another
+In a wood at the edge of a farm there lived a proud Owl, a fierce Wolf and an
+idle Donkey. The Owl had eaten nothing for days. A basket with two loaves in
+it lay in the ditch, too heavy for one to lift.
+(Press Enter to go on, or type rest. Interrupt with why or insist.)
+
+> another
+In a wood at the edge of a farm there lived a proud Owl, a sly Wolf and an
+idle Donkey. The Owl had eaten nothing for days. The Wolf had no roof, and
+winter was coming. A basket with two loaves in it lay in the ditch, too heavy
+for one to lift.
+(Press Enter to go on, or type rest. Interrupt with why or insist.)
+
+> another
+I can find no other story with the Donkey, the Owl and the Wolf in which those
+who break their word lose what they have because of it.
+
+> rest
+ 1. "Help me haul that basket out of the ditch," said the Owl to the Wolf,
+    "and we'll go halves."
+ 2. "I know your sort, and I don't trust you an inch," said the Wolf. And the
+    basket stayed where it was.
+ 3. "Help me haul that basket out of the ditch," said the Owl to the Donkey,
+    "and we'll go halves."
+ 4. The Donkey took one handle and the Owl the other, and up it came.
+ 5. "One is mine because I found it," said the Owl, "and the other because I
+    say so." And she took both.
+ 6. "Why make do with so little?" said the Wolf to the Owl. "A whole cartload
+    of loaves has spilled beyond the hill. Drop everything and run!" There was
+    no such cart.
+ 7. Off went the Owl, over the hill and straight into a hunter's net, while
+    the Wolf helped himself to all the food that the Owl had left behind.
+ 8. "Help!" cried the Owl from the net. "Donkey, come and cut me loose!"
+ 9. "We've all heard your stories before," said the Donkey. And he left the
+    Owl dangling.
+10. The Wolf knocked at the dry cave, where the Donkey lived. "Let me in out
+    of the cold," he said. "I promise I'll be no trouble."
+11. "We've all heard your stories before," said the Donkey. And he shut the
+    door.
+And so the Owl was left in the net and with nothing to eat. The Wolf was left
+out in the cold.
+
+MORAL: Those who break their word lose what they have.
+
+> why moral
+Had the Owl not gone back on a promise, at line 5 or after, it would have gone
+like this:
+  - The Owl shared fairly, one loaf each, and they parted friends.
+  - The Wolf came pelting up to the old barn, where the Owl lived. "Hunters!"
+    he shouted. "Run for your life!" There were no hunters.
+  - The Owl fled. When she crept back, the Wolf had moved in and barred the
+    door.
+  - "Why make do with so little?" said the Owl to the Wolf. "A whole cartload
+    of loaves has spilled beyond the hill. Drop everything and run!" There was
+    no such cart.
+  - "I know your sort, and I don't believe a word of it," said the Wolf. And
+    he stayed where he was.
+  - The Owl knocked at the dry cave, where the Donkey lived. "Let me in out of
+    the cold," she said. "I promise I'll be no trouble."
+  - The Donkey had not forgotten the Owl's kindness. He opened the door, and
+    made room by the fire.
+  - The Owl was as good as her word, and no trouble at all.
+  - The Wolf stood over the Donkey. "Give me a loaf," he said, "or you'll
+    never sleep easy again."
+  - Trembling, the Donkey handed one over.
+So she would not have been left with less to eat by anyone.
+
+END
+
+# A question in words is about just the deed that it names, or he asks which.
+converse <<'END'
+> moral 5 d
+The moral is to be: Those who tell lies are not believed when they tell the
+truth.
+Pick a cast, as in: cast fox, crow
+
+> cast fox, wolf, sheep
+The cast is the Fox, the Wolf and the Sheep.
+Type tell when you're ready.
+
+> rest
+In a wood at the edge of a farm there lived a vain Fox, an idle Sheep and a
+sly Wolf. The Wolf had eaten nothing for days.
+(Press Enter to go on, or type rest. Interrupt with why or insist.)
+ 1. The Wolf came upon the Fox, who had a dumpling in his mouth. "How splendid
+    you look!" he said. "If your voice is half as fine, you have no equal in
+    the wood. Won't you sing?"
+ 2. The Fox drew himself up and sang, and down fell the dumpling.
+ 3. The Wolf snapped it up. "A fine voice," he said. "A pity about the wits."
+ 4. Some days later, the Wolf walked straight into a hunter's net.
+ 5. "Help!" cried the Wolf from the net. "Fox, come and cut me loose!"
+ 6. "We've all heard your stories before," said the Fox. And he left the Wolf
+    dangling.
+ 7. "Help!" cried the Wolf from the net. "Sheep, come and cut me loose!"
+ 8. "We've all heard your stories before," said the Sheep. And she left the
+    Wolf dangling.
+And so the Fox was left with nothing to eat. The Wolf was left in the net.
+
+MORAL: Those who tell lies are not believed when they tell the truth.
+
+> why did the wolf call to the fox for help?
+On 5: The Wolf chose to call to the Fox for help because he wanted to be free.
+      He knew that the Fox was vain. He expected to be refused, but thought it
+      worth a try.
+
+> why did wolf call to sheep for help
+On 7: The Wolf chose to call to the Sheep for help because he wanted to be
+      free. He knew that the Sheep was idle. He expected to be refused, but
+      thought it worth a try.
+
+> why did the wolf call for help?
+Which of the Wolf's choices do you mean? Type why and its line number.
+  1. flatter the Fox
+  3. snatch the dumpling
+  5. call to the Fox for help
+  7. call to the Sheep for help
+
+> why did he do that at line 6?
+On 6: The Fox chose to leave the net uncut because he wanted to be spared the
+      bother. The Wolf had treated him badly. He knew that the Wolf had been
+      caught cheating. He thought that the trouble was a sham, though this
+      time it was real.
+
+END
+
+# He asks which line or animal is meant, where he used to explain the latest choice.
+converse <<'END'
+> why horse
+I haven't begun a story yet.
+
+> moral 7 c
+The moral is to be: Those who listen to flattery lose what they have.
+Pick a cast, as in: cast fox, crow
+
+> cast fox, crow
+The cast is the Fox and the Crow.
+Type tell when you're ready.
+
+> rest
+In a wood at the edge of a farm there lived a vain Crow and a sly Fox. The Fox
+had eaten nothing for days.
+(Press Enter to go on, or type rest. Interrupt with why or insist.)
+ 1. The Fox came upon the Crow, who had a cheese in her mouth. "How splendid
+    you look!" he said. "If your voice is half as fine, you have no equal in
+    the wood. Won't you sing?"
+ 2. The Crow drew herself up and sang, and down fell the cheese.
+ 3. The Fox snapped it up. "A fine voice," he said. "A pity about the wits."
+And so the Crow was left with nothing to eat.
+
+MORAL: Those who listen to flattery lose what they have.
+
+> why horse
+Tell me which line or animal you mean, as in: why 2
+
+> why did the horse sing
+Tell me which line or animal you mean, as in: why 2
+
+> why line two
+Tell me which line or animal you mean, as in: why 2
+
+> why did the fox ask the crow to sing?
+Which of the Fox's choices do you mean? Type why and its line number.
+  1. flatter the Crow
+  3. snatch the cheese
+
+> why did the crow sing?
+On 2: The Crow chose to sing because she wanted to be admired. She took the
+      Fox to be kind, when really he was sly. She believed what she was told,
+      and that was her mistake. She supposed that the Fox would then hand the
+      cheese back.
+
+> why did the lion roar?
+The Lion has made no choice in what I've told.
+
+> why the fox
+On 3: The Fox chose to snatch the cheese because he wanted something to eat.
+      That mattered more to him than fair play.
+
+> why
+On 3: The Fox chose to snatch the cheese because he wanted something to eat.
+      That mattered more to him than fair play.
+
+END
+
+# Arrow keys leave a lettered offer, and the changed story, as they were.
+converse <<'END'
+> moral 7 c
+The moral is to be: Those who listen to flattery lose what they have.
+Pick a cast, as in: cast fox, crow
+
+> cast fox, crow
+The cast is the Fox and the Crow.
+Type tell when you're ready.
+
+> rest
+In a wood at the edge of a farm there lived a vain Crow and a sly Fox. The Fox
+had eaten nothing for days.
+(Press Enter to go on, or type rest. Interrupt with why or insist.)
+ 1. The Fox came upon the Crow, who had a cheese in her mouth. "How splendid
+    you look!" he said. "If your voice is half as fine, you have no equal in
+    the wood. Won't you sing?"
+ 2. The Crow drew herself up and sang, and down fell the cheese.
+ 3. The Fox snapped it up. "A fine voice," he said. "A pity about the wits."
+And so the Crow was left with nothing to eat.
+
+MORAL: Those who listen to flattery lose what they have.
+
+> insist 1
+What should the Fox do at line 1 instead? Type a letter.
+  a. hold back rather than flatter the Crow
+  b. tell the Crow of a feast that wasn't there
+
+> <ESC>[A
+I didn't follow that. Type help to see what you can say.
+
+> a
+Very well. It went like this instead.
+ 1. The Fox had half a mind to flatter the Crow, but thought better of it.
+
+> rest
+And so the Fox was left with nothing to eat.
+
+I must admit that this no longer shows that those who listen to flattery lose
+what they have. It has a moral of its own.
+MORAL: Those who think twice go hungry.
+
+> casts
+Any of these casts would do. Type a letter.
+  a. the Crow and the Fox
+  b. the Ant and the Crow
+  c. the Bear and the Fox
+  d. the Ant and the Hare
+  e. the Bear and the Cat
+
+> <ESC>[A
+I didn't follow that. Type help to see what you can say.
+
+> <ESC>[B
+I didn't follow that. Type help to see what you can say.
+
+> <ESC>
+I didn't follow that. Type help to see what you can say.
+
+> copy
+THE CROW AND THE FOX
+
+In a wood at the edge of a farm there lived a vain Crow and a sly Fox. The Fox
+had eaten nothing for days.
+
+The Fox had half a mind to flatter the Crow, but thought better of it.
+
+And so the Fox was left with nothing to eat.
+
+MORAL: Those who think twice go hungry.
+
+> b
+The cast is the Ant and the Crow.
+Type tell when you're ready.
 
 END

@@ -68,6 +68,11 @@ expect_text 'Good night.'
   "$PROGRAM" > out
 expect_text "Which of the Crow's choices should change?"
 
+# A huge question only begins with one of her deeds.
+{ printf 'moral 7 c\ncast fox crow\nrest\nwhy did the crow'; yes ' sing' | head -n 500000 | tr -d '\n'; echo; } |
+  "$PROGRAM" > out
+expect_text "Which of the Crow's choices do you mean?"
+
 # These are among the slowest searches for a cast, since they try everything and find nothing.
 for star in anyone hare; do
   printf 'moral 17 h\nstar %s\ncasts\n' "$star" | timeout 10 "$PROGRAM" > out ||
