@@ -1,9 +1,8 @@
 # Notes
 
 ## Open questions about the spec
-- Should `copy` keep "That's about the Crow, and not the Hare." under a moral that isn't about the
-  star? The ticket leaves out his asides, but it names neither this one nor rule 12, by which he
-  never gives such a moral without saying so. So the copy keeps that line.
+- Does a guest "lose its home" under rule 16, when a storm brings down its host's? A guest counts as
+  having found a home, so for now it does, and the story is passed over.
 
 ## Rules that must always hold
 1. Every animal acts for a want of its own, even when a listener insists.
@@ -45,7 +44,7 @@
 - The same moral and cast always give the same stories, in the same order. Nothing is saved.
 - A story that he plans has one to five dealings. One that a listener has changed may run longer.
 - Not every animal in the cast has to take part. A short fable has parts for four at most, and he
-  names those that he left out.
+  names those that he left out. The opening may name an animal that then does nothing.
 - He tries a fixed number of plots, and says only that he found no story. So a large cast can miss a
   story that part of it has, as all 18 animals do for `moral 17 g`, which the Lion and the Mouse can
   prove.
@@ -63,6 +62,7 @@
   without the listeners' changes.
 - Sly and wise animals know the others' natures. The rest take everyone to be kind until they see a
   threat or a cheat, and everyone sees those.
+- An animal that takes a cry from the net for a sham may still cut it when a reward is offered.
 - Nobody tries the same thing on the same animal twice, unless a mishap comes between.
 
 ### The star
@@ -81,6 +81,8 @@
   a pair if one of its animals, other than the star, is already in two offers.
 - Only if no pair works does he try threes: any three of the Crow, Lion, Stork and Wolf, or the star
   and two others of those. An animal may be in any number of these offers.
+- If none of those works, he says only that he can find no cast. A larger one, even the present
+  cast, may still have a story.
 - Each offer names its animals alphabetically, and ties between casts go alphabetically too. Threes
   go alphabetically, whatever they share with the present cast.
 - `casts` leaves the story as it is. A letter answers only the latest offer, from `casts` or
@@ -134,8 +136,10 @@
 - Under rule 15, a wrong in the conduct's own dealing leaves no conduct to show. So a guest who asks
   for shelter and turns its host out doesn't "find a home" by asking. Snatching what a dupe drops
   breaks no promise.
-- Under rule 16, a guest loses its home too, if a storm takes its host's. Giving in to a bully isn't
-  giving, and the food that goes with a collar is pay.
+- Under rule 16, giving in to a bully isn't giving, and the food that goes with a collar is pay.
+- Rule 15 only asks that the moral be shown first, so one who keeps its word may break it later.
+- A moral may rest on a stroke of luck that only the replay shows. A hero may find help in a need
+  that its own conduct brought about, and be cheated by a flatterer whom it saw through.
 - Any other outcome goes by the ending, except as this page says. A replay in which the hero is
   freed and then caught again still shows that it wouldn't have won its freedom, and `why moral`
   says that it "would not have stayed free".
@@ -154,8 +158,9 @@
   something that doesn't last or doesn't count, such as a fright or a meal, he says how things stand
   "in the end" and doesn't deny it. "A good name" is lost only by cheating, and not by bullying.
 - A friend is one whom the hero has newly helped or dealt fairly with. It doesn't count if it then
-  cheats, threatens, lies to or turns away the hero, or ends as its bully or master. An enemy is one
-  whom the hero has newly wronged, and doesn't count if it then lets bygones be bygones.
+  cheats, threatens, lies to or turns away the hero, or ends as its bully or master. It still counts
+  if it ends in fear of the hero. An enemy is one whom the hero has newly wronged, and doesn't count
+  if it then lets bygones be bygones.
 - Aid in a replay is granting the hero's request for food, shelter, rescue, mercy or protection, or
   cutting it out of the net for a reward. It counts even if it doesn't last, or is then betrayed.
 - An animal loses what it has only to a trick or a threat, and not by giving or paying. If that's in

@@ -101,7 +101,13 @@ which the hero may already have behaved that way, or been doubted or helped.
 - The outcome doesn't turn on different conduct of the hero's in a later dealing, other than asking
   for help.
 - What it says of the hero's freedom, home, food, fear or trouble agrees with how the story ends.
-  That covers only the ending, so a hero who "keeps what it has" may have been robbed on the way.
+- If it says that its hero keeps what it has, the hero is never put out of its home, and loses food
+  only by giving, sharing or paying.
+- If it says that its hero eats well or keeps what it has, it doesn't rest on the line where the
+  basket's food is shared or taken.
+- If it says that its hero isn't believed, is left without help, eats well, finds a home or makes an
+  enemy, the conduct and the outcome both come before the first dealing in which the hero goes on to
+  break its word, lie or bully. Acts of the moral's own conduct don't count.
 - If it says that its hero trusts a promise or believes a rumor, the hero doesn't see through it or
   expect to be cheated.
 - If it says that its hero isn't believed, nobody in the replay refuses the hero while disbelieving
@@ -109,7 +115,7 @@ which the hero may already have behaved that way, or been doubted or helped.
 - If it says that its hero finds help in need, nobody in the replay grants the hero's request for
   food, shelter, rescue, mercy or protection, or frees it for a reward.
 - If it says that its hero loses what it has, either the hero loses food in the dealing of its
-  conduct, or no mishap takes any of its food in the replay.
+  conduct, or no mishap takes any of its food in the replay. No trick or threat takes any there.
 - An animal that's said to live in safety ends out of fear, out of the net and out of service, and
   no line of its story makes it a servant. Nobody threatens it once its fear is over. The replay
   leaves it in fear.
@@ -133,6 +139,8 @@ These are proved of the conversation.
   animal does something else.
 - Any other `insist` leaves the story, moral, cast and star as they are. So do `why`, `casts` and a
   line that he doesn't follow.
+- A line with an escape character in it, as from an arrow key, changes nothing, not even a lettered
+  offer.
 
 The proofs don't rule out a crash, and they take these as given, so they're only tested:
 - What each act and mishap does, and which events count as an outcome or a doubt. So it isn't proved
@@ -145,7 +153,8 @@ The proofs don't rule out a crash, and they take these as given, so they're only
 
 These are only tested too:
 - That every request, bargain, trick or threat in a story or a replay gets an answer.
-- Which choice a question in words is about, as in `why did the crow sing?`.
+- That `why` explains the choice that you pointed to, or asks which you mean. It's tried with every
+  deed of some fixed stories, with words that are only like those deeds, and with drawn questions.
 - That he finds stories, says so when he finds none, and admits a moral whenever one passes his
   checks. Those can be too strict, as NOTES.md says.
 - That a moral about losing what one has stands, whatever flood comes in the replay, if the hero is

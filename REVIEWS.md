@@ -1,4 +1,6 @@
 # Reviews
+The four bugs below are fixed, and so are the guessing `why` and the up arrow. The owner has settled
+the other questions, and NOTES.md has the rules as they stand.
 
 ## 2027-01-08, after `copy`
 In the inputs below, `/` separates typed lines.
