@@ -69,7 +69,7 @@ whether the outcome goes with it (src/morals.stet).
 
 For `casts` he runs that same search on one pair after another, or if no pair works, on a few threes
 (src/casting.stet). With no star, he first rules out the pairs that no plot could suit
-(src/screening.stet). It takes up to about five seconds.
+(src/screening.stet). It takes up to about five seconds, or eight on a slow machine.
 
 ## What's proved, and what's only tested
 A moral's *hero* is the animal that it's about. Its *replay* is the story played again with the hero
