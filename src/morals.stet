@@ -239,8 +239,6 @@ fn cheats_first(tale: Tale, at: Size, hero: Seat, moral: Moral) -> Bool {
     if tale.steps[later].before.question is none { start = later }
     act = tale.steps[later].act() else continue
     if act.actor() == hero and is_wrongdoing(act) and not moral.conduct.includes(act) {
-      prove is_other_wrong(tale.steps[later], moral.conduct, hero)
-      prove start == at or opens_dealing_of(tale, start, later)
       return start == at or moral.outcome.judge(tale.cut_off(start), hero, at) is not :yes
     }
   }

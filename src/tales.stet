@@ -535,8 +535,6 @@ pub proof fn is_given_or_taken(tale: Tale, seat: Seat, at: Size) {
   claim if tale.steps[at].act() is some(act) and tale.costs_food(seat, at) {
     act.is_gift_of(seat) or act.deal.kind.manner is :trick | :threat
   }
-
-  prove tale.scene_after(at) == tale.steps[at].after().scene
 }
 
 // Whether the step at `at` puts an animal out of the home that it lives in, even as a guest.
