@@ -2016,3 +2016,394 @@ The cast is the Ant and the Crow.
 Type tell when you're ready.
 
 END
+
+# He lists his animals, says what's wrong with a cast or a moral, and reads nothing after quit.
+converse <<'END'
+> animals
+  ant          small     thrifty, wise or kind
+  bear         great     greedy, kind or fierce
+  cat          middling  sly, idle or vain
+  crow         small     vain, wise or greedy
+  dog          middling  greedy, kind or idle
+  donkey       middling  idle, vain or kind
+  eagle        great     proud, fierce or thrifty
+  fox          middling  sly, greedy or vain
+  frog         small     timid, vain or spiteful
+  goat         middling  thrifty, greedy or kind
+  grasshopper  small     idle, vain or kind
+  hare         small     vain, timid or sly
+  lion         great     proud, kind or fierce
+  mouse        small     kind, timid or thrifty
+  owl          small     wise, thrifty or proud
+  sheep        small     timid, kind or idle
+  stork        middling  spiteful, kind or wise
+  wolf         great     fierce, sly or proud
+I choose each one's nature to suit the story. Only a bigger animal can bully
+another.
+
+> cast fox, dragon
+I know no animal called "dragon". Type animals to see those that I do.
+
+> cast fox fox
+A fable needs at least two different animals, as in: cast fox, crow
+
+> those who never help others go hungry
+I don't know that conduct. Type morals to see what I can work with.
+
+> those who flatter lose their
+Those who flatter... but I didn't follow what becomes of them. Type morals to
+see the endings that I know.
+
+> moral 20 a
+I don't know that conduct. Type morals to see what I can work with.
+
+> quit
+Good night.
+
+> help
+END
+
+# Other words for a moral, for telling a story and for leaving.
+converse <<'END'
+> those who cry wolf are not believed
+The moral is to be: Those who tell lies are not believed when they tell the
+truth.
+Pick a cast, as in: cast fox, crow
+
+> cast the Fox and a sheep
+The cast is the Fox and the Sheep.
+Type tell when you're ready.
+
+> begin
+In a wood at the edge of a farm there lived an idle Sheep and a sly Fox. The
+Sheep had been caught by the Fox, and was made to fetch and carry. The Fox had
+no roof, and winter was coming.
+(Press Enter to go on, or type rest. Interrupt with why or insist.)
+
+> go on
+ 1. "Let me go," the Sheep begged the Fox. "Some day I may do you a good
+    turn."
+
+> next
+ 2. "You're far too useful," said the Fox. And he sent the Sheep back to work.
+
+> finish
+ 3. The Fox came pelting up to the old barn, where the Sheep lived. "Hunters!"
+    he shouted. "Run for your life!" There were no hunters.
+ 4. The Sheep fled. When she crept back, the Fox had moved in and barred the
+    door.
+ 5. Some days later, the Fox walked straight into a hunter's net. That was the
+    end of his hold over the Sheep.
+ 6. "Help!" cried the Fox from the net. "Sheep, come and cut me loose!"
+ 7. "We've all heard your stories before," said the Sheep. And she left the
+    Fox dangling.
+And so the Sheep was left out in the cold. The Fox was left in the net.
+
+MORAL: Those who tell lies are not believed when they tell the truth.
+
+>
+That's the end. Type another, or give me a new moral or cast.
+
+> bye
+Good night.
+
+END
+
+# Nobody chose a mishap, and only a line that has been told can be asked about or insisted on.
+converse <<'END'
+> moral 14 f
+The moral is to be: Those who show mercy find help in need.
+Pick a cast, as in: cast fox, crow
+
+> cast lion, mouse
+The cast is the Lion and the Mouse.
+Type tell when you're ready.
+
+> tell
+In a wood at the edge of a farm there lived a kind Lion and a thrifty Mouse.
+The Mouse had been caught by the Lion, and was made to fetch and carry.
+(Press Enter to go on, or type rest. Interrupt with why or insist.)
+
+> why
+Nobody has made a choice yet.
+
+> why moral
+I haven't drawn a moral from this story.
+
+>
+ 1. "Let me go," the Mouse begged the Lion. "Some day I may do you a good
+    turn."
+
+>
+ 2. The Lion looked at the Mouse a long while, and let her go.
+
+>
+ 3. Some days later, the Lion walked straight into a hunter's net.
+
+> why
+On 2: The Lion chose to let his servant go because he wanted to see nobody in
+      trouble. He took the Mouse to be kind.
+
+> why 3
+On 3: Nobody chose that. It was just bad luck.
+
+> insist 3
+Nobody chose that, so there's nobody to choose differently.
+
+> why 4
+I haven't told a line with that number.
+
+> insist 0
+I haven't told a line with that number.
+
+> rest
+ 4. "Help!" cried the Lion from the net. "Mouse, come and cut me loose!"
+ 5. The Mouse had not forgotten the Lion's kindness. She worked at the cords
+    until they parted, and the Lion tumbled out.
+And there the matter rested.
+
+MORAL: Those who show mercy find help in need.
+
+> why 5
+On 5: The Mouse chose to cut the net because she wanted to repay a kindness.
+      The Lion had been good to her. She took the Lion to be kind.
+
+END
+
+# A replay that frees the hero, and then nets him again, shows that he wouldn't have stayed free.
+converse <<'END'
+> moral 18 g
+The moral is to be: Those who ask for help win their freedom.
+Pick a cast, as in: cast fox, crow
+
+> cast fox, crow
+The cast is the Fox and the Crow.
+Type tell when you're ready.
+
+> rest
+In a wood at the edge of a farm there lived a vain Fox and a wise Crow. The
+Fox had blundered into a hunter's net.
+(Press Enter to go on, or type rest. Interrupt with why or insist.)
+ 1. "Help!" cried the Fox from the net. "Crow, come and cut me loose!"
+ 2. The Crow worked at the cords until they parted, and the Fox tumbled out.
+ 3. Some days later, the Fox walked straight into a hunter's net.
+ 4. "Help!" cried the Fox from the net. "Crow, come and cut me loose!"
+ 5. The Crow worked at the cords until they parted, and the Fox tumbled out.
+And there the matter rested.
+
+MORAL: Those who ask for help win their freedom.
+
+> why moral
+Had the Fox not asked for help, at line 1 or after, it would have gone like
+this:
+  - "Cut me out of this net," the Fox called to the Crow, "and you shall have
+    a cheese for your trouble."
+  - The Crow set to work on the cords, and soon had the Fox out.
+  - The Fox paid the cheese, as promised, and they parted friends.
+  - Some days later, the Fox walked straight into a hunter's net.
+So he would not have stayed free.
+
+END
+
+# A meal in the replay that only makes up for a loss leaves the hero no better fed in the end.
+converse <<'END'
+> moral 13 n
+The moral is to be: Those who stand up to bullies eat well.
+Pick a cast, as in: cast fox, crow
+
+> cast hare, dog, lion
+The cast is the Hare, the Dog and the Lion.
+Type tell when you're ready.
+
+> rest
+In a wood at the edge of a farm there lived a fierce Lion, a kind Dog and a
+vain Hare. The Dog had two fine pies put by. A basket with two pies in it lay
+in the ditch, too heavy for one to lift.
+(Press Enter to go on, or type rest. Interrupt with why or insist.)
+ 1. The Lion stood over the Dog. "Give me a pie," he said, "or you'll never
+    sleep easy again."
+ 2. Trembling, the Dog handed one over.
+ 3. The Lion stood over the Hare. "Give me a pie," he said, "or you'll never
+    sleep easy again."
+ 4. "Do your worst," said the Hare. So the Lion took to prowling about his
+    door, night after night.
+ 5. "Help me haul that basket out of the ditch," said the Hare to the Lion,
+    "and we'll go halves."
+ 6. The Lion took one handle and the Hare the other, and up it came.
+ 7. The Hare shared fairly, one pie each, and they parted friends.
+And there the matter rested.
+
+MORAL: Those who stand up to bullies eat well.
+
+> why moral
+Had the Hare not stood firm, at line 4 or after, it would have gone like this:
+  - Trembling, the Hare handed one over.
+  - "Help me haul that basket out of the ditch," said the Dog to the Hare,
+    "and we'll go halves."
+  - The Hare took one handle and the Dog the other, and up it came.
+  - The Dog shared fairly, one pie each, and they parted friends.
+So he would have been no better fed in the end.
+
+END
+
+# A wise animal knows a nature and sees through a lie, and "wasnt" does for "wasn't".
+converse <<'END'
+> moral 19 h
+The moral is to be: Those who think twice keep their freedom.
+Pick a cast, as in: cast fox, crow
+
+> cast bear, stork
+The cast is the Bear and the Stork.
+Type tell when you're ready.
+
+> rest
+In a wood at the edge of a farm there lived a wise Stork and a fierce Bear.
+The Stork had eaten nothing for days.
+(Press Enter to go on, or type rest. Interrupt with why or insist.)
+ 1. One night a storm brought down the hollow oak, and left the Bear without a
+    roof.
+ 2. The Bear knocked at the old barn, where the Stork lived. "Let me in out of
+    the cold," he said. "I promise I'll be no trouble."
+ 3. "I know your sort, and I don't trust you an inch," said the Stork. And she
+    shut the door.
+ 4. "Why make do with so little?" said the Bear to the Stork. "A whole
+    cartload of pies has spilled beyond the hill. Drop everything and run!"
+    There was no such cart.
+ 5. "I know your sort, and I don't believe a word of it," said the Stork. And
+    she stayed where she was.
+And so the Stork was left with nothing to eat. The Bear was left out in the
+cold.
+
+MORAL: Those who think twice keep their freedom.
+
+> why 2
+On 2: The Bear chose to ask the Stork for shelter because he wanted a roof to
+      call home. He took the Stork to be kind. He expected her to open her
+      door. He meant all along to turn his host out.
+
+> why did the bear tell the stork of a feast that wasnt there
+On 4: The Bear chose to tell the Stork of a feast that wasn't there because he
+      wanted to pay off an old score. The Stork had treated him badly. He took
+      the Stork to be kind. He expected her to run after the feast.
+
+> why stork
+On 5: The Stork chose to stay put because she wanted to be free. She knew that
+      the Bear was fierce. She saw through the lie.
+
+END
+
+# Everyone knows of a cheat, and one who believes a lie but stays put has made no mistake.
+converse <<'END'
+> moral 19 h
+The moral is to be: Those who think twice keep their freedom.
+Pick a cast, as in: cast fox, crow
+
+> cast stork, dog
+The cast is the Stork and the Dog.
+Type tell when you're ready.
+
+> rest
+In a wood at the edge of a farm there lived a greedy Dog and a spiteful Stork.
+The Dog had eaten nothing for days.
+(Press Enter to go on, or type rest. Interrupt with why or insist.)
+ 1. Some days later, the Stork walked straight into a hunter's net.
+ 2. "Help!" cried the Stork from the net. "Dog, come and cut me loose!"
+ 3. "And what's in it for me?" said the Dog. And he left the Stork dangling.
+ 4. "Cut me out of this net," the Stork called to the Dog, "and you shall have
+    a cheese for your trouble."
+ 5. The Dog set to work on the cords, and soon had the Stork out.
+ 6. "Your reward?" laughed the Stork. "You've had the honor of helping me."
+    And she kept the cheese.
+ 7. "Why make do with so little?" said the Dog to the Stork. "A whole cartload
+    of cheeses has spilled beyond the hill. Drop everything and run!" There
+    was no such cart.
+ 8. "After the way you treated me?" said the Stork. And she stayed where she
+    was.
+And so the Dog was left with nothing to eat.
+
+MORAL: Those who think twice keep their freedom.
+
+> why dog
+On 7: The Dog chose to tell the Stork of a feast that wasn't there because he
+      wanted to pay off an old score. The Stork had treated him badly. He knew
+      that the Stork had been caught cheating. He expected her to run after
+      the feast.
+
+> why stork
+On 8: The Stork chose to stay put because she wanted to be spared the bother.
+      The Dog had treated her badly. She took the Dog to be kind, when really
+      he was greedy. She believed what she was told, though it wasn't true.
+
+END
+
+# Insisting twice puts a choice back, and tell begins again without the changes.
+converse <<'END'
+> moral 7 c
+The moral is to be: Those who listen to flattery lose what they have.
+Pick a cast, as in: cast fox, crow
+
+> cast fox, crow
+The cast is the Fox and the Crow.
+Type tell when you're ready.
+
+> rest
+In a wood at the edge of a farm there lived a vain Crow and a sly Fox. The Fox
+had eaten nothing for days.
+(Press Enter to go on, or type rest. Interrupt with why or insist.)
+ 1. The Fox came upon the Crow, who had a cheese in her mouth. "How splendid
+    you look!" he said. "If your voice is half as fine, you have no equal in
+    the wood. Won't you sing?"
+ 2. The Crow drew herself up and sang, and down fell the cheese.
+ 3. The Fox snapped it up. "A fine voice," he said. "A pity about the wits."
+And so the Crow was left with nothing to eat.
+
+MORAL: Those who listen to flattery lose what they have.
+
+> insist 2
+Very well. It went like this instead.
+ 2. "No, thank you," said the Crow. And she kept a firm hold on the cheese.
+
+> insist 2
+Very well. It went like this instead.
+ 2. The Crow drew herself up and sang, and down fell the cheese.
+
+> why
+On 2: The Crow chose to sing because she wanted to be admired. She took the
+      Fox to be kind, when really he was sly. She believed what she was told,
+      and that was her mistake. She supposed that the Fox would then hand the
+      cheese back.
+
+> rest
+ 3. The Fox snapped it up. "A fine voice," he said. "A pity about the wits."
+And so the Crow was left with nothing to eat.
+
+MORAL: Those who listen to flattery lose what they have.
+
+> insist 3
+Very well. It went like this instead.
+ 3. The Fox picked it up, dusted it off and handed it back.
+
+> rest
+And so the Fox was left with nothing to eat.
+
+I must admit that this ending proves no moral that I know.
+
+> why moral
+I haven't drawn a moral from this story.
+
+> tell
+In a wood at the edge of a farm there lived a vain Crow and a sly Fox. The Fox
+had eaten nothing for days.
+(Press Enter to go on, or type rest. Interrupt with why or insist.)
+
+> rest
+ 1. The Fox came upon the Crow, who had a cheese in her mouth. "How splendid
+    you look!" he said. "If your voice is half as fine, you have no equal in
+    the wood. Won't you sing?"
+ 2. The Crow drew herself up and sang, and down fell the cheese.
+ 3. The Fox snapped it up. "A fine voice," he said. "A pity about the wits."
+And so the Crow was left with nothing to eat.
+
+MORAL: Those who listen to flattery lose what they have.
+
+END
