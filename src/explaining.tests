@@ -1,7 +1,7 @@
 import ./ledgers { Account, News, histories }
 import ./morals { Moral, attach, fables_at }
 import ./outcomes { Outcome }
-import ./plots { Fortune, Role, Start }
+import ./plots { Mishap, Role, Start }
 import ./samples {
   AnyTale, assorted_tales, basket_tales, flood_tales, fox_and_crow, sheep_and_protector, tales_of,
 }
@@ -223,7 +223,7 @@ test "he doesn't deny the freedom or the help that a replay shows, though neithe
       Role { species: :fox, nature: :vain, start: :netted },
       Role { species: :crow, nature: :wise },
     ],
-    fortune: Fortune { mishap: :net, victim: 0 },
+    mishap: Mishap { kind: :net, victim: 0 },
   })
 
   fable =

@@ -6,7 +6,7 @@ import ./conduct { Conduct }
 import ./dealings { Kind, Move, Seat, max_players }
 import ./morals { Fable, Moral, attach, fables_at }
 import ./outcomes { Outcome }
-import ./plots { Fortune, Mishap, Plot, Role, Start }
+import ./plots { Mishap, MishapKind, Plot, Role, Start }
 import ./polishing { dealing_count, flaws, max_dealings, polish }
 import ./tales { Tale }
 
@@ -36,8 +36,8 @@ pub fn Repertoire.new(cast: [Species], attempts: Size) -> Repertoire {
   for conduct in Conduct.all {
     for plot in repertoire.shortest_with(conduct, attempts / attempts_per_revisit) {
       for victim in 0..plot.roles.size {
-        for mishap in Mishap.all {
-          repertoire.try_plot(Plot { ..plot, fortune: Fortune { mishap, victim } }, edit seen)
+        for kind in MishapKind.all {
+          repertoire.try_plot(Plot { ..plot, mishap: Mishap { kind, victim } }, edit seen)
         }
       }
     }
@@ -103,12 +103,9 @@ fn dream_up(edit rng: random.Rng, troupe: [Species]) -> Plot {
     }
   }
 
-  fortune = Fortune { mishap: Mishap.all[rng.below(Mishap.all.size)], victim: rng.below(count) }
-  Plot {
-    roles,
-    has_basket: rng.chance(0.1),
-    fortune: if rng.chance(0.65) { fortune } else { none },
-  }
+  mishap = Mishap { kind: MishapKind.all[rng.below(MishapKind.all.size)], victim: rng.below(count) }
+
+  Plot { roles, has_basket: rng.chance(0.1), mishap: if rng.chance(0.65) { mishap } else { none } }
 }
 
 fn draw_start(edit rng: random.Rng, other: Seat) -> Start {
@@ -131,9 +128,9 @@ fn can_oppress(oppressor: Role, victim: Role) -> Bool {
 
 // Every plot that he could dream up for two animals, in these seats and with these natures.
 pub fn plots_for_two(first: Role, second: Role) -> List<Plot> {
-  var fortunes: List<Fortune?> = [none]
-  for mishap in Mishap.all {
-    for victim in 0..2 { fortunes.push(Fortune { mishap, victim }) }
+  var mishaps: List<Mishap?> = [none]
+  for kind in MishapKind.all {
+    for victim in 0..2 { mishaps.push(Mishap { kind, victim }) }
   }
 
   var plots = List<Plot>()
@@ -141,9 +138,7 @@ pub fn plots_for_two(first: Role, second: Role) -> List<Plot> {
     for other in with_each_start(second, other: 0) {
       if not can_start(one, beside: other) or not can_start(other, beside: one) { continue }
       for has_basket in [false, true] {
-        for fortune in fortunes {
-          plots.push(Plot { roles: [one, other], has_basket, fortune })
-        }
+        for mishap in mishaps { plots.push(Plot { roles: [one, other], has_basket, mishap }) }
       }
     }
   }

@@ -1,7 +1,7 @@
 // A listener's own account of a story, kept from its plot and its lines alone. It's a plain model
 // to check scenes and outcomes against, so it must never read a Scene or call their code.
 import ./dealings { Act, Kind, Seat }
-import ./plots { Fortune, Plot }
+import ./plots { Mishap, Plot }
 import ./scene { Trouble }
 import ./tales { Tale }
 import ./telling
@@ -65,7 +65,7 @@ pub fn histories(tale: Tale) -> List<List<Account>> {
   for step in tale.steps {
     for edit account in ledger.accounts { account.news.clear() }
     match step.event {
-      :fortune(fortune) => ledger.suffer(fortune)
+      :mishap(mishap) => ledger.suffer(mishap)
       :choice(choice) if choice.act.move is :refuse =>
         ledger.refuse(choice.act, telling.step_text(tale.plot, step))
       :choice(choice) => ledger.enter(choice.act, telling.step_text(tale.plot, step))
@@ -189,15 +189,15 @@ fn Ledger.refuse(edit self, act: Act, line: Str) {
   }
 }
 
-fn Ledger.suffer(edit self, fortune: Fortune) {
-  match fortune.mishap {
-    :net => @net(fortune.victim)
+fn Ledger.suffer(edit self, mishap: Mishap) {
+  match mishap.kind {
+    :net => @net(mishap.victim)
     :flood => {
-      if @accounts[fortune.victim].food > 0 { @tell(fortune.victim, :flooded) }
-      @accounts[fortune.victim].food = 0
+      if @accounts[mishap.victim].food > 0 { @tell(mishap.victim, :flooded) }
+      @accounts[mishap.victim].food = 0
     }
     :storm => for seat in 0..@accounts.size {
-      if @accounts[seat].house == fortune.victim { @house(seat, none, is_guest: false) }
+      if @accounts[seat].house == mishap.victim { @house(seat, none, is_guest: false) }
     }
   }
 }

@@ -1,6 +1,6 @@
 import ./animals { Nature }
 import ./dealings { Kind, Move }
-import ./plots { Fortune, Plot, Role, Start }
+import ./plots { Mishap, Plot, Role, Start }
 import ./samples {
   AnyTale, assorted_tales, fox_and_crow, lion_and_mouse, sheep_and_protector, tales_of,
 }
@@ -22,7 +22,7 @@ test "the outcome has to come to the one who behaved that way" {
 
 test "an outcome that would have come anyway proves nothing" {
   // The flood takes the Crow's food whether or not she sings.
-  flooded = Plot { ..fox_and_crow(), fortune: Fortune { mishap: :flood, victim: 1 } }
+  flooded = Plot { ..fox_and_crow(), mishap: Mishap { kind: :flood, victim: 1 } }
   expect Outcome.go_hungry.judge(Tale(flooded), 1, 1) == :yes
   expect hero_of(flooded, :heed_flattery, :go_hungry) is none
   expect hero_of(fox_and_crow(), :heed_flattery, :go_hungry) == 1
@@ -60,7 +60,7 @@ test "the nearer fault counts even if it's the same deal over again" {
       Role { species: :wolf, nature: :fierce, start: :hungry },
     ],
     has_basket: true,
-    fortune: Fortune { mishap: :storm, victim: 0 },
+    mishap: Mishap { kind: :storm, victim: 0 },
   }
 
   tale = Tale(plot)
@@ -111,7 +111,7 @@ test "a storm doesn't follow a guest to his host's home" {
       Role { species: :lion, nature: :kind, start: :homeless },
       Role { species: :mouse, nature: :kind },
     ],
-    fortune: Fortune { mishap: :storm, victim: each(0, 1) },
+    mishap: Mishap { kind: :storm, victim: each(0, 1) },
   }
 
   expect hero_of(plot, :take_in, :lose_home) is none
@@ -191,7 +191,7 @@ test "asking for help isn't why one goes without it" {
 }
 
 test "it's the lie that costs a liar his credit, and not whatever makes him need it" {
-  netted = Plot { ..fox_and_crow(), fortune: Fortune { mishap: :net, victim: 0 } }
+  netted = Plot { ..fox_and_crow(), mishap: Mishap { kind: :net, victim: 0 } }
   expect hero_of(netted, :lie, :disbelieved) == 0
   expect hero_of(netted, :ask_help, :disbelieved) is none
 }
@@ -211,7 +211,7 @@ test "a liar who wouldn't have been believed anyway proves nothing about lying" 
 
   // A vain Fox goes by what he has seen, and a storm takes the home that he's tricked out of.
   plot.roles[0].nature = :vain
-  plot.fortune = Fortune { mishap: :storm, victim: 0 }
+  plot.mishap = Mishap { kind: :storm, victim: 0 }
   expect hero_of(plot, :lie, :disbelieved) == 1
 }
 
@@ -220,7 +220,7 @@ test "nor does a cheat whose word wouldn't have been trusted anyway" {
   plot = Plot {
     roles: [Role { species: :stork, nature: :kind }, Role { species: :lion, nature: :proud }],
     has_basket: true,
-    fortune: Fortune { mishap: :storm, victim: 1 },
+    mishap: Mishap { kind: :storm, victim: 1 },
   }
 
   expect Outcome.disbelieved.judge(Tale(plot), 1, 0) == :yes
@@ -240,7 +240,7 @@ test "a sheep whose protector enslaves her doesn't live in safety, even if he le
   expect attach(Tale(guarded), safety)?.hero == 0
 
   // A spell in the net doesn't matter, unless she's left there.
-  guarded.fortune = Fortune { mishap: :net, victim: 0 }
+  guarded.mishap = Mishap { kind: :net, victim: 0 }
   var netted = Tale(guarded)
   expect Outcome.live_in_safety.judge(netted, 0, 0) == :yes
   while not netted.end.lots[0].is_netted {
@@ -350,17 +350,17 @@ test "a servant who forgives her master, and saves him, isn't his enemy" {
       Role { species: :lion, nature: :proud },
       Role { species: :mouse, nature: :kind, start: :held_by(0) },
     ],
-    fortune: Fortune { mishap: :net, victim: 0 },
+    mishap: Mishap { kind: :net, victim: 0 },
   }
 
   expect hero_of(plot, :refuse_help, :make_enemy) is none
 
-  plot.fortune = none
+  plot.mishap = none
   expect hero_of(plot, :refuse_help, :make_enemy) == 0
 }
 
 test "a sheep whose protector enslaves her hasn't found help, even if chance frees her" {
-  var plot = Plot { ..sheep_and_protector(), fortune: Fortune { mishap: :net, victim: 2 } }
+  var plot = Plot { ..sheep_and_protector(), mishap: Mishap { kind: :net, victim: 2 } }
   expect Tale(plot).end.lots[0].misery() == 0
   expect hero_of(plot, :demand_protector, :find_help) is none
 
@@ -376,7 +376,7 @@ test "a fox who makes peace, and is then robbed by the same bully, doesn't live 
       Role { species: :sheep, nature: :timid },
     ],
     has_basket: true,
-    fortune: Fortune { mishap: :net, victim: 1 },
+    mishap: Mishap { kind: :net, victim: 1 },
   }
 
   tale = Tale(plot)
@@ -384,7 +384,7 @@ test "a fox who makes peace, and is then robbed by the same bully, doesn't live 
   expect hero_of(plot, :keep_word, :live_in_safety) is none
 
   // With no mishap, a Wolf who is made to hold back does so for good.
-  calm = Tale(Plot { ..plot, fortune: none })
+  calm = Tale(Plot { ..plot, mishap: none })
   spared = calm.insisting(3, calm.alternatives(3)[0])
   expect attach(spared, Moral { conduct: :keep_word, outcome: :live_in_safety })?.hero == 1
 }
@@ -427,7 +427,7 @@ test "a mouse who is fed if she gives in doesn't find help by standing firm" {
       Role { species: :eagle, nature: :fierce },
       Role { species: :bear, nature: :kind, start: :well_stocked },
     ],
-    fortune: Fortune { mishap: :flood, victim: 0 },
+    mishap: Mishap { kind: :flood, victim: 0 },
   }
 
   expect Outcome.find_help.judge(Tale(plot), 0, 1) == :yes
@@ -441,7 +441,7 @@ test "a hare who is cut loose in both tellings doesn't find help by thinking twi
       Role { species: :eagle, nature: :proud, start: :well_stocked },
       Role { species: :hare, nature: :vain, start: :hungry },
     ],
-    fortune: Fortune { mishap: :net, victim: 2 },
+    mishap: Mishap { kind: :net, victim: 2 },
   }
 
   expect Outcome.find_help.judge(Tale(plot), 2, 3) == :yes
@@ -456,7 +456,7 @@ test "a good guest whom a flood would have left with nothing doesn't lose it by 
       Role { species: :fox, nature: :sly },
     ],
     has_basket: true,
-    fortune: Fortune { mishap: :flood, victim: 0 },
+    mishap: Mishap { kind: :flood, victim: 0 },
   }
 
   expect Outcome.lose_food.judge(Tale(plot), 0, 2) == :yes
@@ -464,7 +464,7 @@ test "a good guest whom a flood would have left with nothing doesn't lose it by 
 }
 
 test "a loss in a later dealing stands, if the flood in the replay takes another's food" {
-  flood = Fortune { mishap: :flood, victim: 0 }
+  flood = Mishap { kind: :flood, victim: 0 }
   tale = Tale(Plot {
     roles: [
       Role { species: :fox, nature: :vain, start: :hungry },
@@ -472,13 +472,13 @@ test "a loss in a later dealing stands, if the flood in the replay takes another
       Role { species: :wolf, nature: :fierce },
     ],
     has_basket: true,
-    fortune: flood,
+    mishap: flood,
   })
 
   fable = attach(tale, Moral { conduct: :break_word, outcome: :lose_food })
     else panic("it proves the moral")
   expect fable.hero == 1
-  expect fable.counterfactual().steps.any(step => step.event == :fortune(flood))
+  expect fable.counterfactual().steps.any(step => step.event == :mishap(flood))
 }
 
 test "one who is robbed on the spot loses what it has, whatever flood would have come" {
@@ -495,11 +495,11 @@ test "one who is robbed on the spot loses what it has, whatever flood would have
     ),
     (Conduct.grasp, Role { species: :fox, nature: :sly }, Role { species: :dog, nature: :greedy }),
   )
-  flood = Fortune { mishap: :flood, victim: 1 }
-  tale = Tale(Plot { roles: [Role { ..rogue, start: :hungry }, dupe], fortune: flood })
+  flood = Mishap { kind: :flood, victim: 1 }
+  tale = Tale(Plot { roles: [Role { ..rogue, start: :hungry }, dupe], mishap: flood })
   fable = attach(tale, Moral { conduct, outcome: :lose_food }) else panic("it proves the moral")
   expect fable.hero == 1
-  expect fable.counterfactual().steps.any(step => step.event == :fortune(flood))
+  expect fable.counterfactual().steps.any(step => step.event == :mishap(flood))
 }
 
 test "an eagle who feeds a cat, and then takes both shares, doesn't make an enemy by helping" {
@@ -521,7 +521,7 @@ test "a cat who trusts a promise, and then raises a false alarm, isn't doubted f
       Role { species: :cat, nature: :sly, start: :homeless },
       Role { species: :dog, nature: :idle, start: :netted },
     ],
-    fortune: Fortune { mishap: :net, victim: 0 },
+    mishap: Mishap { kind: :net, victim: 0 },
   }
 
   expect Outcome.disbelieved.judge(Tale(plot), 0, 3) == :yes
@@ -579,7 +579,7 @@ test "a goat who would have had a dumpling by sharing doesn't eat well by taking
       Role { species: :crow, nature: :vain },
     ],
     has_basket: true,
-    fortune: Fortune { mishap: :net, victim: 0 },
+    mishap: Mishap { kind: :net, victim: 0 },
   }
 
   expect Outcome.eat_well.judge(Tale(plot), 1, 2) == :yes

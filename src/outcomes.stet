@@ -1,6 +1,6 @@
 // The second half of a moral: what becomes of the animal.
 import ./dealings { Act, Kind, Move, Seat }
-import ./plots { Fortune }
+import ./plots { Mishap }
 import ./scene { Lot, Scene, Standing, Trouble }
 import ./tales { Step, Tale, is_given_or_taken }
 
@@ -178,8 +178,7 @@ pub fn Outcome.comes_anyway(self, replay: Tale, hero: Seat, from: Size) -> Bool 
   steps = replay.steps[from..]
   match self {
     :find_help => steps.any(step => is_aided(step, hero))
-    :lose_food =>
-      steps.any(step => step.event == :fortune(Fortune { mishap: :flood, victim: hero }))
+    :lose_food => steps.any(step => step.event == :mishap(Mishap { kind: :flood, victim: hero }))
     else => false
   }
 }

@@ -2,7 +2,7 @@ import ./animals { Nature }
 import ./conduct { Conduct }
 import ./ledgers { Account, histories }
 import ./morals { Fable, fables_at }
-import ./plots { Fortune, Plot, Role, Start }
+import ./plots { Mishap, Plot, Role, Start }
 import ./samples {
   AnyTale, assorted_tales, flood_tales, fox_and_crow, lion_and_mouse, sheep_and_protector,
 }
@@ -218,7 +218,7 @@ fn doubted_and_then_lying() -> Tale {
       Role { species: :sheep, nature: :idle, start: :well_stocked },
     ],
     has_basket: true,
-    fortune: Fortune { mishap: :flood, victim: 0 },
+    mishap: Mishap { kind: :flood, victim: 0 },
   })
 
   plea = tale.alternatives(4).first_where(choice => choice.act.deal.kind is :ask_food)
@@ -270,7 +270,7 @@ test "one who keeps what it has may part with food, but never has it or a roof t
         Role { species: :sheep, nature: sheep_nature, start: sheep_start },
       ],
       has_basket: true,
-      fortune: Fortune { mishap: :flood, victim: 1 },
+      mishap: Mishap { kind: :flood, victim: 1 },
     }))
 
     expect kept.any(history => history.any(each => each.food > history[history.size - 1].food))

@@ -1,5 +1,5 @@
-// What the fabulist decides before a story begins: who is in it, how things stand, and one turn of
-// fortune. The animals do the rest.
+// What the fabulist decides before a story begins: who is in it, how things stand, and one
+// mishap. The animals do the rest.
 import ./animals { Nature, Species }
 import ./dealings { Seat, max_players }
 import ./minds { Mind }
@@ -17,24 +17,24 @@ pub type Start =
 
 pub data Role { species: Species, nature: Nature, start: Start = :settled }
 
-pub type Mishap = net | storm | flood
+pub type MishapKind = net | storm | flood
 
-// A mishap that strikes once, when nobody has anything more to do. A storm strikes the home that
+// Bad luck that strikes once, when nobody has anything more to do. A storm strikes the home that
 // the victim started with, whoever lives there by then, so that it doesn't follow anyone about.
-pub data Fortune { mishap: Mishap, victim: Seat }
+pub data Mishap { kind: MishapKind, victim: Seat }
 
 // The scene after the mishap, or none if it would change nothing.
-pub fn Fortune.strike(self, scene: Scene) -> Scene? {
+pub fn Mishap.strike(self, scene: Scene) -> Scene? {
   // Only a flood takes food, and only its victim's.
   claim if result is some(after) {
     every seat: Seat {
       after.lots[seat].food
-        == if @mishap is :flood and seat == @victim { 0 } else { scene.lots[seat].food }
+        == if @kind is :flood and seat == @victim { 0 } else { scene.lots[seat].food }
     }
   }
 
   var next = scene
-  match @mishap {
+  match @kind {
     :net => next.ensnare(@victim)
     :flood => next.lots[@victim].food = 0
     :storm => for edit lot in next.lots {
@@ -50,7 +50,7 @@ pub fn Fortune.strike(self, scene: Scene) -> Scene? {
 
 pub type Roles = List<Role> where it.size <= max_players
 
-pub data Plot { roles: Roles, has_basket: Bool = false, fortune: Fortune? = none }
+pub data Plot { roles: Roles, has_basket: Bool = false, mishap: Mishap? = none }
 
 pub spec fn Plot.adds_nobody_to(self, other: Plot) -> Bool {
   every role in @roles {

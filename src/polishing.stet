@@ -1,7 +1,7 @@
 // What makes one fable better than another, and how to cut what a fable doesn't need.
 import ./dealings { Seat, max_players }
 import ./morals { Fable, attach }
-import ./plots { Fortune, Plot, Role, Start }
+import ./plots { Mishap, Plot, Role, Start }
 import ./tales { Tale }
 
 // A dealing has two or three moves, so this keeps a fable to about a page.
@@ -35,7 +35,7 @@ pub fn flaws(fable: Fable) -> Int {
     + 2 * (proposals.size - 2).abs()
     + 2 * roles.count(role => role.start is not :settled)
     + roles.count(role => role.nature != role.species.natures[0])
-    + if tale.plot.fortune is none { 0 } else { 2 }
+    + if tale.plot.mishap is none { 0 } else { 2 }
 }
 
 fn takes_part(tale: Tale, seat: Seat) -> Bool {
@@ -60,7 +60,7 @@ spec fn clutter(plot: Plot) -> Int {
   plot.roles.size
     + plot.roles.count(role => role.start is not :settled)
     + Int(plot.has_basket)
-    + Int(plot.fortune is not none)
+    + Int(plot.mishap is not none)
 }
 
 // Simplifies the plot for as long as the story still proves its moral.
@@ -100,7 +100,7 @@ fn simpler_plots(tale: Tale) -> List<Plot> {
 
   plot = tale.plot
   var plots = List<Plot>()
-  if plot.fortune is not none { plots.push(Plot { ..plot, fortune: none }) }
+  if plot.mishap is not none { plots.push(Plot { ..plot, mishap: none }) }
   if plot.has_basket { plots.push(Plot { ..plot, has_basket: false }) }
   for seat, role in plot.roles {
     if may_be_cut(tale, seat) { plots.push(without_seat(plot, seat)) }
@@ -138,11 +138,11 @@ fn without_seat(plot: Plot, gone: Seat) -> Plot {
     if seat != gone { roles.push(Role { ..role, start }) }
   }
 
-  fortune: Fortune? = match plot.fortune {
-    some(turn) if turn.victim == gone => none
-    some(turn) if turn.victim > gone => Fortune { ..turn, victim: turn.victim - 1 }
-    else => plot.fortune
+  mishap: Mishap? = match plot.mishap {
+    some(due) if due.victim == gone => none
+    some(due) if due.victim > gone => Mishap { ..due, victim: due.victim - 1 }
+    else => plot.mishap
   }
 
-  Plot { roles, has_basket: plot.has_basket, fortune }
+  Plot { roles, has_basket: plot.has_basket, mishap }
 }

@@ -8,7 +8,7 @@ fn fable_of(plot: Plot, moral: Moral) -> Fable {
 test "polishing cuts a needless storm and a bystander" {
   padded = Plot {
     roles: [Role { species: :goat, nature: :thrifty }] + fox_and_crow().roles,
-    fortune: Fortune { mishap: :storm, victim: 2 },
+    mishap: Mishap { kind: :storm, victim: 2 },
   }
 
   draft = fable_of(padded, Moral { conduct: :heed_flattery, outcome: :lose_food })
@@ -22,7 +22,7 @@ test "polishing keeps the mishap that the moral needs, and who holds whom" {
       Role { species: :mouse, nature: :thrifty, start: :held_by(0) },
     ],
     has_basket: true,
-    fortune: Fortune { mishap: :net, victim: 0 },
+    mishap: Mishap { kind: :net, victim: 0 },
   }
 
   draft = fable_of(padded, Moral { conduct: :show_mercy, outcome: :find_help })
@@ -36,7 +36,7 @@ test "the seats close up when an animal goes" {
       Role { species: :lion, nature: :kind },
       Role { species: :mouse, nature: :thrifty, start: :held_by(1) },
     ],
-    fortune: Fortune { mishap: :net, victim: 1 },
+    mishap: Mishap { kind: :net, victim: 1 },
   }
 
   expect without_seat(crowded, 0) == lion_and_mouse()

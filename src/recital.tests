@@ -13,7 +13,7 @@ test "the animal does the deed that was printed beside the letter that I typed" 
   ordered = Moral { conduct: :lie, outcome: :disbelieved }
   var recital = Recital { tale, ordered, star: none, fable: none, told: tale.steps.size }
   var page = Page()
-  if tale.steps[at].event is :fortune(_) {
+  if tale.steps[at].event is :mishap(_) {
     expect recital.insist(:line(at + 1), edit page) fails :not_a_choice
     return
   }

@@ -1,7 +1,7 @@
 // Plots for the tests of several modules.
 import random
 import ./animals { Nature, Species }
-import ./plots { Fortune, Mishap, Plot, Role, Start }
+import ./plots { Mishap, MishapKind, Plot, Role, Start }
 import ./tales { Tale }
 
 pub fn fox_and_crow() -> Plot {
@@ -19,7 +19,7 @@ pub fn lion_and_mouse() -> Plot {
       Role { species: :lion, nature: :kind },
       Role { species: :mouse, nature: :thrifty, start: :held_by(0) },
     ],
-    fortune: Fortune { mishap: :net, victim: 0 },
+    mishap: Mishap { kind: :net, victim: 0 },
   }
 }
 
@@ -35,7 +35,7 @@ pub fn sheep_and_protector() -> Plot {
 
 // Makes a plot of generated parts. Anyone may have any nature, and a reference to an empty seat or
 // to oneself is dropped.
-pub data AnyPlot { roles: [Role; 4], extra_players: Extras, has_basket: Bool, fortune: Fortune? }
+pub data AnyPlot { roles: [Role; 4], extra_players: Extras, has_basket: Bool, mishap: Mishap? }
 pub type Extras = Int where 0 <= it <= 2
 
 pub fn AnyPlot.plot(self) -> Plot {
@@ -48,8 +48,8 @@ pub fn AnyPlot.plot(self) -> Plot {
     }
   }
 
-  fortune = if @fortune is some(turn) and turn.victim < count { @fortune } else { none }
-  Plot { roles, has_basket: @has_basket, fortune }
+  mishap = if @mishap is some(due) and due.victim < count { @mishap } else { none }
+  Plot { roles, has_basket: @has_basket, mishap }
 }
 
 // A generated story, in which a listener has insisted on these lines and alternatives.
@@ -80,9 +80,9 @@ pub fn tales_of(nature: Nature, start: Start) -> List<Tale> {
       Role { species: :lion, nature: lion_nature },
       Role { species: :wolf, nature: :greedy },
     ]
-    for mishap in Mishap.all {
+    for kind in MishapKind.all {
       for has_basket in [false, true] {
-        tale = Tale(Plot { roles, has_basket, fortune: Fortune { mishap, victim: 0 } })
+        tale = Tale(Plot { roles, has_basket, mishap: Mishap { kind, victim: 0 } })
         tales.push(tale)
         for at in 0..tale.steps.size {
           for choice in tale.alternatives(at) { tales.push(tale.insisting(at, choice)) }
@@ -110,7 +110,7 @@ pub fn flood_tales() -> List<Tale> {
           tales.push(Tale(Plot {
             roles,
             has_basket: true,
-            fortune: Fortune { mishap: :flood, victim },
+            mishap: Mishap { kind: :flood, victim },
           }))
         }
       }
@@ -165,12 +165,12 @@ pub fn assorted_tales() -> List<Tale> {
       }
     }
 
-    fortune = Fortune { mishap: Mishap.all[rng.below(3)], victim: rng.below(3) }
+    mishap = Mishap { kind: MishapKind.all[rng.below(3)], victim: rng.below(3) }
     any_plot = AnyPlot {
       roles,
       extra_players: rng.between(1, 2),
       has_basket: rng.chance(0.3),
-      fortune,
+      mishap,
     }
 
     insistences = List.filled_by(2, _ => (u8(rng.below(256)), u8(rng.below(256))))

@@ -1,5 +1,5 @@
 import ./morals { admit, attach }
-import ./plots { Fortune, Plot, Role }
+import ./plots { Mishap, Plot, Role }
 import ./samples { assorted_tales, sheep_and_protector }
 import ./tales { Tale }
 
@@ -110,7 +110,7 @@ test "asked about the first of two calls for help, he explains that one" {
       Role { species: :sheep, nature: :idle },
       Role { species: :wolf, nature: :sly, start: :hungry },
     ],
-    fortune: Fortune { mishap: :net, victim: 2 },
+    mishap: Mishap { kind: :net, victim: 2 },
   })
 
   fable =

@@ -2,7 +2,7 @@
 import ./conduct { Conduct }
 import ./dealings { Act, Deal, Kind, Seat, max_players }
 import ./minds { Choice, Mind }
-import ./plots { Fortune, Plot }
+import ./plots { Mishap, Plot }
 import ./scene { Scene }
 
 part beliefs
@@ -18,9 +18,9 @@ pub type World {
   pub readonly scene: Scene,
   pub readonly minds: List<Mind>,
   pub readonly question: Act? = none,  // The active side of a choice that has to be made now.
-  pub readonly fortune: Fortune?,      // The turn of fortune, while it's still to come.
+  pub readonly mishap: Mishap?,        // The plot's mishap, while it's still to come.
 
-  // Nobody tries the same thing twice, until fortune turns. That's why every story ends.
+  // Nobody tries the same thing twice, until the mishap strikes. That's why every story ends.
   approaches: [[Approaches; max_players]; max_players] =
     [[Approaches {}; max_players]; max_players],
 }
@@ -45,7 +45,7 @@ spec fn World.is_fresh(self) -> Bool {
   @question is none and every deal: Deal { not @has_tried(deal) and not @was_refused(deal) }
 }
 
-// How many deals could still be tried before fortune turns.
+// How many deals could still be tried before the mishap strikes.
 spec fn World.untried_count(self) -> Int {
   claim result >= 0
 
@@ -58,12 +58,12 @@ spec fn World.answers_left(self) -> Int {
 }
 
 fn World.new(plot: Plot) -> World {
-  claim result.scene == plot.opening_scene() and result.fortune == plot.fortune
+  claim result.scene == plot.opening_scene() and result.mishap == plot.mishap
   claim result.is_fresh() and result.minds.size == plot.roles.size
   claim every seat, mind in result.minds { mind == plot.mind(seat) }
 
   minds = List.filled_by(plot.roles.size, seat => plot.mind(seat))
-  World { scene: plot.opening_scene(), minds, fortune: plot.fortune }
+  World { scene: plot.opening_scene(), minds, mishap: plot.mishap }
 }
 
 // Whether an act answers the question that's waiting or, with none, proposes something that can be
@@ -234,7 +234,7 @@ fn World.perform(edit self, act: Act, overruled: Choice?) {
   @question = act.sequel()
 }
 
-pub type Event = choice(Choice) | fortune(Fortune)
+pub type Event = choice(Choice) | mishap(Mishap)
 
 // One thing that happens in a story.
 pub type Step {
@@ -249,8 +249,8 @@ pub type Step {
     @before.is_motivated(natural) and @act()?.actor() == natural.act.actor()
   }
   // The only mishap is the one that was still to come, and it changes something.
-  claim if @event is :fortune(fortune) {
-    @before.fortune == fortune and fortune.strike(@before.scene) is not none
+  claim if @event is :mishap(mishap) {
+    @before.mishap == mishap and mishap.strike(@before.scene) is not none
   }
 
 // The world that this step leaves.
@@ -261,7 +261,7 @@ fn Step.after(self) -> World {
   claim if @event is :choice(Choice { act, .. }) {
     result.scene == @before.scene.after(act, act.deal.is_true())
       and result.question == act.sequel()
-      and result.fortune == @before.fortune
+      and result.mishap == @before.mishap
   }
 
   // It closes off its own deal and the one that it overruled, and no other.
@@ -282,8 +282,8 @@ fn Step.after(self) -> World {
   }
 
   // A mishap strikes once, and everything may then be tried again.
-  claim if @event is :fortune(fortune) {
-    fortune.strike(@before.scene) == result.scene and result.fortune is none and result.is_fresh()
+  claim if @event is :mishap(mishap) {
+    mishap.strike(@before.scene) == result.scene and result.mishap is none and result.is_fresh()
   }
 
   match @event {
@@ -292,9 +292,9 @@ fn Step.after(self) -> World {
       world.perform(choice.act, @overruled)
       world
     }
-    :fortune(fortune) => {
-      scene = fortune.strike(@before.scene) else panic("a mishap that changes nothing isn't told")
-      World { scene, minds: @before.minds, fortune: none }
+    :mishap(mishap) => {
+      scene = mishap.strike(@before.scene) else panic("a mishap that changes nothing isn't told")
+      World { scene, minds: @before.minds, mishap: none }
     }
   }
 }
@@ -422,9 +422,7 @@ spec fn World.rules_out(self, act: Act, bar: Bar?, original: [Step]) -> Bool {
   not is_barred(act.opposite(), bar)
     and @minds.get(act.actor()) is some(mind)
     and mind.consider(@scene, act.opposite()) is not none
-    and any step in original {
-      step.overruled?.act == act and step.before.fortune == @fortune
-    }
+    and any step in original { step.overruled?.act == act and step.before.mishap == @mishap }
 }
 
 // Whether each step from `from` on was due, and the story stops only when nobody has anything more
@@ -432,7 +430,7 @@ spec fn World.rules_out(self, act: Act, bar: Bar?, original: [Step]) -> Bool {
 pub spec fn Tale.runs_its_course(self, from: Int, bar: Bar?, original: [Step]) -> Bool {
   last = world_at(@plot, @steps, @steps.size)
   last.is_at_rest(bar)
-    and not (last.fortune is some(fortune) and fortune.strike(@end) is not none)
+    and not (last.mishap is some(mishap) and mishap.strike(@end) is not none)
     and every at, step in @steps { at < from or step.is_due(bar, original) }
 }
 
@@ -452,16 +450,16 @@ fn carry_on(
   loop {
     invariant is_unbroken(plot, steps) and world == world_at(plot, steps, steps.size)
     invariant every at, each in steps { at < (old steps).size or each.is_due(bar, original) }
-    decreases (Int(world.fortune is not none), world.untried_count(), world.answers_left())
+    decreases (Int(world.mishap is not none), world.untried_count(), world.answers_left())
 
     step = if world.next_choice(bar) is some(natural) {
       insisted = world.insisted_choice(natural, bar, original)
       overruled: Choice? = if insisted is none { none } else { natural }
       Step { before: world, event: :choice(insisted else natural), overruled }
     } else {
-      fortune = world.fortune else break
-      if fortune.strike(world.scene) is none { break }
-      Step { before: world, event: :fortune(fortune) }
+      mishap = world.mishap else break
+      if mishap.strike(world.scene) is none { break }
+      Step { before: world, event: :mishap(mishap) }
     }
 
     world = step.after()
@@ -493,7 +491,7 @@ fn World.insisted_choice(self, natural: Choice, bar: Bar?, original: [Step]) -> 
   claim if result is none { not @rules_out(natural.act, bar, original) }
 
   step = try original.first_where(each => {
-    each.overruled?.act == natural.act and each.before.fortune == @fortune
+    each.overruled?.act == natural.act and each.before.mishap == @mishap
   })
 
   insisted = @possibilities(natural)
@@ -546,7 +544,7 @@ pub fn Tale.costs_home(self, seat: Seat, at: Size) -> Bool {
 // Whether no mishap takes any of an animal's food, from the step at `from` on.
 pub spec fn Tale.spares_food(self, seat: Seat, from: Size) -> Bool {
   every at in from..@steps.size {
-    if @steps[at].event is :fortune(_) { not @costs_food(seat, at) }
+    if @steps[at].event is :mishap(_) { not @costs_food(seat, at) }
   }
 }
 

@@ -9,7 +9,7 @@ fn outline(tale: Tale) -> List<Text> {
       actor = tale.plot.roles[choice.act.actor()].species
       "{actor.name} {choice.act.deal.kind.name} {choice.act.move.name} for {choice.want.name}"
     }
-    :fortune(fortune) => "{fortune.mishap.name}"
+    :mishap(mishap) => "{mishap.kind.name}"
   })
 }
 
@@ -50,7 +50,7 @@ test "the events of a story, acted out from its opening, give its scenes and its
     expect step.before.scene == scene
     scene = match step.event {
       :choice(Choice { act, .. }) => scene.after(act, act.deal.kind.manner is not :trick)
-      :fortune(fortune) => fortune.strike(scene) else panic("the mishap changes something")
+      :mishap(mishap) => mishap.strike(scene) else panic("the mishap changes something")
     }
   }
 
@@ -107,7 +107,7 @@ test "an animal's choices don't depend on natures that it doesn't know" (
 test "no animal, however shrewd, can read another's mind or foresee the mishap" (
   any_tale: AnyTale,
   other_minds: [Mind; 4],
-  fortune: Fortune?,
+  mishap: Mishap?,
 ) {
   for step in any_tale.tale().steps {
     actor = (step.act() else continue).actor()
@@ -116,7 +116,7 @@ test "no animal, however shrewd, can read another's mind or foresee the mishap" 
       if seat != actor { minds[seat] = Mind { ..other_minds[seat], seat } }
     }
 
-    changed_world = World { ..step.before, minds, fortune }
+    changed_world = World { ..step.before, minds, mishap }
     expect changed_world.intention(minds[actor], none) == step.before.intention(minds[actor], none)
   }
 }
@@ -182,12 +182,12 @@ test "whatever is barred, every question in a replay gets its answer" (any_tale:
 fn check_overruled_acts(tale: Tale) {
   for at, step in tale.steps {
     act = step.act() else continue
-    ruled_out = tale.steps[at..].map(each => (each.overruled?.act, each.before.fortune))
+    ruled_out = tale.steps[at..].map(each => (each.overruled?.act, each.before.mishap))
     for conduct in Conduct.all.filter(each => each.includes(act)) {
       bar = Bar { seat: act.actor(), conduct }
       for replayed in tale.replayed(at, bar).steps[at..] {
         done = replayed.act() else continue
-        expect is_barred(done.opposite(), bar) or not ruled_out.has((done, replayed.before.fortune))
+        expect is_barred(done.opposite(), bar) or not ruled_out.has((done, replayed.before.mishap))
       }
     }
   }
@@ -223,6 +223,6 @@ test "a fox who is told not to flatter doesn't do it a moment later" {
 test "every choice can be overruled, and no mishap can" (any_tale: AnyTale) {
   tale = any_tale.tale()
   for at, step in tale.steps {
-    expect tale.alternatives(at).is_empty() == (step.event is :fortune(_))
+    expect tale.alternatives(at).is_empty() == (step.event is :mishap(_))
   }
 }

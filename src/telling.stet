@@ -3,7 +3,7 @@ import ./animals { Nature }
 import ./deeds { deed }
 import ./dealings { Act, Deal, Kind, Seat }
 import ./minds { Choice }
-import ./plots { Fortune, Plot }
+import ./plots { Mishap, Plot }
 import ./scene { Lot, Scene }
 import ./tales { Step, Tale, World }
 import ./wording { Name, food_of, home_name, name_at, name_of, sentences, series, with_article }
@@ -44,7 +44,7 @@ pub fn opening(plot: Plot) -> Text {
 
 pub fn step_text(plot: Plot, step: Step) -> Text {
   sentences(match step.event {
-    :fortune(fortune) => mishap(plot, step.before.scene, fortune)
+    :mishap(mishap) => mishap_text(plot, step.before.scene, mishap)
     :choice(choice) => {
       stage = Stage(plot, step.before.scene, choice.act)
       kind = choice.act.deal.kind
@@ -89,22 +89,22 @@ fn plights_of(plot: Plot, lot: Lot) -> List<Text> {
   plights
 }
 
-fn mishap(plot: Plot, scene: Scene, fortune: Fortune) -> Text {
-  victim = name_at(plot, fortune.victim)
-  match fortune.mishap {
+fn mishap_text(plot: Plot, scene: Scene, mishap: Mishap) -> Text {
+  victim = name_at(plot, mishap.victim)
+  match mishap.kind {
     :net => """
       Some days later, {victim.name} walked straight into a hunter's net.
-      {lost_hold(plot, scene, fortune.victim)}
+      {lost_hold(plot, scene, mishap.victim)}
       """
     :flood => "That spring the river rose, and swept away every crumb that {victim.name} had."
     :storm => {
       var residents = List<Text>()
       for seat in 0..scene.player_count {
-        if scene.lots[seat].home == fortune.victim { residents.push(name_at(plot, seat).name) }
+        if scene.lots[seat].home == mishap.victim { residents.push(name_at(plot, seat).name) }
       }
 
       """
-        One night a storm brought down {home_name(fortune.victim)}, and left {series(residents)} without a
+        One night a storm brought down {home_name(mishap.victim)}, and left {series(residents)} without a
         roof.
         """
     }
