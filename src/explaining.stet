@@ -55,7 +55,7 @@ fn opinion(plot: Plot, world: World, act: Act) -> Text {
   mind = world.minds[act.actor()]
   supposed = mind.opinion(world.scene, act.target())
   actual = plot.roles[act.target()].nature
-  if world.scene.lots[act.target()].reputation is :sly {
+  if world.scene.lots[act.target()].is_known_cheat() {
     "{one.he} knew that {other.name} had been caught cheating."
   } else if mind.nature.is_shrewd {
     "{one.he} knew that {other.name} was {supposed.name}."

@@ -14,8 +14,8 @@ pub data Mind {
 
 // What this animal takes another's nature to be. A cheat's deeds outweigh all else.
 pub fn Mind.opinion(self, scene: Scene, other: Seat) -> Nature {
-  reputation = scene.lots[other].reputation
-  if reputation is :sly { reputation } else { @insight[other] else reputation }
+  lot = scene.lots[other]
+  if lot.is_known_cheat() { :sly } else { @insight[other] else lot.reputation.suggests }
 }
 
 // Whether this animal believes what the proposer of a deal says.

@@ -34,7 +34,7 @@ test "a vain crow sings until she learns that her admirer is a cheat" {
   expect motive(crow, scene, act_of(:flatter, :agree)) == :praise
   expect crow.outlook(scene, act_of(:flatter, :agree)).last_move == :keep_faith
 
-  scene.lots[0].reputation = :sly
+  scene.lots[0].reputation = :caught_cheating
   expect motive(crow, scene, act_of(:flatter, :agree)) is none
   expect motive(crow, scene, act_of(:flatter, :refuse)) == :food
 }
@@ -53,12 +53,12 @@ test "even a kind animal won't come when a known liar calls" {
   mouse = Mind { seat: 1, nature: :kind }
   expect motive(mouse, scene, act_of(:ask_rescue, :agree)) == :kindness
 
-  scene.lots[0].reputation = :sly
+  scene.lots[0].reputation = :caught_cheating
   expect motive(mouse, scene, act_of(:ask_rescue, :agree)) is none
 }
 
 test "an animal who expects a refusal still asks, in hope" {
-  scene = pair(Lot { is_netted: true, reputation: :sly }, Lot {})
+  scene = pair(Lot { is_netted: true, reputation: :caught_cheating }, Lot {})
   fox = Mind { seat: 0, nature: :sly }
   choice = fox.consider(scene, act_of(:ask_rescue, :propose)) else panic("he has a reason to ask")
   expect choice.is_long_shot and choice.is_willing() and choice.want == :freedom

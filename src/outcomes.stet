@@ -69,7 +69,7 @@ spec fn Outcome.is_ruled_out_by(self, first: Lot, last: Lot) -> Bool {
     :live_in_safety => last.menace is not none
     :find_help => any trouble: Trouble { last.has(trouble) }
     :forsaken => every trouble: Trouble { not last.has(trouble) }
-    :disbelieved => last.reputation is not :sly
+    :disbelieved => not last.is_known_cheat()
     :lose_food | :cheated | :win_friend | :make_enemy => true  // These turn on events too.
   }
 }
@@ -147,7 +147,7 @@ pub fn Outcome.judge(self, tale: Tale, hero: Seat, from: Size) -> Verdict {
     :disbelieved => if steps.any(step => is_disbelieved(step, hero)) {
       :yes
     } else {
-      verdict(last.reputation is not :sly and not steps.any(step => step.doubts(hero)), false)
+      verdict(not last.is_known_cheat() and not steps.any(step => step.doubts(hero)), false)
     }
     :cheated => verdict(true, steps.any(step => is_cheated(step, hero)))
     // A friend who turns on the hero, or an enemy who forgives, settles nothing either way.
@@ -333,7 +333,7 @@ fn is_turned_away(step: Step, hero: Seat, last: Lot) -> Bool {
 
 fn is_disbelieved(step: Step, hero: Seat) -> Bool {
   answered(step, hero, :refuse) is not none
-    and step.before.scene.lots[hero].reputation is :sly
+    and step.before.scene.lots[hero].is_known_cheat()
     and step.act() is some(act)
     and not step.before.minds[act.actor()].believes(step.before.scene, act.deal)
 }

@@ -79,7 +79,7 @@ pub spec fn Plot.looks_like(self, other: Plot, seat: Seat) -> Bool {
 // One animal's lot once the first `count` roles have had their starts. No nature comes into it.
 pub spec fn Plot.opening_lot(self, seat: Seat, count: Int) -> Lot {
   role = @roles.get(seat)
-    else return Lot { reputation: if @is_feared(seat, count) { :fierce } else { :kind } }
+    else return Lot { reputation: if @is_feared(seat, count) { :known_bully } else { :good } }
   start: Start = if seat < count { role.start } else { :settled }
   var treated_by = [Standing.even; max_players]
   if start is :menaced_by(bully) { treated_by[bully] = :wronged }
@@ -90,7 +90,7 @@ pub spec fn Plot.opening_lot(self, seat: Seat, count: Int) -> Lot {
     is_netted: start is :netted,
     master: if start is :held_by(master) { master } else { none },
     menace: if start is :menaced_by(bully) { bully } else { none },
-    reputation: if @is_feared(seat, count) { :fierce } else { :kind },
+    reputation: if @is_feared(seat, count) { :known_bully } else { :good },
     treated_by,
   }
 }
@@ -125,7 +125,7 @@ pub fn Plot.opening_scene(self) -> Scene {
       :menaced_by(bully) => {
         lots[seat].menace = bully
         lots[seat].treated_by[bully] = :wronged
-        lots[bully].reputation = :fierce
+        lots[bully].reputation = :known_bully
       }
     }
   }

@@ -15,6 +15,14 @@ pub table Trouble | misery: Int {
 // How one animal has been treated by another, most recently.
 pub type Standing = even | helped | wronged
 
+// What everyone knows an animal for, and the nature that this suggests. A cheat who also bullies is
+// known as a cheat.
+pub table Reputation | suggests: Nature {
+  good               | :kind
+  known_bully        | :fierce
+  caught_cheating    | :sly
+}
+
 // One animal's lot in life.
 pub data Lot {
   strength: Strength = :small,
@@ -25,7 +33,7 @@ pub data Lot {
   master: Seat? = none,
   menace: Seat? = none,  // The bully who is prowling at its door.
   has_protector: Bool = false,
-  reputation: Nature = :kind,
+  reputation: Reputation = :good,
   treated_by: [Standing; max_players] = [:even; max_players],
 
   // These count what it has done, or had done to it.
@@ -53,6 +61,8 @@ pub fn Lot.misery(self) -> Int {
 pub fn Lot.is_free(self) -> Bool { not @is_netted and @master is none }
 
 pub fn Lot.owns_home(self) -> Bool { @home is not none and not @is_guest }
+
+pub fn Lot.is_known_cheat(self) -> Bool { @reputation is :caught_cheating }
 
 pub type PlayerCount = Int where 0 <= it <= max_players
 
@@ -140,7 +150,7 @@ fn Scene.propose(edit self, deal: Deal) {
   if deal.kind is :threaten {
     edit bully = @lots[deal.proposer]
     bully.threats += 1
-    if bully.reputation is :kind { bully.reputation = :fierce }
+    if bully.reputation is :good { bully.reputation = :known_bully }
     @lots[deal.answerer].treated_by[deal.proposer] = :wronged
   }
 }
@@ -251,6 +261,6 @@ fn Scene.turn_out(edit self, owner: Seat, usurper: Seat) {
 
 // Word gets round, so everyone learns of a cheat.
 fn Scene.expose(edit self, cheat: Seat, victim: Seat) {
-  @lots[cheat].reputation = :sly
+  @lots[cheat].reputation = :caught_cheating
   @lots[victim].treated_by[cheat] = :wronged
 }

@@ -19,10 +19,10 @@ test "a flatterer who snatches the food is known for a cheat" {
   start = pair(Lot { food: 0 }, Lot {})
   robbed = played(start, :flatter, [:propose, :agree, :betray])
   expect robbed.lots[0].food == 1 and robbed.lots[1].food == 0
-  expect robbed.lots[0].reputation == :sly and robbed.lots[1].treated_by[0] == :wronged
+  expect robbed.lots[0].reputation == :caught_cheating and robbed.lots[1].treated_by[0] == :wronged
 
   spared = played(start, :flatter, [:propose, :agree, :keep_faith])
-  expect spared.lots[1].food == 1 and spared.lots[0].reputation == :kind
+  expect spared.lots[1].food == 1 and spared.lots[0].reputation == :good
 }
 
 test "a guest may share a home or take it" {
@@ -106,7 +106,7 @@ test "every scene agrees with a listener's account of the story" (any_tale: AnyT
       expect (lot.food, lot.home, lot.is_guest) == (account.food, account.house, account.is_guest)
       expect (lot.is_netted, lot.master, lot.menace)
         == (account.is_netted, account.master, account.bully)
-      expect (lot.reputation is :sly) == account.is_known_cheat
+      expect lot.is_known_cheat() == account.is_known_cheat
       for other, other_lot in scenes[at].lots {
         expect (other_lot.treated_by[seat] is :helped) == account.friends.has(other)
         expect (other_lot.treated_by[seat] is :wronged) == account.enemies.has(other)

@@ -245,7 +245,7 @@ fn Stage.reason_to_refuse(self, choice: Choice, before: World) -> Text {
   expects_betrayal = mind.expects_betrayal(before.scene, deal)
   is_doubtful = expects_betrayal or not mind.believes(before.scene, deal)
   words: Str = match choice.want {
-    _ if is_doubtful and @first_lot.reputation is :sly => "We've all heard your stories before,"
+    _ if is_doubtful and @first_lot.is_known_cheat() => "We've all heard your stories before,"
     _ if expects_betrayal => "I know your sort, and I don't trust you an inch,"
     _ if is_doubtful => "I know your sort, and I don't believe a word of it,"
     _ if deal.kind is :threaten => "Do your worst,"
