@@ -1,12 +1,13 @@
-// The fabulist's search. He dreams up plots for a cast, lets the animals play each one out, and
-// keeps the stories that prove the moral.
+// The fabulist's search. He lets the animals play out many plots for a cast, and keeps the stories
+// that prove the moral.
 import random
 import ./animals { Species }
 import ./conduct { Conduct }
-import ./dealings { Kind, Move, Seat, max_players }
+import ./dealings { Kind, Move }
 import ./morals { Fable, Moral, attach, fables_at }
 import ./outcomes { Outcome }
-import ./plots { Mishap, MishapKind, Plot, Role, Start }
+import ./plots { Plot }
+import ./plotting { dream_up, with_each_mishap }
 import ./polishing { dealing_count, flaws, max_dealings, polish }
 import ./tales { Tale }
 
@@ -28,6 +29,7 @@ pub fn Repertoire.new(cast: [Species], attempts: Size) -> Repertoire {
   troupe = Species.all.filter(species => cast.has(species))
   if troupe.size < 2 { return repertoire }
 
+  // This seed and the order of the draws in `dream_up` fix every story that he tells.
   var rng = random.new(1), seen = Set<Plot>()
   for _ in 0..attempts { repertoire.try_plot(dream_up(edit rng, troupe), edit seen) }
 
@@ -35,11 +37,7 @@ pub fn Repertoire.new(cast: [Species], attempts: Size) -> Repertoire {
   // he goes back to the shortest stories with each kind of conduct, and tries every mishap on them.
   for conduct in Conduct.all {
     for plot in repertoire.shortest_with(conduct, attempts / attempts_per_revisit) {
-      for victim in 0..plot.roles.size {
-        for kind in MishapKind.all {
-          repertoire.try_plot(Plot { ..plot, mishap: Mishap { kind, victim } }, edit seen)
-        }
-      }
+      for varied in with_each_mishap(plot) { repertoire.try_plot(varied, edit seen) }
     }
   }
 
@@ -77,91 +75,6 @@ fn Repertoire.shortest_with(self, conduct: Conduct, count: Size) -> List<Plot> {
   found.first_items(count).map(((_, plot)) => plot)
 }
 
-fn dream_up(edit rng: random.Rng, troupe: [Species]) -> Plot {
-  require troupe.size >= 2
-
-  claim result.is_cast_from(troupe)
-
-  // The larger of two draws, since there are more ways to arrange a larger company.
-  most = min(troupe.size, max_players)
-  count = max(rng.between(2, most), rng.between(2, most))
-  var waiting = copy troupe, roles = List<Role>()
-  for seat in 0..count {
-    species = waiting.remove(rng.below(waiting.size))
-    other = (seat + 1 + rng.below(count - 1)) % count
-    roles.push(Role {
-      species,
-      nature: species.natures[rng.below(3)],
-      start: draw_start(edit rng, other),
-    })
-  }
-
-  for seat in 0..count {
-    if roles[seat].start is :held_by(other) | :menaced_by(other)
-        and not can_oppress(roles[other], roles[seat]) {
-      roles[seat].start = :settled
-    }
-  }
-
-  mishap = Mishap { kind: MishapKind.all[rng.below(MishapKind.all.size)], victim: rng.below(count) }
-
-  Plot { roles, has_basket: rng.chance(0.1), mishap: if rng.chance(0.65) { mishap } else { none } }
-}
-
-fn draw_start(edit rng: random.Rng, other: Seat) -> Start {
-  match rng.below(12) {
-    0 | 1 => :well_stocked
-    2 | 3 => :hungry
-    4 => :homeless
-    5 => :netted
-    6 => :held_by(other)
-    7 => :menaced_by(other)
-    else => :settled
-  }
-}
-
-fn can_oppress(oppressor: Role, victim: Role) -> Bool {
-  oppressor.species.strength.exceeds(victim.species.strength)
-    and oppressor.start is :settled | :well_stocked | :hungry | :homeless
-    and not (victim.start is :menaced_by(_) and oppressor.nature.is_honest)
-}
-
-// Every plot that he could dream up for two animals, in these seats and with these natures.
-pub fn plots_for_two(first: Role, second: Role) -> List<Plot> {
-  var mishaps: List<Mishap?> = [none]
-  for kind in MishapKind.all {
-    for victim in 0..2 { mishaps.push(Mishap { kind, victim }) }
-  }
-
-  var plots = List<Plot>()
-  for one in with_each_start(first, other: 1) {
-    for other in with_each_start(second, other: 0) {
-      if not can_start(one, beside: other) or not can_start(other, beside: one) { continue }
-      for has_basket in [false, true] {
-        for mishap in mishaps { plots.push(Plot { roles: [one, other], has_basket, mishap }) }
-      }
-    }
-  }
-
-  plots
-}
-
-fn with_each_start(role: Role, other: Seat) -> List<Role> {
-  [
-    Start.settled,
-    :well_stocked,
-    :hungry,
-    :homeless,
-    :netted,
-    :held_by(other),
-    :menaced_by(other),
-  ].map(start => Role { ..role, start })
-}
-
-fn can_start(role: Role, beside: Role) -> Bool {
-  role.start is not :held_by(_) | :menaced_by(_) or can_oppress(beside, role)
-}
-
 // The stories that prove this moral, with the best first, and no two with the same events.
 pub fn Repertoire.fables(self, moral: Moral) -> List<Fable> {
   claim every fable in result { fable.moral == moral and fable.tale.plot.is_cast_from(@cast) }
@@ -185,6 +98,8 @@ pub fn Repertoire.has_story(self, moral: Moral, star: Species?) -> Bool {
 
 // What he could show to come of this conduct in the star, in the order of the list of outcomes.
 pub fn Repertoire.outcomes_of(self, conduct: Conduct, star: Species?) -> List<Outcome> {
+  // One quick pass finds every outcome that some story proves of anyone. With no star that's the
+  // answer, since polishing never loses a moral.
   var found = Set<Outcome>()
   for tale in @tales {
     for at in 0..tale.steps.size {
@@ -194,6 +109,8 @@ pub fn Repertoire.outcomes_of(self, conduct: Conduct, star: Species?) -> List<Ou
     }
   }
 
+  // A star's stories may all miss the shortlist, or get another hero as they're polished. So with a
+  // star, only the full search can say whether `tell` would give one.
   Outcome.all.filter(outcome => {
     found.has(outcome) and (star is none or @has_story(Moral { conduct, outcome }, star))
   })

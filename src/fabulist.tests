@@ -1,5 +1,6 @@
 import ./conduct { Conduct }
 import ./outcomes { Outcome }
+import ./plotting { plots_for_two }
 import ./samples { fox_and_crow }
 
 const protector = Moral { conduct: :demand_protector, outcome: :lose_freedom }

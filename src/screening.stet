@@ -3,9 +3,10 @@
 // What two animals do depends only on their natures and on which is the stronger. Many pairs share
 // such a matchup, so he plays out every plot for it once, and the answer serves them all.
 import ./animals { Nature, Species }
-import ./fabulist { is_tellable, plots_for_two }
+import ./fabulist { is_tellable }
 import ./morals { Moral, attach }
 import ./plots { Role }
+import ./plotting { plots_for_two }
 import ./tales { Tale }
 
 // `advantage` is 1 if the first is the stronger, -1 if the second is, and otherwise 0.
