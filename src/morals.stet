@@ -2,8 +2,12 @@
 import ./animals { Species }
 import ./conduct { Conduct }
 import ./dealings { Act, Seat }
-import ./outcomes { Outcome, was_stripped }
-import ./tales { Bar, Step, Tale, is_given_or_taken }
+import ./evidence {
+  costs_food, costs_home, doubts, is_given_or_taken, is_pretense, is_unrobbed, is_wary,
+  leaves_in_peace, leaves_safe, spares_food, was_robbed,
+}
+import ./outcomes { Outcome }
+import ./tales { Bar, Step, Tale }
 
 pub data Moral { conduct: Conduct, outcome: Outcome }
 
@@ -40,7 +44,7 @@ pub type Fable {
   // Conduct isn't blamed for disbelief if anyone would have doubted the hero without it.
   claim if @moral.outcome is :disbelieved {
     every step in @tale.replayed(@at, Bar { seat: @hero, conduct: @moral.conduct }).steps[@at..] {
-      not step.doubts(@hero)
+      not doubts(step, @hero)
     }
   }
   // Nor does it get the credit for help if anyone would have come to the hero's aid without it.
@@ -55,15 +59,15 @@ pub type Fable {
   // Nor is it blamed for a loss if a mishap would have taken the hero's food without it, unless the
   // hero loses food in that very dealing.
   claim if @moral.outcome is :lose_food {
-    @tale.replayed(@at, Bar { seat: @hero, conduct: @moral.conduct }).spares_food(@hero, @at)
+    spares_food(@tale.replayed(@at, Bar { seat: @hero, conduct: @moral.conduct }), @hero, @at)
       or any later in @at..@tale.steps.size {
-        @tale.costs_food(@hero, later) and not is_later_dealing(@tale, @at, later)
+        costs_food(@tale, @hero, later) and not is_later_dealing(@tale, @at, later)
       }
   }
   // And without the conduct, nobody would have taken the hero's food either.
   claim if @moral.outcome is :lose_food {
     replay = @tale.replayed(@at, Bar { seat: @hero, conduct: @moral.conduct })
-    replay.is_unrobbed(@hero, @at, replay.steps.size)
+    is_unrobbed(replay, @hero, @at, replay.steps.size)
   }
   // What the hero gains or keeps is never measured from a basket that it has yet to divide.
   claim if @moral.outcome is :eat_well | :keep_goods and @tale.steps[@at].act() is some(act) {
@@ -75,13 +79,13 @@ pub type Fable {
   // One who is said to trust or believe really does, each time that it behaves that way.
   claim if @moral.conduct is :trust_promise | :heed_rumor {
     every step in @tale.steps[@at..] {
-      if step.breaks(Bar { seat: @hero, conduct: @moral.conduct }) { not step.is_wary() }
+      if step.breaks(Bar { seat: @hero, conduct: @moral.conduct }) { not is_wary(step) }
     }
   }
   // One who lives in safety ends free and unafraid, and the story never makes it a servant.
-  claim if @moral.outcome is :live_in_safety { @tale.leaves_safe(@hero) }
+  claim if @moral.outcome is :live_in_safety { leaves_safe(@tale, @hero) }
   // Nobody threatens it again once its fear is over.
-  claim if @moral.outcome is :live_in_safety { @tale.leaves_in_peace(@hero) }
+  claim if @moral.outcome is :live_in_safety { leaves_in_peace(@tale, @hero) }
   // Without the conduct, it would have been left in fear.
   claim if @moral.outcome is :live_in_safety {
     @tale.replayed(@at, Bar { seat: @hero, conduct: @moral.conduct }).end.lots[@hero].has(:fear)
@@ -136,8 +140,8 @@ spec fn is_shown_before_cheating(tale: Tale, at: Size, hero: Seat, moral: Moral)
 // Whether the hero keeps its roof from the step `at` on, and all the food that it doesn't give.
 spec fn loses_nothing(tale: Tale, at: Size, hero: Seat) -> Bool {
   every later in at..tale.steps.size {
-    not tale.costs_home(hero, later)
-      and if tale.costs_food(hero, later) {
+    not costs_home(tale, hero, later)
+      and if costs_food(tale, hero, later) {
         tale.steps[later].act() is some(act) and act.is_gift_of(hero)
       }
   }
@@ -169,7 +173,7 @@ pub fn fables_at(tale: Tale, at: Size, is_wanted: fn(Moral) -> Bool) -> List<Fab
 
   var fables = List<Fable>()
   act = tale.steps[at].act() else return fables
-  if tale.is_pretense(at) { return fables }  // It shouldn't teach anyone what comes of helping.
+  if is_pretense(tale, at) { return fables }  // It shouldn't teach anyone what comes of helping.
   hero = act.actor()
   for conduct in Conduct.all {
     if not conduct.includes(act) or lacks_belief(tale, at, hero, conduct) { continue }
@@ -188,17 +192,17 @@ pub fn fables_at(tale: Tale, at: Size, is_wanted: fn(Moral) -> Bool) -> List<Fab
     for outcome in outcomes {
       moral = Moral { conduct, outcome }
       if outcome.judge(replay, hero, at) is not :no { continue }
-      if outcome is :lose_food and was_stripped(replay, hero, at, replay.steps.size) { continue }
+      if outcome is :lose_food and was_robbed(replay, hero, at, replay.steps.size) { continue }
 
       // What's lost in the conduct's own dealing is lost by it, whatever flood would have come
       // later.
       dealing_end = end_of_dealing(tale, at)
-      is_lost_on_the_spot = outcome is :lose_food and was_stripped(tale, hero, at, dealing_end)
+      is_lost_on_the_spot = outcome is :lose_food and was_robbed(tale, hero, at, dealing_end)
 
       // Without this step, the claim on floods is proved only by a long search.
       prove if is_lost_on_the_spot {
         any later in at..tale.steps.size {
-          tale.costs_food(hero, later) and not is_later_dealing(tale, at, later)
+          costs_food(tale, hero, later) and not is_later_dealing(tale, at, later)
         }
       }
 
@@ -217,7 +221,7 @@ pub fn fables_at(tale: Tale, at: Size, is_wanted: fn(Moral) -> Bool) -> List<Fab
 // Whether the conduct is to trust or believe, and the hero ever goes along without doing so.
 fn lacks_belief(tale: Tale, at: Size, hero: Seat, conduct: Conduct) -> Bool {
   conduct is :trust_promise | :heed_rumor and tale.steps[at..].any(step => {
-    step.act() is some(act) and act.actor() == hero and conduct.includes(act) and step.is_wary()
+    step.act() is some(act) and act.actor() == hero and conduct.includes(act) and is_wary(step)
   })
 }
 
@@ -258,7 +262,7 @@ fn suffers_loss(tale: Tale, at: Size, hero: Seat) -> Bool {
   for later in at..tale.steps.size {
     proof is_given_or_taken(tale, hero, later)
     is_by_consent = tale.steps[later].act()?.deal.kind.manner is some(:request | :bargain)
-    if tale.costs_home(hero, later) or (tale.costs_food(hero, later) and not is_by_consent) {
+    if costs_home(tale, hero, later) or (costs_food(tale, hero, later) and not is_by_consent) {
       return true
     }
   }

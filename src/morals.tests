@@ -72,7 +72,7 @@ test "the nearer fault counts even if it's the same deal over again" {
 
 test "a protector who enslaves his ward teaches nothing about helping" {
   expect hero_of(sheep_and_protector(), :help, :make_enemy) is none
-  expect Tale(sheep_and_protector()).is_pretense(1) and not Tale(lion_and_mouse()).is_pretense(1)
+  expect is_pretense(Tale(sheep_and_protector()), 1) and not is_pretense(Tale(lion_and_mouse()), 1)
 }
 
 test "a replay leaves no question unanswered, and no moral hangs beside its opposite" (
@@ -567,7 +567,7 @@ test "a goat who is robbed of a cheese doesn't keep what she has, though she has
   }
 
   tale = Tale(plot)
-  expect tale.costs_food(1, 7) and tale.end.lots[1].food == 2
+  expect costs_food(tale, 1, 7) and tale.end.lots[1].food == 2
   expect hero_of(plot, :help, :keep_goods) is none
 }
 

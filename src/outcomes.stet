@@ -1,8 +1,9 @@
 // The second half of a moral: what becomes of the animal.
 import ./dealings { Act, Kind, Move, Seat }
+import ./evidence { doubts, is_pretense, leaves_in_peace, leaves_safe, spares_food, was_robbed }
 import ./plots { Mishap }
 import ./scene { Lot, Scene, Standing, Trouble }
-import ./tales { Step, Tale, is_given_or_taken }
+import ./tales { Step, Tale }
 
 // `phrase` ends a moral, and `otherwise` follows "she would". The more telling rows come first.
 pub table Outcome | phrase: Str                                 | otherwise: Str {
@@ -77,11 +78,11 @@ spec fn Outcome.is_ruled_out_by(self, first: Lot, last: Lot) -> Bool {
 // Judges what became of one animal, from just before the step at `from` to the end of the tale.
 pub fn Outcome.judge(self, tale: Tale, hero: Seat, from: Size) -> Verdict {
   claim if self is :disbelieved and result is :no {
-    every step in tale.steps[from..] { not step.doubts(hero) }
+    every step in tale.steps[from..] { not doubts(step, hero) }
   }
 
-  claim if self is :live_in_safety and result is :yes { tale.leaves_safe(hero) }
-  claim if self is :live_in_safety and result is :yes { tale.leaves_in_peace(hero) }
+  claim if self is :live_in_safety and result is :yes { leaves_safe(tale, hero) }
+  claim if self is :live_in_safety and result is :yes { leaves_in_peace(tale, hero) }
 
   // No verdict is at odds with the ending.
   claim if from <= tale.steps.size {
@@ -112,7 +113,7 @@ pub fn Outcome.judge(self, tale: Tale, hero: Seat, from: Size) -> Verdict {
     :find_home => verdict(ever(tale, hero, from, lot => lot.has(:cold)), not last.has(:cold))
     :lose_food => verdict(
       first.food > 0,
-      last.food < first.food and was_stripped(tale, hero, from, tale.steps.size),
+      last.food < first.food and was_robbed(tale, hero, from, tale.steps.size),
     )
     :keep_goods => if last.food >= first.food and (has_same_home or not first.owns_home()) {
       // What's lost and then made up again hasn't been kept.
@@ -147,7 +148,7 @@ pub fn Outcome.judge(self, tale: Tale, hero: Seat, from: Size) -> Verdict {
     :disbelieved => if steps.any(step => is_disbelieved(step, hero)) {
       :yes
     } else {
-      verdict(not last.is_known_cheat() and not steps.any(step => step.doubts(hero)), false)
+      verdict(not last.is_known_cheat() and not steps.any(step => doubts(step, hero)), false)
     }
     :cheated => verdict(true, steps.any(step => is_cheated(step, hero)))
     // A friend who turns on the hero, or an enemy who forgives, settles nothing either way.
@@ -173,7 +174,7 @@ pub fn Outcome.judge(self, tale: Tale, hero: Seat, from: Size) -> Verdict {
 // Whether a listener who hears the replay could say "but that happened anyway", though the outcome
 // is judged not to have come in it.
 pub fn Outcome.comes_anyway(self, replay: Tale, hero: Seat, from: Size) -> Bool {
-  claim if self is :lose_food and not result { replay.spares_food(hero, from) }
+  claim if self is :lose_food and not result { spares_food(replay, hero, from) }
 
   steps = replay.steps[from..]
   match self {
@@ -262,29 +263,12 @@ fn was_enslaved(tale: Tale, hero: Seat) -> Bool {
 
 // Whether anyone threatens the hero after the last step that it's afraid at.
 fn is_threatened_again(tale: Tale, hero: Seat) -> Bool {
-  claim if not result { tale.leaves_in_peace(hero) }
+  claim if not result { leaves_in_peace(tale, hero) }
 
   for step in reverse tale.steps {
     if step.before.scene.lots[hero].has(:fear) { return false }
     some(Act { deal, move: :propose }) = step.act() else continue
     if deal.kind is :threaten and deal.answerer == hero { return true }
-  }
-
-  false
-}
-
-// Whether someone took the hero's food by a trick or a threat, in the steps `from..until`.
-pub fn was_stripped(tale: Tale, hero: Seat, from: Size, until: Size) -> Bool {
-  claim if result {
-    any at in from..until { tale.costs_food(hero, at) }
-  } else {
-    tale.is_unrobbed(hero, from, until)
-  }
-
-  for at in from..until {
-    act = tale.steps[at].act() else continue
-    proof is_given_or_taken(tale, hero, at)
-    if tale.costs_food(hero, at) and act.deal.kind.manner is :trick | :threat { return true }
   }
 
   false
@@ -315,7 +299,7 @@ fn was_helped(tale: Tale, hero: Seat, from: Size) -> Bool {
   last = tale.end.lots[hero]
   for at in from..tale.steps.size {
     trouble = answered(tale.steps[at], hero, :agree) else continue
-    if not tale.is_pretense(at) and not last.has(trouble) and last.is_free() { return true }
+    if not is_pretense(tale, at) and not last.has(trouble) and last.is_free() { return true }
   }
 
   false

@@ -170,7 +170,7 @@ fn most_pressing(choices: [Choice]) -> Choice? {
 // What happens next if every animal is left to itself. Between dealings, the one who has most to
 // gain goes first, and long shots go last.
 fn World.next_choice(self, bar: Bar?) -> Choice? {
-  claim if result is some(choice) { @is_motivated(choice) and not is_barred(choice.act, bar) }
+  claim if result is some(choice) { @is_motivated(choice) }
   claim if result is some(choice) { @is_candidate(choice, bar) } else { @is_at_rest(bar) }
   claim if result is some(choice) {
     every other: Choice {
@@ -301,19 +301,6 @@ fn Step.after(self) -> World {
 
 pub fn Step.act(self) -> Act? {
   if @event is :choice(choice) { choice.act } else { none }
-}
-
-// Whether this step answers a proposer, either way, without taking it at its word.
-pub fn Step.is_wary(self) -> Bool {
-  some(Act { deal, move: :agree | :refuse }) = @act() else return false
-  mind = @before.minds[deal.answerer]
-  not mind.believes(@before.scene, deal) or mind.expects_betrayal(@before.scene, deal)
-}
-
-// Whether this step turns down the animal at `seat` without taking it at its word.
-pub fn Step.doubts(self, seat: Seat) -> Bool {
-  some(Act { deal, move: :refuse }) = @act() else return false
-  deal.proposer == seat and @is_wary()
 }
 
 pub type Tale { pub readonly plot: Plot, pub readonly steps: List<Step>, pub readonly end: Scene }
@@ -504,64 +491,4 @@ fn World.insisted_choice(self, natural: Choice, bar: Bar?, original: [Step]) -> 
 // The scene just after a step.
 pub fn Tale.scene_after(self, at: Size) -> Scene {
   if @steps.get(at + 1) is some(next) { next.before.scene } else { @end }
-}
-
-// Whether the step at `at` is help that the helper goes straight on to betray.
-pub fn Tale.is_pretense(self, at: Size) -> Bool {
-  @steps[at].act() is some(act)
-    and @steps.get(at + 1) is some(step)
-    and step.act() is some(next)
-    and next.move is :betray
-    and next.actor() == act.actor()
-}
-
-// Whether the step at `at` leaves an animal with less food than it had.
-pub fn Tale.costs_food(self, seat: Seat, at: Size) -> Bool {
-  @scene_after(at).lots[seat].food < @steps[at].before.scene.lots[seat].food
-}
-
-// Whether nobody gets any of an animal's food in the steps `from..until`, except as it chooses.
-pub spec fn Tale.is_unrobbed(self, seat: Seat, from: Size, until: Size) -> Bool {
-  every at in from..until {
-    if @steps[at].act() is some(act) and @costs_food(seat, at) { act.is_gift_of(seat) }
-  }
-}
-
-pub proof fn is_given_or_taken(tale: Tale, seat: Seat, at: Size) {
-  require at < tale.steps.size
-
-  claim if tale.steps[at].act() is some(act) and tale.costs_food(seat, at) {
-    act.is_gift_of(seat) or act.deal.kind.manner is :trick | :threat
-  }
-}
-
-// Whether the step at `at` puts an animal out of the home that it lives in, even as a guest.
-pub fn Tale.costs_home(self, seat: Seat, at: Size) -> Bool {
-  home = @steps[at].before.scene.lots[seat].home
-  home is not none and @scene_after(at).lots[seat].home != home
-}
-
-// Whether no mishap takes any of an animal's food, from the step at `from` on.
-pub spec fn Tale.spares_food(self, seat: Seat, from: Size) -> Bool {
-  every at in from..@steps.size {
-    if @steps[at].event is :mishap(_) { not @costs_food(seat, at) }
-  }
-}
-
-// Whether an animal ends free and unafraid, and is a servant after a step only if it was before.
-pub spec fn Tale.leaves_safe(self, seat: Seat) -> Bool {
-  @end.lots[seat].is_free() and not @end.lots[seat].has(:fear) and every at in 0..@steps.size {
-    if @scene_after(at).lots[seat].has(:servitude) {
-      @steps[at].before.scene.lots[seat].has(:servitude)
-    }
-  }
-}
-
-// Whether nobody threatens an animal once it has been rid of fear for the last time.
-pub spec fn Tale.leaves_in_peace(self, seat: Seat) -> Bool {
-  every at, step in @steps {
-    if step.act() is some(act) and Conduct.bully.includes(act) and act.target() == seat {
-      any later in at..@steps.size { @steps[later].before.scene.lots[seat].has(:fear) }
-    }
-  }
 }
