@@ -3,6 +3,25 @@ import ./conduct { Conduct }
 import ./dealings { Act, Seat }
 import ./tales { Step, Tale }
 
+// Whether the dealing that's under way at the step `at` is over before the step `later`.
+pub spec fn is_later_dealing(tale: Tale, at: Int, later: Int) -> Bool {
+  any between, step in tale.steps { at < between <= later and step.before.question is none }
+}
+
+// The first step after `at` that doesn't belong to the same dealing.
+pub fn end_of_dealing(tale: Tale, at: Size) -> Size {
+  claim result <= tale.steps.size
+  claim every later in at..tale.steps.size {
+    is_later_dealing(tale, at, later) == (result <= later)
+  }
+
+  for later in at + 1..tale.steps.size {
+    if tale.steps[later].before.question is none { return later }
+  }
+
+  tale.steps.size
+}
+
 // Whether this step answers a proposer, either way, without taking it at its word.
 pub fn is_wary(step: Step) -> Bool {
   some(Act { deal, move: :agree | :refuse }) = step.act() else return false

@@ -83,6 +83,9 @@ pub fn Repertoire.fables(self, moral: Moral) -> List<Fable> {
   drafts = best_first(found)
   prove every draft in drafts { draft.moral == moral and draft.tale.plot.is_cast_from(@cast) }
   polished = drafts.first_items(shortlist_size).map(draft => polish(draft))
+
+  // Without this step, the search gets lost among the claims on a Fable.
+  prove every fable in polished { fable.tale.plot.is_cast_from(@cast) }
   without_repeats(best_first(polished))
 }
 

@@ -1,5 +1,6 @@
 import ./animals { Nature }
 import ./dealings { Kind, Move }
+import ./evidence { costs_food, is_pretense }
 import ./plots { Mishap, Plot, Role, Start }
 import ./samples {
   AnyTale, assorted_tales, fox_and_crow, lion_and_mouse, sheep_and_protector, tales_of,

@@ -1,7 +1,6 @@
 // The second half of a moral: what becomes of the animal.
 import ./dealings { Act, Kind, Move, Seat }
-import ./evidence { doubts, is_pretense, leaves_in_peace, leaves_safe, spares_food, was_robbed }
-import ./plots { Mishap }
+import ./evidence { doubts, is_pretense, leaves_in_peace, leaves_safe, was_robbed }
 import ./scene { Lot, Scene, Standing, Trouble }
 import ./tales { Step, Tale }
 
@@ -75,7 +74,8 @@ spec fn Outcome.is_ruled_out_by(self, first: Lot, last: Lot) -> Bool {
   }
 }
 
-// Judges what became of one animal, from just before the step at `from` to the end of the tale.
+// Judges what became of one animal, from just before the step at `from` to the end of the tale. A
+// moral about some outcomes needs more than these verdicts, as provisos.stet says.
 pub fn Outcome.judge(self, tale: Tale, hero: Seat, from: Size) -> Verdict {
   claim if self is :disbelieved and result is :no {
     every step in tale.steps[from..] { not doubts(step, hero) }
@@ -168,19 +168,6 @@ pub fn Outcome.judge(self, tale: Tale, hero: Seat, from: Size) -> Verdict {
         verdict(made.is_empty(), false)
       }
     }
-  }
-}
-
-// Whether a listener who hears the replay could say "but that happened anyway", though the outcome
-// is judged not to have come in it.
-pub fn Outcome.comes_anyway(self, replay: Tale, hero: Seat, from: Size) -> Bool {
-  claim if self is :lose_food and not result { spares_food(replay, hero, from) }
-
-  steps = replay.steps[from..]
-  match self {
-    :find_help => steps.any(step => is_aided(step, hero))
-    :lose_food => steps.any(step => step.event == :mishap(Mishap { kind: :flood, victim: hero }))
-    else => false
   }
 }
 
@@ -303,12 +290,6 @@ fn was_helped(tale: Tale, hero: Seat, from: Size) -> Bool {
   }
 
   false
-}
-
-// Whether this step gives the hero help of any kind, even if it's paid for or won't last.
-fn is_aided(step: Step, hero: Seat) -> Bool {
-  some(Act { deal, move: :agree }) = step.act() else return false
-  deal.proposer == hero and (deal.kind.manner is :request or deal.kind is :offer_reward)
 }
 
 fn is_turned_away(step: Step, hero: Seat, last: Lot) -> Bool {
