@@ -5,6 +5,7 @@ import ./dealings { Act }
 import ./deeds { deed }
 import ./explaining
 import ./layout { Page }
+import ./minds { Choice }
 import ./morals { Fable, Moral, admit }
 import ./tales { Tale }
 import ./telling
@@ -16,13 +17,11 @@ pub type Recital {
   star: Species?,
   fable: Fable?,  // The moral that this tale proves, if it proves any.
   told: Size = 0,
-  offered_at: Size? = none,  // The step whose alternatives he has just listed.
   pub readonly is_over: Bool = false,
 }
   // A moral is never left over from the story as it was before a listener changed it.
   claim if @fable is some(fable) { fable.tale == @tale }
   claim @told <= @tale.steps.size
-  claim if @offered_at is some(at) { at < @told }
   // Once it's over, there's no line of the story as it now stands that he hasn't told.
   claim if @is_over { @told == @tale.steps.size }
 
@@ -65,7 +64,6 @@ pub fn Recital.go_on(edit self, edit page: Page) {
     @is_over and Page.say(text: telling.ending(@tale)) called
   }
 
-  @offered_at = none
   if @tale.steps.get(@told) is some(step) {
     page.item("{"{@told + 1}".pad_start(2)}. ", telling.step_text(@tale.plot, step))
     @told += 1
@@ -76,6 +74,14 @@ pub fn Recital.go_on(edit self, edit page: Page) {
   page.gap()
   @conclude(edit page)
   @is_over = true
+}
+
+pub fn Recital.finish(edit self, edit page: Page) {
+  while not @is_over {
+    decreases (Int(not @is_over), @tale.steps.size - @told)
+
+    @go_on(edit page)
+  }
 }
 
 fn Recital.conclude(self, edit page: Page) {
@@ -143,7 +149,7 @@ fn Recital.paragraphs(self) -> List<Text> {
 }
 
 // Whether the step at `at` has been told, and is a choice of this animal's, or with none, anyone's.
-spec fn Recital.is_told_choice(self, at: Int, species: Species?) -> Bool {
+pub spec fn Recital.is_told_choice(self, at: Int, species: Species?) -> Bool {
   0 <= at < @told
     and @tale.steps[at].act() is some(act)
     and (species is none or @tale.plot.roles.get(act.actor())?.species == species)
@@ -160,11 +166,10 @@ spec fn Recital.is_meant(self, reference: Reference, at: Int) -> Bool {
 
 // Whether the lines before `at` stand as they were, and the same animal now does something else at
 // `at`, which is the last line that he has told.
-spec fn Recital.changes(self, before: Recital, at: Int) -> Bool {
+pub spec fn Recital.changes(self, before: Recital, at: Int) -> Bool {
   0 <= at < before.told
     and @told == at + 1
     and not @is_over
-    and @offered_at is none
     and @ordered == before.ordered
     and @star == before.star
     and @tale.plot == before.tale.plot
@@ -175,33 +180,38 @@ spec fn Recital.changes(self, before: Recital, at: Int) -> Bool {
     and act.actor() == old_act.actor()
 }
 
-// Whether he has changed the choice that was meant, or has only asked how to change that one. If
-// no choice was meant, nothing has changed.
-pub spec fn Recital.heeds(self, before: Recital, reference: Reference) -> Bool {
-  meant = range_list(0, before.told)
-    .first_where(at => before.is_meant(reference, at) and before.is_told_choice(at, none))
-  at = meant else return self == before
-  @changes(before, at)
-    or (@offered_at == at and self == Recital { ..before, offered_at: @offered_at })
+// The told choice that a listener means, if there is one.
+pub spec fn Recital.choice_meant(self, reference: Reference) -> Int? {
+  range_list(0, @told).first_where(at => @is_meant(reference, at) and @is_told_choice(at, none))
 }
 
-// Whether the choice that he asked about has become the one that he offered at this position. If
-// he offered none there, nothing has changed.
-pub spec fn Recital.grants(self, before: Recital, position: Size) -> Bool {
-  at = before.offered_at else return self == before
-  choice = before.tale.alternatives(at).get(position) else return self == before
+// The way to change the step at `at` that he lists at this position, if there is one.
+pub spec fn Recital.way_listed(self, at: Size, position: Size) -> Choice? {
+  @tale.alternatives(at).get(position)
+}
+
+// Whether the story has been changed at `at`, to this very choice.
+pub spec fn Recital.grants(self, before: Recital, at: Size, choice: Choice) -> Bool {
   @changes(before, at) and @tale.steps[at].event == :choice(choice)
 }
 
+// What comes of insisting: the changed story, or a lettered list of ways to change the step `at`.
+pub type Response = changed(Recital) | asked(at: Size)
+
 // Makes an animal choose differently, or asks how if there's more than one other way.
-pub fn Recital.insist(edit self, reference: Reference, edit page: Page) {
-  claim @heeds(old self, reference)
+pub fn Recital.insist(self, reference: Reference, edit page: Page) -> Response {
+  claim fails == (@choice_meant(reference) is none)
+  claim if succeeds and @choice_meant(reference) is some(meant) {
+    match result {
+      :changed(story) => story.changes(self, meant)
+      :asked(at) => at == meant
+    }
+  }
 
   at = @find(reference)
   act = @tale.steps[at].act() else fail Confusion.not_a_choice
   alternatives = @tale.alternatives(at)
-  @offered_at = at
-  if alternatives.size == 1 { return @pick(0, edit page) }
+  if alternatives.size == 1 { return :changed(@changed(at, 0, edit page)) }
 
   page.say(
     "What should {name_at(@tale.plot, act.actor()).name} do at line {at + 1} instead? Type a letter."
@@ -209,6 +219,8 @@ pub fn Recital.insist(edit self, reference: Reference, edit page: Page) {
   for position, choice in alternatives {
     page.item("  {letter(position)}. ", deed(@tale.plot, choice.act))
   }
+
+  :asked(at)
 }
 
 // Lists an animal's told choices, so that the listener can point to one.
@@ -223,16 +235,22 @@ pub fn Recital.ask_which(self, animal: Species?, verb: Verb, edit page: Page) {
   for (at, act) in choices { page.item("  {at + 1}. ", deed(@tale.plot, act)) }
 }
 
-pub fn Recital.pick(edit self, position: Size, edit page: Page) {
-  claim @grants(old self, position)
+// The story with the step at `at` changed, in the way that's listed at this position, and told.
+pub fn Recital.changed(self, at: Size, position: Size, edit page: Page) -> Recital {
+  proved require @is_told_choice(at, none)
 
-  at = @offered_at else fail Confusion.not_on_offer
+  claim fails == (@way_listed(at, position) is none)
+  claim if succeeds and @way_listed(at, position) is some(choice) {
+    result.grants(self, at, choice)
+  }
+
   choice = @tale.alternatives(at).get(position) else fail Confusion.not_on_offer
   tale = @tale.insisting(at, choice)
   fable = admit(tale, @ordered, at, @star)
-  self = Recital { tale, ordered: @ordered, star: @star, fable, told: at }
+  var story = Recital { tale, ordered: @ordered, star: @star, fable, told: at }
   page.say("Very well. It went like this instead.")
-  @go_on(edit page)
+  story.go_on(edit page)
+  story
 }
 
 pub fn Recital.explain(self, reference: Reference, edit page: Page) {

@@ -11,16 +11,17 @@ test "the animal does the deed that was printed beside the letter that I typed" 
   if tale.steps.is_empty() { return }
   at = Int(line) % tale.steps.size
   ordered = Moral { conduct: :lie, outcome: :disbelieved }
-  var recital = Recital { tale, ordered, star: none, fable: none, told: tale.steps.size }
+  recital = Recital { tale, ordered, star: none, fable: none, told: tale.steps.size }
   var page = Page()
   if tale.steps[at].event is :mishap(_) {
     expect recital.insist(:line(at + 1), edit page) fails :not_a_choice
     return
   }
 
-  recital.insist(:line(at + 1), edit page)
-  if not run_together(page).contains("Type a letter.") {
-    expect recital.tale.steps[at].act() != tale.steps[at].act()
+  response = recital.insist(:line(at + 1), edit page)
+  expect run_together(page).contains("Type a letter.") == (response == :asked(at))
+  if response is :changed(story) {
+    expect story.tale.steps[at].act() != tale.steps[at].act()
     return
   }
 
@@ -34,9 +35,9 @@ test "the animal does the deed that was printed beside the letter that I typed" 
   }
 
   var reply = Page(), reason = Page()
-  recital.pick(position, edit reply)
+  story = recital.changed(at, position, edit reply)
   expect run_together(reply).starts_with("Very well. It went like this instead. {at + 1}. ")
-  recital.explain(:line(at + 1), edit reason)
+  story.explain(:line(at + 1), edit reason)
   expect run_together(reason).contains(" chose to {offer} because ")
 }
 

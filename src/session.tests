@@ -567,7 +567,7 @@ test "a letter answers only the latest offer" {
   var other = copy session
   expect session.hear("a").starts_with("The cast is the Crow and the Fox.")
 
-  expect other.offered_casts.size > 2
+  expect other.offer is some(:casts(casts)) and casts.size > 2
   expect other.hear("insist 1").starts_with("What should the Fox do")
   expect other.hear("c") == not_offered
   expect other.hear("a").starts_with("Very well.")
