@@ -1,5 +1,6 @@
+import ./helpers { fable_of, fables_in, fables_with_outcome, run_together }
 import ./ledgers { Account, News, histories }
-import ./morals { Moral, attach, fables_at }
+import ./morals { Moral, attach }
 import ./outcomes { Outcome }
 import ./plots { Mishap, Role, Start }
 import ./samples {
@@ -60,8 +61,10 @@ test "why speaks of a mistake only where an animal goes along with a lie" {
 }
 
 test "the replay behind a moral about disbelief never shows the hero disbelieved" {
-  fables =
-    fables_about(:disbelieved, tales_of(each(Nature.sly, :proud), each(Start.hungry, :homeless)))
+  fables = fables_with_outcome(
+    :disbelieved,
+    tales_of(each(Nature.sly, :proud), each(Start.hungry, :homeless)),
+  )
   expect not fables.is_empty()
   for fable in fables {
     for step in fable.counterfactual().steps[fable.at..] {
@@ -74,17 +77,6 @@ test "the replay behind a moral about disbelief never shows the hero disbelieved
   }
 }
 
-fn fables_about(outcome: Outcome, tales: [Tale]) -> List<Fable> {
-  var fables = List<Fable>()
-  for tale in tales {
-    for at in 0..tale.steps.size {
-      fables.append(fables_at(tale, at, moral => moral.outcome == outcome))
-    }
-  }
-
-  fables
-}
-
 // What a listener hears of the hero in the replay, from the conduct on.
 fn news_in_replay(fable: Fable) -> List<News> {
   histories(fable.counterfactual())[fable.hero][fable.at + 1..].flat_map(account => account.news)
@@ -92,7 +84,7 @@ fn news_in_replay(fable: Fable) -> List<News> {
 
 test "the replay behind a moral about finding help never shows anyone aiding the hero" {
   start = each(Start.hungry, :homeless, :netted, :held_by(1), :menaced_by(2))
-  fables = fables_about(:find_help, tales_of(:vain, start))
+  fables = fables_with_outcome(:find_help, tales_of(:vain, start))
   expect not fables.is_empty()
   for fable in fables {
     expect not news_in_replay(fable).any(news => news is :granted(_) | :paid_for_rescue)
@@ -112,7 +104,7 @@ fn is_robbed_on_the_spot(fable: Fable) -> Bool {
 }
 
 test "a flood takes the hero's food in the replay behind a loss only if it was robbed on the spot" {
-  fables = fables_about(:lose_food, flood_tales())
+  fables = fables_with_outcome(:lose_food, flood_tales())
   flooded = fables.filter(fable => news_in_replay(fable).has(:flooded))
   expect not flooded.is_empty() and not fables.all(fable => is_robbed_on_the_spot(fable))
   expect flooded.all(fable => is_robbed_on_the_spot(fable))
@@ -168,32 +160,30 @@ fn turns(history: [Account], is_so: fn(Account) -> Bool) -> Bool {
 fn justification(fable: Fable) -> Text {
   var page = Page()
   why_moral(fable, edit page)
-  page.lines.join(" ").words().list().join(" ")
+  run_together(page)
 }
 
 // Expects each moral of the story to be justified by the whole of its replay, and then by a
 // sentence that the replay bears out. Returns those sentences.
 fn check_justifications(tale: Tale) -> List<Text> {
   var closings = List<Text>()
-  for at in 0..tale.steps.size {
-    for fable in fables_at(tale, at, _ => true) {
-      hero = name_at(tale.plot, fable.hero)
-      replay = tale.replayed(at, Bar { seat: fable.hero, conduct: fable.moral.conduct })
-      lines = replay.steps[at..].map(step => " - {telling.step_text(tale.plot, step)}").join("")
-      lead = if lines.is_empty() {
-        "nothing more would have happened."
-      } else {
-        "it would have gone like this:"
-      }
-
-      opening =
-        "Had {hero.name} not {fable.moral.conduct.if_not}, at line {at + 1} or after, {lead}"
-      said = justification(fable)
-      closing = said.strip_prefix("{opening}{lines} So {hero.he} would ")?.strip_suffix(".")
-        else panic("this isn't the replay: {said}")
-      expect is_borne_out(closing, histories(replay)[fable.hero][at..])
-      closings.push(closing)
+  for fable in fables_in(tale, _ => true) {
+    at = fable.at
+    hero = name_at(tale.plot, fable.hero)
+    replay = tale.replayed(at, Bar { seat: fable.hero, conduct: fable.moral.conduct })
+    lines = replay.steps[at..].map(step => " - {telling.step_text(tale.plot, step)}").join("")
+    lead = if lines.is_empty() {
+      "nothing more would have happened."
+    } else {
+      "it would have gone like this:"
     }
+
+    opening = "Had {hero.name} not {fable.moral.conduct.if_not}, at line {at + 1} or after, {lead}"
+    said = justification(fable)
+    closing = said.strip_prefix("{opening}{lines} So {hero.he} would ")?.strip_suffix(".")
+      else panic("this isn't the replay: {said}")
+    expect is_borne_out(closing, histories(replay)[fable.hero][at..])
+    closings.push(closing)
   }
 
   closings
@@ -211,7 +201,7 @@ test "every outcome's closing sentence is borne out by the replays that it follo
 }
 
 test "the replay behind a loss never shows the hero robbed, even of food that it has gained since" {
-  fables = fables_about(:lose_food, basket_tales())
+  fables = fables_with_outcome(:lose_food, basket_tales())
   expect not fables.is_empty()
   for fable in fables { expect not news_in_replay(fable).has(:robbed) }
 }
@@ -226,8 +216,7 @@ test "he doesn't deny the freedom or the help that a replay shows, though neithe
     mishap: Mishap { kind: :net, victim: 0 },
   })
 
-  fable =
-    attach(tale, Moral { conduct: :ask_help, outcome: :go_free }) else panic("it proves the moral")
+  fable = fable_of(tale, :ask_help, :go_free)
   expect justification(fable).contains("soon had the Fox out.")
   expect justification(fable).ends_with("So he would not have stayed free.")
 
@@ -244,8 +233,7 @@ test "an owl who lets in her own master has taken in the homeless, and not a str
     ],
   })
 
-  fable =
-    attach(tale, Moral { conduct: :take_in, outcome: :go_free }) else panic("it proves the moral")
+  fable = fable_of(tale, :take_in, :go_free)
   expect fable.moral.sentence() == "Those who take in the homeless win their freedom."
   expect justification(fable).starts_with("Had the Owl not taken in the homeless, at line 2")
 }

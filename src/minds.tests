@@ -1,9 +1,6 @@
 import ./dealings { Kind }
+import ./helpers { pair }
 import ./scene { Lot }
-
-fn pair(first: Lot, second: Lot) -> Scene {
-  Scene { player_count: 2, lots: [first, second, Lot {}, Lot {}] }
-}
 
 fn act_of(kind: Kind, move: Move) -> Act {
   Act { deal: Deal { kind, proposer: 0, answerer: 1 }, move }

@@ -1,13 +1,11 @@
 import ./animals { Nature }
 import ./dealings { Kind, Move }
 import ./evidence { costs_food, is_pretense }
+import ./helpers { fable_of, fables_in, fables_with_outcome, hero_of }
 import ./plots { Mishap, Plot, Role, Start }
 import ./samples {
-  AnyTale, assorted_tales, fox_and_crow, lion_and_mouse, sheep_and_protector, tales_of,
-}
-
-fn hero_of(plot: Plot, conduct: Conduct, outcome: Outcome) -> Seat? {
-  attach(Tale(plot), Moral { conduct, outcome })?.hero
+  AnyTale, assorted_tales, fox_and_crow, freed_and_protected, lion_and_mouse, sheep_and_protector,
+  sly_guest, tales_of,
 }
 
 test "the old fables prove their morals" {
@@ -80,18 +78,16 @@ test "a replay leaves no question unanswered, and no moral hangs beside its oppo
   any_tale: AnyTale,
 ) {
   tale = any_tale.tale()
-  for at in 0..tale.steps.size {
-    fables = fables_at(tale, at, _ => true)
-    for fable in fables {
-      replay = fable.counterfactual()
-      for index, step in replay.steps {
-        if step.act()?.sequel() is some(question) {
-          expect replay.steps.get(index + 1)?.act()?.deal == question.deal
-        }
+  fables = fables_in(tale, _ => true)
+  for fable in fables {
+    replay = fable.counterfactual()
+    for index, step in replay.steps {
+      if step.act()?.sequel() is some(question) {
+        expect replay.steps.get(index + 1)?.act()?.deal == question.deal
       }
     }
 
-    outcomes = fables.map(fable => fable.moral.outcome)
+    outcomes = fables.filter(other => other.at == fable.at).map(other => other.moral.outcome)
     for (good, bad) in [
       (Outcome.keep_freedom, Outcome.lose_freedom),
       (:go_free, :lose_freedom),
@@ -119,14 +115,7 @@ test "a storm doesn't follow a guest to his host's home" {
 }
 
 test "a sly guest takes a kind host's home" {
-  plot = Plot {
-    roles: [
-      Role { species: :fox, nature: :sly, start: :homeless },
-      Role { species: :mouse, nature: :kind },
-    ],
-  }
-
-  expect hero_of(plot, :take_in, :lose_home) == 1
+  expect hero_of(sly_guest(), :take_in, :lose_home) == 1
 }
 
 test "he admits a moral whenever there is one, and the ordered one if he can" (
@@ -134,11 +123,7 @@ test "he admits a moral whenever there is one, and the ordered one if he can" (
   changed: u8,
 ) {
   tale = any_tale.tale()
-  var morals = List<Moral>()
-  for at in 0..tale.steps.size {
-    morals.append(fables_at(tale, at, _ => true).map(fable => fable.moral))
-  }
-
+  morals = fables_in(tale, _ => true).map(fable => fable.moral)
   unsupported = Moral { conduct: :sell_service, outcome: :keep_freedom }
   admitted = admit(tale, unsupported, Int(changed), none)
   expect (admitted is none) == morals.is_empty()
@@ -161,8 +146,7 @@ fn expected_admission(fables: [Fable], ordered: Moral, changed: Size, star: Spec
 test "he prefers the ordered moral, then one about the star, then one about the change" {
   var has_met_two_heroes = false
   for tale in assorted_tales().first_items(40) {
-    var fables = List<Fable>()
-    for at in 0..tale.steps.size { fables.append(fables_at(tale, at, _ => true)) }
+    fables = fables_in(tale, _ => true)
     first = fables.first() else continue
     if fables.any(other => other.moral == first.moral and other.hero != first.hero) {
       has_met_two_heroes = true
@@ -273,13 +257,8 @@ test "nor does one whom the story enslaves before his conduct" {
 }
 
 test "one who lives in safety is never collared or enslaved, and would have been left in fear" {
-  var fables = List<Fable>()
-  for tale in tales_of(each(Nature.timid, :idle), Start.menaced_by(2)) {
-    for at in 0..tale.steps.size {
-      fables.append(fables_at(tale, at, moral => moral.outcome is :live_in_safety))
-    }
-  }
-
+  tales = tales_of(each(Nature.timid, :idle), Start.menaced_by(2))
+  fables = fables_with_outcome(:live_in_safety, tales)
   expect not fables.is_empty()
   for fable in fables {
     for act in fable.tale.steps.filter_map(step => step.act()) {
@@ -295,15 +274,7 @@ test "one who lives in safety is never collared or enslaved, and would have been
 }
 
 test "one who starts out as a servant can be freed, and live in safety" {
-  plot = Plot {
-    roles: [
-      Role { species: :mouse, nature: :thrifty, start: :held_by(1) },
-      Role { species: :lion, nature: :kind },
-      Role { species: :fox, nature: :fierce },
-    ],
-  }
-
-  expect hero_of(plot, :demand_protector, :live_in_safety) == 0
+  expect hero_of(freed_and_protected(), :demand_protector, :live_in_safety) == 0
 }
 
 // A homeless Crow would ask a kind Mouse for shelter. She's made to do this in its place.
@@ -332,13 +303,7 @@ test "what a listener insists on isn't blamed for the lack of what he ruled out"
 }
 
 test "a guest who turns his host out isn't her friend" {
-  var plot = Plot {
-    roles: [
-      Role { species: :fox, nature: :sly, start: :homeless },
-      Role { species: :mouse, nature: :kind },
-    ],
-  }
-
+  var plot = sly_guest()
   expect hero_of(plot, :take_in, :win_friend) is none
 
   plot.roles[0].nature = :vain
@@ -476,8 +441,7 @@ test "a loss in a later dealing stands, if the flood in the replay takes another
     mishap: flood,
   })
 
-  fable = attach(tale, Moral { conduct: :break_word, outcome: :lose_food })
-    else panic("it proves the moral")
+  fable = fable_of(tale, :break_word, :lose_food)
   expect fable.hero == 1
   expect fable.counterfactual().steps.any(step => step.event == :mishap(flood))
 }
@@ -498,7 +462,7 @@ test "one who is robbed on the spot loses what it has, whatever flood would have
   )
   flood = Mishap { kind: :flood, victim: 1 }
   tale = Tale(Plot { roles: [Role { ..rogue, start: :hungry }, dupe], mishap: flood })
-  fable = attach(tale, Moral { conduct, outcome: :lose_food }) else panic("it proves the moral")
+  fable = fable_of(tale, conduct, :lose_food)
   expect fable.hero == 1
   expect fable.counterfactual().steps.any(step => step.event == :mishap(flood))
 }

@@ -1,10 +1,12 @@
 import ./animals { Nature }
 import ./conduct { Conduct }
+import ./helpers { fables_in }
 import ./ledgers { Account, histories }
-import ./morals { Fable, fables_at }
+import ./morals { Fable }
 import ./plots { Mishap, Plot, Role, Start }
 import ./samples {
-  AnyTale, assorted_tales, flood_tales, fox_and_crow, lion_and_mouse, sheep_and_protector,
+  AnyTale, assorted_tales, flood_tales, fox_and_crow, freed_and_protected, lion_and_mouse,
+  sheep_and_protector,
 }
 import ./telling
 
@@ -36,14 +38,7 @@ test "one who was never in trouble has neither found help nor gone without it" {
 }
 
 test "one who is bullied and then protected has nothing to fear only in the end" {
-  tale = Tale(Plot {
-    roles: [
-      Role { species: :mouse, nature: :thrifty, start: :held_by(1) },
-      Role { species: :lion, nature: :kind },
-      Role { species: :fox, nature: :fierce },
-    ],
-  })
-
+  tale = Tale(freed_and_protected())
   afraid =
     tale.steps.find_where(step => step.before.scene.lots[0].has(:fear)) else panic("she is bullied")
   expect Outcome.live_in_fear.judge(tale, 0, 0) == :no
@@ -191,14 +186,13 @@ const fruits_of_cheating: List<Outcome> = [
 // and outcome. Returns the outcomes of the morals for which that listener has to leave early.
 fn check_before_other_wrongs(tale: Tale) -> List<Outcome> {
   var outcomes = List<Outcome>()
-  for at in 0..tale.steps.size {
-    for fable in fables_at(tale, at, moral => fruits_of_cheating.has(moral.outcome)) {
-      heard = lines_before_other_wrong(fable) else continue
-      expect at < heard
-      (came, _) = listeners_view(fable.moral.outcome, histories(tale)[fable.hero][..=heard], at)
-      expect came
-      outcomes.push(fable.moral.outcome)
-    }
+  for fable in fables_in(tale, moral => fruits_of_cheating.has(moral.outcome)) {
+    heard = lines_before_other_wrong(fable) else continue
+    expect fable.at < heard
+    history = copy histories(tale)[fable.hero][..=heard]
+    (came, _) = listeners_view(fable.moral.outcome, history, fable.at)
+    expect came
+    outcomes.push(fable.moral.outcome)
   }
 
   outcomes
@@ -236,16 +230,14 @@ test "each outcome that cheating can bring comes before the cheating, and its mo
 // histories of those heroes, from the conduct on.
 fn check_keepers(tale: Tale) -> List<List<Account>> {
   var kept = List<List<Account>>()
-  for at in 0..tale.steps.size {
-    for fable in fables_at(tale, at, moral => moral.outcome is :keep_goods) {
-      history = copy histories(tale)[fable.hero][at..]
-      for line in 1..history.size {
-        expect not history[line].news.any(news => news is :robbed | :flooded | :evicted)
-        expect history[line].house is not none or history[line - 1].house is none
-      }
-
-      kept.push(history)
+  for fable in fables_in(tale, moral => moral.outcome is :keep_goods) {
+    history = copy histories(tale)[fable.hero][fable.at..]
+    for line in 1..history.size {
+      expect not history[line].news.any(news => news is :robbed | :flooded | :evicted)
+      expect history[line].house is not none or history[line - 1].house is none
     }
+
+    kept.push(history)
   }
 
   kept

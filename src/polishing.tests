@@ -1,9 +1,5 @@
-import ./morals { Moral }
+import ./helpers { fable_of }
 import ./samples { fox_and_crow, lion_and_mouse }
-
-fn fable_of(plot: Plot, moral: Moral) -> Fable {
-  attach(Tale(plot), moral) else panic("the story should prove the moral")
-}
 
 test "polishing cuts a needless storm and a bystander" {
   padded = Plot {
@@ -11,21 +7,13 @@ test "polishing cuts a needless storm and a bystander" {
     mishap: Mishap { kind: :storm, victim: 2 },
   }
 
-  draft = fable_of(padded, Moral { conduct: :heed_flattery, outcome: :lose_food })
+  draft = fable_of(Tale(padded), :heed_flattery, :lose_food)
   expect polish(draft).tale.plot == fox_and_crow()
 }
 
 test "polishing keeps the mishap that the moral needs, and who holds whom" {
-  padded = Plot {
-    roles: [
-      Role { species: :lion, nature: :kind },
-      Role { species: :mouse, nature: :thrifty, start: :held_by(0) },
-    ],
-    has_basket: true,
-    mishap: Mishap { kind: :net, victim: 0 },
-  }
-
-  draft = fable_of(padded, Moral { conduct: :show_mercy, outcome: :find_help })
+  padded = Plot { ..lion_and_mouse(), has_basket: true }
+  draft = fable_of(Tale(padded), :show_mercy, :find_help)
   expect polish(draft).tale.plot == lion_and_mouse()
 }
 
@@ -48,6 +36,6 @@ test "polishing cuts a bully who has nothing to do with the moral" {
     Role { species: :hare, nature: :vain, start: :homeless },
   ]
   padded = Plot { roles: needed + [Role { species: :cat, nature: :sly }] }
-  draft = fable_of(padded, Moral { conduct: :take_in, outcome: :win_friend })
+  draft = fable_of(Tale(padded), :take_in, :win_friend)
   expect dealing_count(draft.tale) > 1 and polish(draft).tale.plot == Plot { roles: needed }
 }

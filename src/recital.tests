@@ -1,6 +1,5 @@
+import ./helpers { run_together }
 import ./samples { AnyTale, assorted_tales }
-
-fn run_together(page: Page) -> Text { page.lines.join(" ").words().list().join(" ") }
 
 test "the animal does the deed that was printed beside the letter that I typed" (
   any_tale: AnyTale,

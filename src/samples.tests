@@ -33,6 +33,27 @@ pub fn sheep_and_protector() -> Plot {
   }
 }
 
+// The Lion lets the Mouse go, and then protects her from the Fox.
+pub fn freed_and_protected() -> Plot {
+  Plot {
+    roles: [
+      Role { species: :mouse, nature: :thrifty, start: :held_by(1) },
+      Role { species: :lion, nature: :kind },
+      Role { species: :fox, nature: :fierce },
+    ],
+  }
+}
+
+// The Mouse takes the Fox in, and he turns her out.
+pub fn sly_guest() -> Plot {
+  Plot {
+    roles: [
+      Role { species: :fox, nature: :sly, start: :homeless },
+      Role { species: :mouse, nature: :kind },
+    ],
+  }
+}
+
 // Makes a plot of generated parts. Anyone may have any nature, and a reference to an empty seat or
 // to oneself is dropped.
 pub data AnyPlot { roles: [Role; 4], extra_players: Extras, has_basket: Bool, mishap: Mishap? }

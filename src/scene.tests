@@ -1,10 +1,7 @@
 import ./dealings { Kind, Move }
+import ./helpers { pair }
 import ./ledgers { histories }
 import ./samples { AnyTale }
-
-fn pair(first: Lot, second: Lot) -> Scene {
-  Scene { player_count: 2, lots: [first, second, Lot {}, Lot {}] }
-}
 
 fn played(scene: Scene, kind: Kind, moves: [Move]) -> Scene {
   deal = Deal { kind, proposer: 0, answerer: 1 }

@@ -1,16 +1,10 @@
 import ./fabulist { Repertoire }
-import ./morals { fables_at }
+import ./helpers { fables_in }
 import ./plots { Plot }
 
 // Each moral that a plot proves, with the step that it hangs on.
 fn lessons(plot: Plot) -> List<(Moral, Int)> {
-  tale = Tale(plot)
-  var found = List<(Moral, Int)>()
-  for at in 0..tale.steps.size {
-    for fable in fables_at(tale, at, _ => true) { found.push((fable.moral, at)) }
-  }
-
-  found
+  fables_in(Tale(plot), _ => true).map(fable => (fable.moral, fable.at))
 }
 
 test "animals with the same matchup act alike, and prove the same morals" (

@@ -1,4 +1,5 @@
-import ./morals { admit, attach }
+import ./helpers { fable_of, run_together }
+import ./morals { admit }
 import ./plots { Mishap, Plot, Role }
 import ./samples { assorted_tales, sheep_and_protector }
 import ./tales { Tale }
@@ -14,9 +15,7 @@ fn ordered(lines: [Str]) -> Session {
 
 // He has told this many lines of the story in which the Lion enslaves the Sheep, at line 3 of 5.
 fn telling_of_protector(told: Size) -> Session {
-  moral = Moral { conduct: :demand_protector, outcome: :lose_freedom }
-  fable = attach(Tale(sheep_and_protector()), moral) else panic("the sample proves its moral")
-  telling_of(fable, told)
+  telling_of(fable_of(Tale(sheep_and_protector()), :demand_protector, :lose_freedom), told)
 }
 
 fn telling_of(fable: Fable, told: Size) -> Session {
@@ -33,9 +32,7 @@ fn telling_of(fable: Fable, told: Size) -> Session {
 }
 
 // The reply, with its lines run together.
-fn Session.hear(edit self, line: Str) -> Text {
-  @reply(line).lines.join(" ").words().list().join(" ")
-}
+fn Session.hear(edit self, line: Str) -> Text { run_together(@reply(line)) }
 
 const flattery = "those who listen to flattery lose what they have"
 
@@ -113,8 +110,7 @@ test "asked about the first of two calls for help, he explains that one" {
     mishap: Mishap { kind: :net, victim: 2 },
   })
 
-  fable =
-    attach(tale, Moral { conduct: :lie, outcome: :disbelieved }) else panic("it proves the moral")
+  fable = fable_of(tale, :lie, :disbelieved)
   var session = telling_of(fable, tale.steps.size)
   expect session.hear("why did the wolf call to the fox for help?").starts_with("On 5: ")
   expect session.hear("why did wolf call to sheep for help").starts_with("On 7: ")
