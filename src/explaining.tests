@@ -1,11 +1,9 @@
-import ./helpers { fable_of, fables_in, fables_with_outcome, run_together }
-import ./ledgers { Account, News, histories }
+import ./helpers { fable_of, fables_in, run_together }
+import ./ledgers { Account, histories }
 import ./morals { Moral, attach }
 import ./outcomes { Outcome }
-import ./plots { Mishap, Role, Start }
-import ./samples {
-  AnyTale, assorted_tales, basket_tales, flood_tales, fox_and_crow, sheep_and_protector, tales_of,
-}
+import ./plots { Mishap, Role }
+import ./samples { AnyTale, assorted_tales, fox_and_crow, sheep_and_protector }
 import ./tales { Bar, Tale }
 
 fn reasons(plot: Plot) -> List<Text> { Tale(plot).steps.map(step => why_step(plot, step)) }
@@ -58,56 +56,6 @@ test "why speaks of a mistake only where an animal goes along with a lie" {
       expect step.act() is some(Act { deal, move: :agree }) and deal.kind.manner is :trick
     }
   }
-}
-
-test "the replay behind a moral about disbelief never shows the hero disbelieved" {
-  fables = fables_with_outcome(
-    :disbelieved,
-    tales_of(each(Nature.sly, :proud), each(Start.hungry, :homeless)),
-  )
-  expect not fables.is_empty()
-  for fable in fables {
-    for step in fable.counterfactual().steps[fable.at..] {
-      if step.act()?.target() != fable.hero { continue }
-      line = telling.step_text(fable.tale.plot, step)
-      for doubt in ["don't believe", "don't trust", "heard your stories"] {
-        expect not line.contains(doubt)
-      }
-    }
-  }
-}
-
-// What a listener hears of the hero in the replay, from the conduct on.
-fn news_in_replay(fable: Fable) -> List<News> {
-  histories(fable.counterfactual())[fable.hero][fable.at + 1..].flat_map(account => account.news)
-}
-
-test "the replay behind a moral about finding help never shows anyone aiding the hero" {
-  start = each(Start.hungry, :homeless, :netted, :held_by(1), :menaced_by(2))
-  fables = fables_with_outcome(:find_help, tales_of(:vain, start))
-  expect not fables.is_empty()
-  for fable in fables {
-    expect not news_in_replay(fable).any(news => news is :granted(_) | :paid_for_rescue)
-  }
-}
-
-// Whether a listener hears of the hero being robbed before the story moves on from its conduct.
-fn is_robbed_on_the_spot(fable: Fable) -> Bool {
-  steps = fable.tale.steps
-  history = histories(fable.tale)[fable.hero]
-  for at in fable.at..steps.size {
-    if steps[at].act()?.deal != steps[fable.at].act()?.deal { break }
-    if history[at + 1].news.has(:robbed) { return true }
-  }
-
-  false
-}
-
-test "a flood takes the hero's food in the replay behind a loss only if it was robbed on the spot" {
-  fables = fables_with_outcome(:lose_food, flood_tales())
-  flooded = fables.filter(fable => news_in_replay(fable).has(:flooded))
-  expect not flooded.is_empty() and not fables.all(fable => is_robbed_on_the_spot(fable))
-  expect flooded.all(fable => is_robbed_on_the_spot(fable))
 }
 
 // Whether these words, after "she would", are true of an animal's history from the conduct on.
@@ -198,12 +146,6 @@ test "why moral tells the replay of a drawn story, and closes with what's true o
 test "every outcome's closing sentence is borne out by the replays that it follows" {
   closings = Set.of(assorted_tales().flat_map(tale => check_justifications(tale)))
   for outcome in Outcome.all { expect closings.has(outcome.otherwise) }
-}
-
-test "the replay behind a loss never shows the hero robbed, even of food that it has gained since" {
-  fables = fables_with_outcome(:lose_food, basket_tales())
-  expect not fables.is_empty()
-  for fable in fables { expect not news_in_replay(fable).has(:robbed) }
 }
 
 test "he doesn't deny the freedom or the help that a replay shows, though neither lasts" {

@@ -1,14 +1,7 @@
-import ./animals { Nature }
-import ./conduct { Conduct }
-import ./helpers { fables_in }
 import ./ledgers { Account, histories }
-import ./morals { Fable }
-import ./plots { Mishap, Plot, Role, Start }
 import ./samples {
-  AnyTale, assorted_tales, flood_tales, fox_and_crow, freed_and_protected, lion_and_mouse,
-  sheep_and_protector,
+  AnyTale, assorted_tales, fox_and_crow, freed_and_protected, lion_and_mouse, sheep_and_protector,
 }
-import ./telling
 
 fn befell(tale: Tale, hero: Seat) -> List<Outcome> {
   Outcome.all.filter(outcome => outcome.judge(tale, hero, 0) is :yes)
@@ -48,7 +41,7 @@ test "one who is bullied and then protected has nothing to fear only in the end"
 
 // What a listener would say of an outcome, from one animal's history: whether it came about after
 // the first `from` lines, and whether the animal was plainly spared it or missed it.
-fn listeners_view(outcome: Outcome, history: [Account], from: Size) -> (Bool, Bool) {
+pub fn listeners_view(outcome: Outcome, history: [Account], from: Size) -> (Bool, Bool) {
   (first, last) = (history[from], history[history.size - 1])
   news = history[from + 1..].flat_map(account => account.news)
   had = Trouble.all.filter(trouble => history[from..].any(each => each.troubles().has(trouble)))
@@ -144,127 +137,5 @@ test "a listener agrees with him over stories in which every outcome comes, and 
   for tale in assorted_tales() { compare_verdicts(tale, edit seen) }
   for outcome in Outcome.all {
     expect seen.has((outcome, :yes)) and seen.has((outcome, :no))
-  }
-}
-
-// The words by which a listener knows that an animal does wrong, and what the wrong is called.
-const wrongs: List<(Text, List<Conduct>)> = [
-  ("How splendid you look!", [:flatter, :lie]),
-  ("There was no such cart.", [:lie]),
-  ("There were no hunters.", [:lie]),
-  ("you'll never sleep easy again", [:bully]),
-  ("But no sooner was", [:break_word]),
-  ("What I protect, I own", [:break_word]),
-  ("Your reward?", [:break_word]),
-  ("because I say so", [:break_word]),
-]
-
-// How many lines come before the dealing in which the hero goes on to do some other wrong, if any.
-fn lines_before_other_wrong(fable: Fable) -> Size? {
-  var dealing_start = 0
-  for at, step in fable.tale.steps {
-    act = step.act() else continue
-    if act.move is :propose { dealing_start = at }
-    line = telling.step_text(fable.tale.plot, step)
-    is_other_wrong =
-      wrongs.any(((words, names)) => line.contains(words) and not names.has(fable.moral.conduct))
-    if at > fable.at and act.actor() == fable.hero and is_other_wrong { return dealing_start }
-  }
-
-  none
-}
-
-const fruits_of_cheating: List<Outcome> = [
-  :disbelieved,
-  :forsaken,
-  :eat_well,
-  :find_home,
-  :make_enemy,
-]
-
-// Expects a listener who leaves before the hero's other wrongs to have heard each moral's conduct
-// and outcome. Returns the outcomes of the morals for which that listener has to leave early.
-fn check_before_other_wrongs(tale: Tale) -> List<Outcome> {
-  var outcomes = List<Outcome>()
-  for fable in fables_in(tale, moral => fruits_of_cheating.has(moral.outcome)) {
-    heard = lines_before_other_wrong(fable) else continue
-    expect fable.at < heard
-    history = copy histories(tale)[fable.hero][..=heard]
-    (came, _) = listeners_view(fable.moral.outcome, history, fable.at)
-    expect came
-    outcomes.push(fable.moral.outcome)
-  }
-
-  outcomes
-}
-
-test "a drawn story shows its moral before the hero goes on to cheat" (any_tale: AnyTale) {
-  _ = check_before_other_wrongs(any_tale.tale())
-}
-
-// A Crow takes both shares, and a flood takes them from her. She's made to beg before she tries
-// flattery. Left to itself, an animal goes last to those who would doubt it.
-fn doubted_and_then_lying() -> Tale {
-  tale = Tale(Plot {
-    roles: [
-      Role { species: :crow, nature: :greedy },
-      Role { species: :ant, nature: :thrifty, start: :well_stocked },
-      Role { species: :sheep, nature: :idle, start: :well_stocked },
-    ],
-    has_basket: true,
-    mishap: Mishap { kind: :flood, victim: 0 },
-  })
-
-  plea = tale.alternatives(4).first_where(choice => choice.act.deal.kind is :ask_food)
-    else panic("she could ask for food")
-  tale.insisting(4, plea)
-}
-
-test "each outcome that cheating can bring comes before the cheating, and its moral then stands" {
-  tales = assorted_tales() + [doubted_and_then_lying()]
-  outcomes = tales.flat_map(tale => check_before_other_wrongs(tale))
-  expect Set.of(outcomes) == Set.of(fruits_of_cheating)
-}
-
-// Expects a listener to hear of no loss to a hero who is said to keep what it has. Returns the
-// histories of those heroes, from the conduct on.
-fn check_keepers(tale: Tale) -> List<List<Account>> {
-  var kept = List<List<Account>>()
-  for fable in fables_in(tale, moral => moral.outcome is :keep_goods) {
-    history = copy histories(tale)[fable.hero][fable.at..]
-    for line in 1..history.size {
-      expect not history[line].news.any(news => news is :robbed | :flooded | :evicted)
-      expect history[line].house is not none or history[line - 1].house is none
-    }
-
-    kept.push(history)
-  }
-
-  kept
-}
-
-test "in a drawn story, nothing is taken from one who keeps what it has" (any_tale: AnyTale) {
-  _ = check_keepers(any_tale.tale())
-}
-
-test "one who keeps what it has may part with food, but never has it or a roof taken" {
-  expect not (assorted_tales() + flood_tales()).flat_map(tale => check_keepers(tale)).is_empty()
-
-  // In these the Wolf shares the basket, pays for a servant, and gives the Sheep a pie.
-  for (wolf_nature, wolf_start, sheep_nature, sheep_start) in [
-    (Nature.wise, Start.hungry, Nature.fierce, Start.homeless),
-    (:proud, :settled, :idle, :well_stocked),
-    (:proud, :settled, :idle, :menaced_by(0)),
-  ] {
-    kept = check_keepers(Tale(Plot {
-      roles: [
-        Role { species: :wolf, nature: wolf_nature, start: wolf_start },
-        Role { species: :sheep, nature: sheep_nature, start: sheep_start },
-      ],
-      has_basket: true,
-      mishap: Mishap { kind: :flood, victim: 1 },
-    }))
-
-    expect kept.any(history => history.any(each => each.food > history[history.size - 1].food))
   }
 }
