@@ -16,11 +16,11 @@ expect_no_text() {
   if grep -qF -- "$1" out; then echo "didn't expect '$1', but got:"; cat lines; exit 1; fi
 }
 
-# The example in README.md.
-say 'those who listen to flattery lose what they have' 'cast fox, crow' tell '' '' why insist rest
-expect_text '2. The Crow drew herself up and sang, and down fell the cheese.'
-expect_text 'She took the Fox to be kind, when really he was sly.'
-expect_text 'MORAL: Those who think twice keep what they have.'
+# The example in README.md runs just as it's shown.
+sed -n '/^    FABLES MADE TO ORDER$/,/^[^ ]/p' "$(dirname "$0")/../README.md" |
+  sed '$d; s/^    //' > example
+grep -v '^>' example > expected
+sed -n 's/^> *//p' example | "$PROGRAM" | diff expected -
 
 # The example in the greeting and in SPEC.md.
 say 'those who demand a protector lose their freedom' 'cast sheep, wolf, lion' tell rest 'why moral'
